@@ -1,0 +1,117 @@
+// Settles one value, given what each of its provisions says about the case.
+import ./ranking { is_outranked, names }
+import ./value { Outcome, Problem }
+
+// What one provision says. `undecided` means that its condition couldn't be worked out.
+pub type Finding = not_in_force | not_met | undecided(Problem) | applies(Outcome)
+
+// `overrides` holds positions in the list that this candidate is part of.
+pub data Candidate { finding: Finding, overrides: List<Size> }
+
+// `standing` lists the candidates that apply, or might, and aren't outranked. Those are the ones
+// that prevailed if there's an answer, and the ones that disagree if there's a conflict.
+pub data Ruling { outcome: Outcome, standing: List<Size>, is_outranked: List<Bool> }
+
+table status(finding: Finding) -> ranking.Status {
+  :not_in_force => :not_in_force
+  :not_met      => :not_met
+  :undecided(_) => :unknown
+  :applies(_)   => :applies
+}
+
+pub fn entries_of(candidates: [Candidate]) -> List<ranking.Entry> {
+  claim result.size == candidates.size
+  claim every at in 0..candidates.size {
+    result[at].status == status(candidates[at].finding)
+      and result[at].overrides == candidates[at].overrides
+  }
+
+  candidates.map(each => ranking.Entry { status: status(each.finding), overrides: each.overrides })
+}
+
+spec fn is_named(candidates: [Candidate], at: Int) -> Bool {
+  any other in candidates {
+    other.finding is not :not_in_force and any named in other.overrides { named == at }
+  }
+}
+
+pub fn decide(name: Str, candidates: [Candidate]) -> Ruling {
+  // Exactly those stand that apply, or might, and have no applicable provision ranked above them.
+  claim every at in result.standing { at < candidates.size }
+  claim every at in 0..candidates.size {
+    result.standing.has(at)
+      == (candidates[at].finding is :applies(_) | :undecided(_)
+        and not is_outranked(entries_of(candidates), at))
+  }
+
+  // An exception that applies always defeats what it names, wherever either is in the list.
+  claim every exception in candidates {
+    if exception.finding is :applies(_) {
+      every named in exception.overrides { not result.standing.has(named) }
+    }
+  }
+
+  // There's an answer exactly when some provision stands, and all that stand apply and give it.
+  claim if result.outcome is :known(_) {
+    result.standing.size > 0
+      and every at in result.standing { candidates[at].finding == :applies(result.outcome) }
+  }
+
+  claim if result.standing.size > 0 and candidates[result.standing[0]].finding is :applies(given) {
+    if every at in result.standing { candidates[at].finding == :applies(given) } {
+      result.outcome == given
+    }
+  }
+
+  // If all that stand give values, and two of those differ, it's reported as a conflict.
+  claim if every at in result.standing { candidates[at].finding is :applies(:known(_)) } {
+    every one in result.standing {
+      every other in result.standing {
+        if candidates[one].finding != candidates[other].finding {
+          result.outcome is :unknown(:conflict(_))
+        }
+      }
+    }
+  }
+
+  // The harm: a provision that applies, and that nothing in force names, is never contradicted.
+  claim every at in 0..candidates.size {
+    if candidates[at].finding is :applies(given) and result.outcome is :known(_) {
+      result.outcome == given or is_named(candidates, at)
+    }
+  }
+
+  entries = entries_of(candidates)
+  flags = ranking.outranked(entries)
+  prove every upper in 0..candidates.size {
+    every lower in 0..candidates.size {
+      if candidates[upper].finding is :applies(_) and names(entries, upper, lower) { flags[lower] }
+    }
+  } by {
+    ranking.rank_passes_down(entries, upper, lower)
+  }
+
+  var standing = List<Size>()
+  for at, candidate in candidates {
+    if candidate.finding is :applies(_) | :undecided(_) and not flags[at] { standing.push(at) }
+  }
+
+  Ruling { outcome: agreed_outcome(name, candidates, standing), standing, is_outranked: flags }
+}
+
+// A problem comes before a conflict, since an undecided exception might have settled it.
+fn agreed_outcome(name: Str, candidates: [Candidate], standing: [Size]) -> Outcome {
+  for at in standing {
+    if candidates[at].finding is :undecided(problem) | :applies(:unknown(problem)) {
+      return :unknown(problem)
+    }
+  }
+
+  first = standing.first() else return :unknown(:no_provision(name))
+  if standing.any(at => candidates[at].finding != candidates[first].finding) {
+    return :unknown(:conflict(name))
+  }
+
+  :applies(outcome) = candidates[first].finding else panic("a provision that stands has a say")
+  outcome
+}
