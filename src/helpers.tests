@@ -1,0 +1,6 @@
+import time { Date }
+
+pub fn day(text: Str) -> Date { Date.parse(text) else panic("not a date") }
+
+// Lets a test write a provision on one line, with a semicolon before each clause.
+pub fn source(lines: [Str]) -> Text { lines.join("\n").replace("; ", "\n  ") }

@@ -1,0 +1,76 @@
+import ./helpers { day, source }
+
+fn with_values(lines: [Str]) -> Text {
+  source(["value fee: money", "value base: money", "fact age: number", source(lines)])
+}
+
+fn complaint(lines: [Str]) -> Text {
+  _ = parse(with_values(lines)) catch Mistake(mistake) {
+    return "{mistake.line}: {mistake.message}"
+  }
+
+  "accepted"
+}
+
+test "versions share a paragraph, and an exception can come before what it names" {
+  book = parse(with_values([
+    "provision 2; from 2020-01-01; overrides 1; then fee = 0",
+    "provision 1; from 2025-02-01; then fee = base",
+    "provision 1; from 2020-01-01; through 2024-12-31; then fee = 5",
+  ]))
+  [exception, general] = book.definitions[0].paragraphs else panic("there are two labels")
+  expect exception.versions[0].overrides == [1]
+  expect general.version_on(day(each("2019-12-31", "2025-01-01", "2025-01-31"))) is none
+  expect general.version_on(day(each("2020-01-01", "2024-12-31"))) == 0
+  expect general.version_on(day(each("2025-02-01", "9999-12-31"))) == 1
+  expect book.needed_for(0) == [1, 0] and book.needed_for(1) == [1] and book.results() == [0]
+}
+
+test "names have to resolve" {
+  expect complaint(["value age: date"]) == "4: age is declared twice"
+  expect complaint(["provision 1; from 2020-01-01; then age = 1"])
+    == "6: `age` isn't declared as a value"
+  expect complaint(["provision 1; from 2020-01-01; overrides 9; then fee = 1"])
+    == "4: 1 overrides 9, which isn't in the file"
+}
+
+test "formulas are checked" {
+  expect complaint(["provision 1; from 2020-01-01; when age; then fee = 1"])
+    == "6: expected yes or no, but found a number"
+  expect complaint(["provision 1; from 2020-01-01; then fee = today"])
+    == "6: expected a number, but found a date"
+}
+
+test "a label and its exceptions keep to one value" {
+  first = "provision 1; from 2020-01-01; through 2020-12-31; then base = 1"
+  expect complaint([first, "provision 1; from 2021-01-01; then fee = 1"])
+    == "10: 1 already defines base, so give this another label"
+  expect complaint([first, "provision 2; from 2020-01-01; overrides 1; then fee = 1"])
+    == "8: 2 overrides 1, which doesn't define fee"
+}
+
+test "two versions can't share a day" {
+  expect complaint([
+    "provision 1; from 2021-01-01; then fee = 2",
+    each(
+      "provision 1; from 2020-01-01; through 2021-01-01; then fee = 1",
+      "provision 1; from 2020-01-01; then fee = 1",
+    ),
+  ]) == "4: the version of 1 at line 7 is still in force on 2021-01-01"
+}
+
+test "overrides can't form a circle on any one day" {
+  first = "provision 1; from 2020-01-01; through 2020-12-31; overrides 2; then fee = 1"
+  expect complaint([first, "provision 2; from 2020-12-31; overrides 1; then fee = 2"])
+    == "4: on 2020-12-31, 1 overrides 2 overrides 1, which is a circle"
+  expect complaint([first, "provision 2; from 2021-01-01; overrides 1; then fee = 2"]) == "accepted"
+  expect complaint(["provision 1; from 2020-01-01; overrides 1; then fee = 1"])
+    == "4: on 2020-01-01, 1 overrides 1, which is a circle"
+}
+
+test "a value can't depend on itself" {
+  expect complaint([
+    "provision 1; from 2020-01-01; then fee = base",
+    "provision 2; from 2020-01-01; when fee > 0; then base = 1",
+  ]) == "1: a value depends on itself: fee uses base uses fee"
+}
