@@ -1,0 +1,56 @@
+import ./helpers { day, source }
+
+// The fee on 1 January 2026, for a case that only gives `child = yes`.
+fn fee(provisions: [Str]) -> Text {
+  book = rulebook.parse(source([
+    "value fee: money",
+    "value base: number",
+    "fact child: yes or no",
+    "fact income: money",
+    source(provisions),
+  ]))
+  match final_outcome(on_day(book, facts.parse("child = yes", book.facts), 0, day("2026-01-01"))) {
+    :known(given) => given.written(:money)
+    :unknown(problem) => problem.description()
+  }
+}
+
+const general: Str = "provision 1; from 2020-01-01; then fee = base"
+const base: Str = "provision B; from 2020-01-01; then base = 100"
+
+test "an exception can build on another value" {
+  half = "provision 2; from 2020-01-01; overrides 1; when child; then fee = base / 2"
+  expect fee([general, base, half]) == "50.00" and fee([half, base, general]) == "50.00"
+}
+
+test "a conflict over a value only matters where that value is needed" {
+  rival = "provision C; from 2020-01-01; then base = 90"
+  expect fee([general, base, rival]) == "provisions conflict over base"
+  expect fee([general, base, rival, "provision 2; from 2020-01-01; overrides 1; then fee = 0"])
+    == "0.00"
+}
+
+test "a missing fact is never assumed" {
+  waiver = "provision 2; from 2020-01-01; overrides 1; when income < 10; then fee = 0"
+  expect fee([general, base, waiver]) == "the case doesn't give income"
+  expect fee([general, base, waiver, "provision 3; from 2020-01-01; overrides 2; then fee = 7"])
+    == "7.00"
+}
+
+test "a fee is never rounded by accident, or negative" {
+  rule = "which isn't money (0 or more, with at most two decimal places)"
+  expect fee([base, "provision 1; from 2020-01-01; then fee = base / 3"])
+    == "fee would be 100/3, {rule}"
+  expect fee([base, "provision 1; from 2020-01-01; then fee = 5 - base"])
+    == "fee would be -95.00, {rule}"
+  expect fee([base, "provision 1; from 2020-01-01; then fee = round(base / 3, 0.01)"]) == "33.33"
+}
+
+test "outside its dates, a provision can't even block an answer" {
+  dates = each("from 2026-01-02", "from 2020-01-01; through 2025-12-31")
+  expect fee([
+    general,
+    base,
+    "provision 2; {dates}; overrides 1; when income > 0; then fee = 1 / 0",
+  ]) == "100.00"
+}
