@@ -1,4 +1,6 @@
-import ./helpers { day, source }
+import random
+import ./helpers { day, describe, source }
+import ./model
 
 // The fee on 1 January 2026, for a case that only gives `child = yes`.
 fn fee(provisions: [Str]) -> Text {
@@ -9,10 +11,10 @@ fn fee(provisions: [Str]) -> Text {
     "fact income: money",
     source(provisions),
   ]))
-  match final_outcome(on_day(book, facts.parse("child = yes", book.facts), 0, day("2026-01-01"))) {
-    :known(given) => given.written(:money)
-    :unknown(problem) => problem.description()
-  }
+  describe(
+    final_outcome(on_day(book, facts.parse("child = yes", book.facts), 0, day("2026-01-01"))),
+    :money,
+  )
 }
 
 const general: Str = "provision 1; from 2020-01-01; then fee = base"
@@ -53,4 +55,20 @@ test "outside its dates, a provision can't even block an answer" {
     base,
     "provision 2; {dates}; overrides 1; when income > 0; then fee = 1 / 0",
   ]) == "100.00"
+}
+
+test "the answer and its citations match the model's, in any order of the file" (seed: u64) {
+  var rng = random.new(seed), rules = model.random_rules(edit rng)
+  for _ in 0..2 {
+    rng.shuffle(edit rules)
+    book = rulebook.parse(model.rules_text(rules))
+    case = facts.parse(model.case_text, book.facts)
+    for number in 1..=model.last_day {
+      law = model.in_force(rules, number)
+      settled = on_day(book, case, 0, day(model.date_text(number)))
+      cited = settled[0].ruling.standing.map(at => copy book.definitions[0].paragraphs[at].label)
+      expect describe(final_outcome(settled)) == model.answer(law)
+      expect cited.sorted() == model.standing(law).map(rule => "{rule.label}").sorted()
+    }
+  }
 }
