@@ -1,0 +1,84 @@
+// These tests run the real main on a simulated machine.
+import server/scenarios { CommandResult, run_command, write_file }
+
+const permits: [u8] = embed "../examples/permits.rules"
+const ana: [u8] = embed "../examples/ana.case"
+const ben: [u8] = embed "../examples/ben.case"
+
+fn with_tool(scene: fn()) {
+  files: [(Str, [u8])] = [("permits", permits), ("ana", ana), ("ben", ben), ("empty", "")]
+  scenarios.run(main, autostart: false, files: files, scene)
+}
+
+// The exit code, and the first line of output.
+fn summary(arguments: Str) -> Text {
+  ran = run_command(arguments)
+  "{ran.exit_code} {ran.stdout.cut('\n').0}"
+}
+
+fn refused(message: Str) -> CommandResult {
+  CommandResult { exit_code: 2, stderr: "proviso: {message}\n" }
+}
+
+test "eval follows the amendments, to the day" with scenarios {
+  with_tool(() => {
+    expect summary("eval permits ben --on 2024-03-31")
+      == "1 fee on 2024-03-31: no answer, because no provision for fee applies"
+    expect summary("eval permits ben --on 2024-04-01") == "0 fee on 2024-04-01: 67.50"
+    expect summary("eval permits ben --on 2026-03-31") == "0 fee on 2026-03-31: 67.50"
+    expect summary("eval permits ben --on 2026-04-01") == "0 fee on 2026-04-01: 67.00"
+    expect summary("eval permits ben --on 2028-02-10") == "0 fee on 2028-02-10: 40.00"
+    expect summary("eval permits ana --on 2026-08-15 --value age") == "0 age on 2026-08-15: 25"
+  })
+}
+
+test "a conflict cites both sides, and gives no answer" with scenarios {
+  with_tool(() => {
+    expect run_command("eval permits ben --on 2026-10-01 --value permit_charge") == CommandResult {
+      exit_code: 1,
+      stdout: """
+        permit_charge on 2026-10-01: no answer, because provisions conflict over permit_charge
+
+        permit_charge: no answer, because provisions conflict over permit_charge
+          reg 4(1) applies, and gives 67.00
+            "An applicant under 25 pays half, rounded down to a whole pound."
+            in force from 2024-04-01 (Mooring Fees Regulations 2024)
+          reg 4A applies, and gives 40.00
+            "A veteran pays £40."
+            in force from 2026-10-01 (Amendment Regulations 2026, reg 3)
+          reg 3(2) applies, but is overridden by reg 4(1), reg 4A
+
+        age: 23
+          reg 1 prevails
+            "An applicant's age is counted in completed years."
+            in force from 2024-04-01 (Mooring Fees Regulations 2024)
+
+        standard_charge: 135.00
+          reg 3(1) prevails
+            "The standard charge is £135."
+            in force from 2026-04-01 (Amendment Regulations 2026, reg 2)
+
+        """,
+    }
+  })
+}
+
+test "input that can't be used is refused" with scenarios {
+  with_tool(() => {
+    write_file("two", "value a: money\nvalue b: money")
+    write_file("latin", [0xa3])
+    expect run_command("eval none ana --on 2026-01-01") == refused("none: no such file or folder")
+    expect run_command("eval latin ana --on 2026-01-01").exit_code == 2
+    expect run_command("eval ana permits --on 2026-01-01")
+      == refused("ana:2: expected `fact`, `value` or `provision` at the margin")
+    expect run_command("eval two ana --on 2026-01-01")
+      == refused("ana:2: the rules have no fact called born")
+    expect run_command("eval empty empty --on 2026-01-01") == refused("the rules declare no values")
+    expect run_command("eval two empty --on 2026-01-01")
+      == refused("the rules have several results, so choose one with --value: a, b")
+    expect run_command("eval two empty --on 2026-01-01 --value c")
+      == refused("the rules have no value called c")
+    expect run_command("eval permits ana --on 2026-02-30").exit_code == 2
+    expect run_command("eval permits ana").exit_code == 2
+  })
+}
