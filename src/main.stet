@@ -10,7 +10,8 @@ import ./tokens { Mistake }
 
 // Works out what regulations mean for an applicant, and cites the provisions that prevailed.
 type Command =
-  | eval(rules: cli.File, case: cli.File, OneDay)  // print the result on a day, with citations
+  | eval(rules: cli.File, case: cli.File, OneDay)     // print the result on a day, with citations
+  | explain(rules: cli.File, case: cli.File, OneDay)  // show how every paragraph fared on a day
 
 data OneDay {
   on: Date,      // the day, as YYYY-MM-DD
@@ -62,13 +63,16 @@ fn read_question(rules: cli.File, case: cli.File, name: Text?) -> Question {
 
 fn run(command: Command) -> Output {
   match command {
-    :eval(rules, case, options) => {
+    :eval(rules, case, options) | :explain(rules, case, options) => {
       asked = read_question(rules, case, options.value)
       settled = evaluate.on_day(asked.book, asked.case, asked.target, options.on)
-      Output {
-        text: report.citations(asked.book, settled, options.on),
-        has_answer: evaluate.final_outcome(settled) is :known(_),
+      text = if command is :explain(_, _, _) {
+        report.explanation(asked.book, asked.case, settled, options.on)
+      } else {
+        report.citations(asked.book, settled, options.on)
       }
+
+      Output { text, has_answer: evaluate.final_outcome(settled) is :known(_) }
     }
   }
 }

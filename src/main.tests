@@ -82,3 +82,12 @@ test "input that can't be used is refused" with scenarios {
     expect run_command("eval permits ana").exit_code == 2
   })
 }
+
+test "explain gives eval's result, and the paragraphs that eval leaves out" with scenarios {
+  with_tool(() => {
+    for asked in ["ana --on 2026-01-01", "ben --on 2026-10-01"] {
+      expect summary("explain permits {asked}") == summary("eval permits {asked}")
+      expect run_command("explain permits {asked}").stdout.contains("reg 4(3) doesn't apply")
+    }
+  })
+}

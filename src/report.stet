@@ -2,6 +2,7 @@
 import time { Date }
 import ./draft { Boundary, Provision }
 import ./evaluate { Settlement }
+import ./facts { Facts }
 import ./rulebook { Definition, Rulebook }
 import ./value { Kind, Outcome }
 
@@ -12,13 +13,48 @@ pub fn citations(book: Rulebook, settlements: [Settlement], day: Date) -> Text {
     definition = book.definitions[settled.definition]
     text.add(value_heading(definition, settled))
     for at in settled.ruling.standing {
-      text.add("  {definition.paragraphs[at].label} {standing_status(definition, settled, at)}\n")
+      text.add("  {definition.paragraphs[at].label} {status(definition, settled, at, none)}\n")
       text.add(citation(provision_at(definition, settled, at)))
     }
 
     for at, defeat in defeats(definition, settled) {
-      if settled.candidates[at].finding is :applies(_) and defeat is some(how) {
-        text.add("  {definition.paragraphs[at].label} applies, but is {how}\n")
+      if settled.candidates[at].finding is :applies(_) and defeat is not none {
+        text.add("  {definition.paragraphs[at].label} {status(definition, settled, at, defeat)}\n")
+      }
+    }
+  }
+
+  text
+}
+
+// The result, the case, and then every paragraph that could bear on it, with how it fared.
+pub fn explanation(book: Rulebook, case: Facts, settlements: [Settlement], day: Date) -> Text {
+  var text = headline(book, settlements, day)
+  if not book.facts.is_empty() { text.add("\nThe case\n") }
+  for fact in book.facts {
+    if case.get(fact.name) is some(:known(given)) {
+      text.add("  {fact.name} = {given.written(fact.kind)}\n")
+    } else {
+      text.add("  {fact.name} isn't given\n")
+    }
+  }
+
+  for settled in reverse settlements {
+    definition = book.definitions[settled.definition]
+    text.add(value_heading(definition, settled))
+    for at, defeat in defeats(definition, settled) {
+      paragraph = definition.paragraphs[at]
+      text.add("  {paragraph.label} {status(definition, settled, at, defeat)}\n")
+      if settled.versions[at] is not none {
+        provision = provision_at(definition, settled, at)
+        text.add(citation(provision) + logic(provision))
+      }
+
+      for position, version in paragraph.versions {
+        if settled.versions[at] == position { continue }
+        text.add(
+          "    (the version at line {version.provision.line} runs {dates(version.provision)})\n"
+        )
       }
     }
   }
@@ -70,13 +106,17 @@ fn relied_on(book: Rulebook, settlements: [Settlement]) -> List<Settlement> {
   found
 }
 
-fn standing_status(definition: Definition, settled: Settlement, at: Size) -> Text {
-  if settled.ruling.outcome is :known(_) { return "prevails" }
-  match settled.candidates[at].finding {
-    :applies(:known(given)) => "applies, and gives {given.written(definition.kind)}"
-    :applies(:unknown(problem)) => "applies, but {problem.description()}"
-    :undecided(problem) => "may apply, but {problem.description()}"
-    :not_met | :not_in_force => panic("such a provision never stands")
+// How a paragraph fared. `defeat` is its item in `defeats`.
+fn status(definition: Definition, settled: Settlement, at: Size, defeat: Text?) -> Text {
+  match (settled.candidates[at].finding, defeat) {
+    (:not_in_force, _) => "isn't in force"
+    (:not_met, _) => "doesn't apply"
+    (:applies(_), some(how)) => "applies, but is {how}"
+    (:undecided(_), some(how)) => "may apply, but is {how}"
+    (:applies(:known(_)), none) if settled.ruling.outcome is :known(_) => "prevails"
+    (:applies(:known(given)), none) => "applies, and gives {given.written(definition.kind)}"
+    (:applies(:unknown(problem)), none) => "applies, but {problem.description()}"
+    (:undecided(problem), none) => "may apply, but {problem.description()}"
   }
 }
 
@@ -105,6 +145,18 @@ fn defeats(definition: Definition, settled: Settlement) -> List<Text?> {
 fn citation(provision: Provision) -> Text {
   wording: Text = if provision.wording is some(words) { "    \"{words}\"\n" } else { "" }
   "{wording}    in force {dates(provision)}\n"
+}
+
+// The lines that a reviewer checks against the provision's wording.
+fn logic(provision: Provision) -> Text {
+  var text = ""
+  if not provision.overrides.is_empty() {
+    text.add("    overrides {provision.overrides.join(", ")}\n")
+  }
+
+  if provision.condition is some(condition) { text.add("    when {condition.text}\n") }
+  text.add("    then {provision.target} = {provision.formula.text}\n")
+  text
 }
 
 fn dates(provision: Provision) -> Text {

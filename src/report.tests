@@ -1,4 +1,3 @@
-import ./facts
 import ./helpers { day, source }
 
 fn report_for(lines: [Str]) -> Text {
@@ -57,4 +56,51 @@ test "a value is cited if it ruled out an exception, but not if only a loser use
   ])
   expect text.lines().filter(line => line.ends_with("prevails")) == ["  B prevails", "  L prevails"]
   expect not text.contains("no answer")
+}
+
+test "an explanation accounts for every fact, paragraph and version" {
+  book = rulebook.parse(source([
+    "value fee: money",
+    "fact child: yes or no",
+    "fact income: money",
+    "provision A; from 2020-01-01; through 2024-12-31; then fee = 8",
+    `provision A; says "Nine."; from 2025-01-01; then fee = 9`,
+    "provision B; from 2020-01-01; overrides A; when child; then fee = 5",
+    "provision C; from 2020-01-01; overrides A, B; when income < 10; then fee = income / 2",
+    "provision D; from 2020-01-01; when income < 1; then fee = 0",
+    "provision E; from 2030-01-01; then fee = 0",
+  ]))
+  case = facts.parse("income = 4", book.facts)
+  on = day("2026-01-01")
+  expect explanation(book, case, evaluate.on_day(book, case, 0, on), on) == """
+    fee on 2026-01-01: 2.00
+
+    The case
+      child isn't given
+      income = 4.00
+
+    fee: 2.00
+      A applies, but is overridden by C
+        "Nine."
+        in force from 2025-01-01
+        then fee = 9
+        (the version at line 4 runs from 2020-01-01 through 2024-12-31)
+      B may apply, but is overridden by C
+        in force from 2020-01-01
+        overrides A
+        when child
+        then fee = 5
+      C prevails
+        in force from 2020-01-01
+        overrides A, B
+        when income < 10
+        then fee = income / 2
+      D doesn't apply
+        in force from 2020-01-01
+        when income < 1
+        then fee = 0
+      E isn't in force
+        (the version at line 26 runs from 2030-01-01)
+
+    """
 }
