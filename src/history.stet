@@ -1,0 +1,150 @@
+// Finds when a case's result changed between two days, and what changed it.
+import time { Date }
+import ./evaluate { Edition, Settlement }
+import ./facts { Facts }
+import ./rulebook { Place, Rulebook }
+import ./value { Outcome }
+
+// What's being asked, apart from when.
+pub data Question { book: Rulebook, case: Facts, target: Size }
+
+// A paragraph that began, ended or was replaced, with its versions before and after.
+pub data Amendment { place: Place, before: Size?, after: Size? }
+
+// The result went from `before` on the day `since`, to `after` on `day`. If there are no
+// amendments, that's only because `today` moved on.
+pub data Change {
+  since: Date,
+  day: Date,
+  before: Outcome,
+  after: Outcome,
+  amendments: List<Amendment> = [],
+}
+
+fn Question.settle(self, edition: Edition, today: Date) -> List<Settlement> {
+  evaluate.under(@book, edition, @case, @target, today)
+}
+
+fn Question.outcome(self, edition: Edition, today: Date) -> Outcome {
+  evaluate.final_outcome(@settle(edition, today))
+}
+
+// Lists the changes in order. On a day with amendments, time moves on first, under the old
+// edition, so that an amendment isn't blamed for a birthday.
+pub fn changes(asked: Question, start: Date, end: Date) -> List<Change> {
+  require start <= end
+
+  var found = List<Change>(), since = start, edition = evaluate.edition_on(asked.book, start)
+  var before = asked.outcome(edition, start)
+  for day in days_to_try(asked, start, end) {
+    unamended = asked.outcome(edition, day)
+    if unamended != before {
+      found.push(pinpoint(asked, edition, Change { since, day, before, after: unamended }))
+    }
+
+    next = evaluate.edition_on(asked.book, day)
+    settled = asked.settle(next, day)
+    after = evaluate.final_outcome(settled)
+    if after != unamended {
+      amendments = blame(asked, edition, suspects(asked.book, edition, settled), day, after)
+      found.push(Change { since: day_before(day), day, before: unamended, after, amendments })
+    }
+
+    since = day
+    edition = next
+    before = after
+  }
+
+  found
+}
+
+fn day_before(day: Date) -> Date { day.plus_days(-1) else panic("the day is after the start") }
+
+// Each day after `start` on which the edition differs from the day before's, and `end`.
+fn days_to_try(asked: Question, start: Date, end: Date) -> List<Date> {
+  var days = Set<Date>.of([end])
+  for at in asked.book.needed_for(asked.target) {
+    for paragraph in asked.book.definitions[at].paragraphs {
+      for version in paragraph.versions {
+        days.add(version.provision.first.day)
+        if version.provision.last?.day.plus_days(1) is some(lapsed) { days.add(lapsed) }
+      }
+    }
+  }
+
+  days.keys().filter(day => start < day <= end).sorted()
+}
+
+// Narrows a change that time made to one day, if it all happened on that day.
+fn pinpoint(asked: Question, edition: Edition, change: Change) -> Change {
+  var since = change.since, day = change.day
+  while time.days_between(since, day) > 1 {
+    middle = since.plus_days(time.days_between(since, day) / 2) else panic("it's between two days")
+    outcome = asked.outcome(edition, middle)
+    if outcome == change.before {
+      since = middle
+    } else if outcome == change.after {
+      day = middle
+    } else {
+      return change
+    }
+  }
+
+  Change { ..change, since, day }
+}
+
+// The day's amendments to paragraphs that the target depends on. `blame` clears the earlier ones
+// first, so those that now stand come last, and labels break ties whatever the file's order.
+fn suspects(book: Rulebook, earlier: Edition, settlements: [Settlement]) -> List<Amendment> {
+  var ranked = List<(Bool, Text, Amendment)>()
+  for settled in settlements {
+    standing = Set.of(settled.ruling.standing)
+    for paragraph, after in settled.versions {
+      before = earlier[settled.definition][paragraph]
+      if before == after { continue }
+      place = Place { definition: settled.definition, paragraph }
+      label = book.definitions[settled.definition].paragraphs[paragraph].label
+      ranked.push((standing.has(paragraph), label, Amendment { place, before, after }))
+    }
+  }
+
+  ranked.sorted_by(each => (each.0, each.1[..])).map(each => each.2)
+}
+
+// Returns amendments that bring about the `wanted` outcome by themselves, and of which none can be
+// left out. It clears them in runs, as there may be thousands on a day and only one that matters.
+fn blame(
+  asked: Question,
+  earlier: Edition,
+  take kept: List<Amendment>,
+  day: Date,
+  wanted: Outcome,
+) -> List<Amendment> {
+  loop {
+    count = kept.size
+    var at = 0, run = 1
+    while at < kept.size {
+      var fewer = copy kept
+      fewer.remove_range(at, min(at + run, kept.size))
+      if asked.outcome(amended(earlier, fewer), day) == wanted {
+        kept = fewer
+        run *= 2
+      } else if run > 1 {
+        run /= 2
+      } else {
+        at += 1
+      }
+    }
+
+    // One that was needed may have only been needed to undo another, which has since gone.
+    if kept.size == count { return kept }
+  }
+}
+
+fn amended(take edition: Edition, amendments: [Amendment]) -> Edition {
+  for each in amendments {
+    edition[each.place.definition][each.place.paragraph] = each.after
+  }
+
+  edition
+}
