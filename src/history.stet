@@ -21,6 +21,10 @@ pub data Change {
   amendments: List<Amendment> = [],
 }
 
+pub fn Question.on_day(self, day: Date) -> List<Settlement> {
+  evaluate.on_day(@book, @case, @target, day)
+}
+
 fn Question.settle(self, edition: Edition, today: Date) -> List<Settlement> {
   evaluate.under(@book, edition, @case, @target, today)
 }
@@ -126,7 +130,7 @@ fn blame(
     while at < kept.size {
       var fewer = copy kept
       fewer.remove_range(at, min(at + run, kept.size))
-      if asked.outcome(amended(earlier, fewer), day) == wanted {
+      if asked.outcome(amended(copy earlier, fewer), day) == wanted {
         kept = fewer
         run *= 2
       } else if run > 1 {

@@ -2,32 +2,42 @@
 import cli
 import io
 import time { Date }
-import ./evaluate
-import ./facts { Facts }
+import ./evaluate { Settlement }
+import ./facts
+import ./history { Question }
 import ./report
 import ./rulebook { Rulebook }
 import ./tokens { Mistake }
 
 // Works out what regulations mean for an applicant, and cites the provisions that prevailed.
 type Command =
-  | eval(rules: cli.File, case: cli.File, OneDay)     // print the result on a day, with citations
-  | explain(rules: cli.File, case: cli.File, OneDay)  // show how every paragraph fared on a day
+  | eval(rules: cli.File, case: cli.File, OneDay)      // print the result on a day, with citations
+  | explain(rules: cli.File, case: cli.File, OneDay)   // show how every paragraph fared on a day
+  | compare(rules: cli.File, case: cli.File, TwoDays)  // show which amendments changed the result
 
 data OneDay {
   on: Date,      // the day, as YYYY-MM-DD
   value: Text?,  // the value to work out, if not the rules' end result
 }
 
+data TwoDays {
+  from: Date,    // the earlier day, as YYYY-MM-DD
+  to: Date,      // the later day
+  value: Text?,  // the value to work out, if not the rules' end result
+} where from <= to, "--from is after --to"
+
 Command is cli.Cli
+
+TwoDays is cli.Cli {
+  from as "--from DATE", to as "--to DATE", value as "--value NAME"
+}
+
 OneDay is cli.Cli { on as "--on DATE", value as "--value NAME" }
 
 // An input that can't be used.
 data Refusal { message: Text }
 
 data Output { text: Text, has_answer: Bool }
-
-// What's being asked, apart from when.
-data Question { book: Rulebook, case: Facts, target: Size }
 
 fn read_file<T: Owned>(file: cli.File, parse: fn(Str) -> T fails Mistake) -> T {
   source = io.read_text(file.path()) catch e {
@@ -61,19 +71,34 @@ fn read_question(rules: cli.File, case: cli.File, name: Text?) -> Question {
   Question { book, case: given, target }
 }
 
+fn has_answer(settled: [Settlement]) -> Bool { evaluate.final_outcome(settled) is :known(_) }
+
+fn eval(asked: Question, day: Date) -> Output {
+  settled = asked.on_day(day)
+  Output { text: report.citations(asked.book, settled, day), has_answer: has_answer(settled) }
+}
+
+fn explain(asked: Question, day: Date) -> Output {
+  settled = asked.on_day(day)
+  text = report.explanation(asked.book, asked.case, settled, day)
+  Output { text, has_answer: has_answer(settled) }
+}
+
+fn compare(asked: Question, start: Date, end: Date) -> Output {
+  earlier = asked.on_day(start)
+  later = asked.on_day(end)
+  text = report.summary(asked.book, earlier, start)
+    + report.summary(asked.book, later, end)
+    + report.timeline(asked.book, asked.target, history.changes(asked, start, end))
+  Output { text, has_answer: has_answer(earlier) and has_answer(later) }
+}
+
 fn run(command: Command) -> Output {
   match command {
-    :eval(rules, case, options) | :explain(rules, case, options) => {
-      asked = read_question(rules, case, options.value)
-      settled = evaluate.on_day(asked.book, asked.case, asked.target, options.on)
-      text = if command is :explain(_, _, _) {
-        report.explanation(asked.book, asked.case, settled, options.on)
-      } else {
-        report.citations(asked.book, settled, options.on)
-      }
-
-      Output { text, has_answer: evaluate.final_outcome(settled) is :known(_) }
-    }
+    :eval(rules, case, day) => eval(read_question(rules, case, day.value), day.on)
+    :explain(rules, case, day) => explain(read_question(rules, case, day.value), day.on)
+    :compare(rules, case, days) =>
+      compare(read_question(rules, case, days.value), days.from, days.to)
   }
 }
 

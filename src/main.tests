@@ -91,3 +91,54 @@ test "explain gives eval's result, and the paragraphs that eval leaves out" with
     }
   })
 }
+
+test "compare tells an amendment from a birthday" with scenarios {
+  with_tool(() => {
+    expect run_command("compare permits ana --from 2025-06-01 --to 2027-01-01") == CommandResult {
+      stdout: """
+        fee on 2025-06-01: 60.00
+          citing reg 2, reg 5(1), reg 4(1), reg 1, reg 3(1)
+        fee on 2027-01-01: 135.00
+          citing reg 2, reg 5(1), reg 3(2), reg 1, reg 3(1)
+
+        On 2026-04-01: 60.00 -> 67.00
+          reg 3(1) was replaced (Amendment Regulations 2026, reg 2)
+            was: "The standard charge is £120."
+              then standard_charge = 120
+            now: "The standard charge is £135."
+              then standard_charge = 135
+
+        On 2026-08-15: 67.00 -> 135.00
+          through the passing of time, and no amendment
+
+        """,
+    }
+  })
+}
+
+test "compare shows a repeal, and an amendment that brings in a conflict" with scenarios {
+  with_tool(() => {
+    ran = run_command("compare permits ben --from 2026-03-31 --to 2026-10-01")
+    expect ran.exit_code == 1
+    expect ran.stdout.lines().filter(line => not line.starts_with("    "))[5..] == [
+      "On 2026-04-01: 67.50 -> 67.00",
+      "  reg 5(2) ceased to have effect (Amendment Regulations 2026, reg 4)",
+      "  reg 3(1) was replaced (Amendment Regulations 2026, reg 2)",
+      "",
+      "On 2026-10-01: 67.00 -> no answer, because provisions conflict over permit_charge",
+      "  reg 4A came into force (Amendment Regulations 2026, reg 3)",
+    ]
+  })
+}
+
+test "compare takes any two days in order" with scenarios {
+  with_tool(() => {
+    expect run_command("compare permits ana --from 2026-04-01 --to 2026-04-01").stdout
+      .ends_with("\nNo amendment changed the result.\n")
+    expect run_command("compare permits ana --from 2025-01-01 --to 2030-01-01 --value age").stdout
+      .contains("\nBetween 2025-01-01 and 2030-01-01: 23 -> 28\n")
+    expect run_command("compare permits ana --from 0000-01-01 --to 9999-12-31").exit_code == 1
+    backward = run_command("compare permits ana --from 2026-04-02 --to 2026-04-01")
+    expect backward.exit_code == 2 and backward.stderr.contains("--from is after --to")
+  })
+}

@@ -3,6 +3,7 @@ import time { Date }
 import ./draft { Boundary, Provision }
 import ./evaluate { Settlement }
 import ./facts { Facts }
+import ./history { Amendment, Change }
 import ./rulebook { Definition, Rulebook }
 import ./value { Kind, Outcome }
 
@@ -60,6 +61,70 @@ pub fn explanation(book: Rulebook, case: Facts, settlements: [Settlement], day: 
   }
 
   text
+}
+
+// The result on a day, with only the labels of the provisions that it rests on.
+pub fn summary(book: Rulebook, settlements: [Settlement], day: Date) -> Text {
+  labels = relied_on(book, settlements).flat_map(settled => {
+    settled.ruling.standing.map(
+      at => copy book.definitions[settled.definition].paragraphs[at].label
+    )
+  })
+
+  text = headline(book, settlements, day)
+  if labels.is_empty() { text } else { "{text}  citing {labels.join(", ")}\n" }
+}
+
+// Each change to the target, and its cause.
+pub fn timeline(book: Rulebook, target: Size, changes: [Change]) -> Text {
+  if changes.is_empty() { return "\nNo amendment changed the result.\n" }
+
+  kind = book.definitions[target].kind
+  var text = ""
+  for change in changes {
+    is_one_day = time.days_between(change.since, change.day) == 1
+    when = if is_one_day { "On {change.day}" } else { "Between {change.since} and {change.day}" }
+    text.add(
+      "\n{when}: {outcome_text(change.before, kind)} -> {outcome_text(change.after, kind)}\n"
+    )
+    if change.amendments.is_empty() {
+      text.add("  through the passing of time, and no amendment\n")
+    }
+
+    for amendment in change.amendments { text.add(amendment_text(book, amendment)) }
+  }
+
+  text
+}
+
+fn amendment_text(book: Rulebook, amendment: Amendment) -> Text {
+  paragraph = book.definitions[amendment.place.definition].paragraphs[amendment.place.paragraph]
+  var instruments = List<Text>(), details = ""
+  if amendment.before is some(at) {
+    ended = paragraph.versions[at].provision
+    if ended.last?.instrument is some(instrument) { instruments.push(instrument) }
+    details.add(version_text("was", ended))
+  }
+
+  if amendment.after is some(at) {
+    begun = paragraph.versions[at].provision
+    if begun.first.instrument is some(instrument) { instruments.push_unique(instrument) }
+    details.add(version_text("now", begun))
+  }
+
+  event = match (amendment.before, amendment.after) {
+    (none, _) => "came into force"
+    (_, none) => "ceased to have effect"
+    else => "was replaced"
+  }
+
+  credit: Text = if instruments.is_empty() { "" } else { " ({instruments.join("; ")})" }
+  "  {paragraph.label} {event}{credit}\n{details}"
+}
+
+fn version_text(tense: Str, provision: Provision) -> Text {
+  wording: Text = if provision.wording is some(words) { " \"{words}\"" } else { "" }
+  "    {tense}:{wording}\n" + logic(provision).lines().map(line => "  {line}\n").join("")
 }
 
 fn outcome_text(outcome: Outcome, kind: Kind) -> Text {
