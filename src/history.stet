@@ -21,6 +21,10 @@ pub data Change {
   amendments: List<Amendment> = [],
 }
 
+// Amendments that made no difference on their own day, but do by the last. `without` is what the
+// result would be then, with only the amendments that the changes name.
+pub data Delayed { without: Outcome, amendments: List<Amendment> }
+
 pub fn Question.on_day(self, day: Date) -> List<Settlement> {
   evaluate.on_day(@book, @case, @target, day)
 }
@@ -62,6 +66,20 @@ pub fn changes(asked: Question, start: Date, end: Date) -> List<Change> {
   found
 }
 
+// Finds what `changes` can't see, such as a new age limit that the applicant reaches later, or a
+// rise in the fee during a waiver.
+pub fn delayed(asked: Question, start: Date, end: Date, found: [Change]) -> Delayed? {
+  named = found.flat_map(change => copy change.amendments)
+  edition = amended(evaluate.edition_on(asked.book, start), named)
+  without = asked.outcome(edition, end)
+  settled = asked.on_day(end)
+  actual = evaluate.final_outcome(settled)
+  if without == actual { return none }
+
+  amendments = blame(asked, edition, suspects(asked.book, edition, settled), end, actual)
+  Delayed { without, amendments }
+}
+
 fn day_before(day: Date) -> Date { day.plus_days(-1) else panic("the day is after the start") }
 
 // Each day after `start` on which the edition differs from the day before's, and `end`.
@@ -97,8 +115,9 @@ fn pinpoint(asked: Question, edition: Edition, change: Change) -> Change {
   Change { ..change, since, day }
 }
 
-// The day's amendments to paragraphs that the target depends on. `blame` clears the earlier ones
-// first, so those that now stand come last, and labels break ties whatever the file's order.
+// The amendments since `earlier` to paragraphs that the target depends on. `blame` clears the
+// earlier ones first, so those that now stand come last, and labels break ties whatever the file's
+// order.
 fn suspects(book: Rulebook, earlier: Edition, settlements: [Settlement]) -> List<Amendment> {
   var ranked = List<(Bool, Text, Amendment)>()
   for settled in settlements {

@@ -1,5 +1,6 @@
 // These tests run the real main on a simulated machine.
 import server/scenarios { CommandResult, run_command, write_file }
+import ./helpers
 
 const permits: [u8] = embed "../examples/permits.rules"
 const ana: [u8] = embed "../examples/ana.case"
@@ -102,14 +103,14 @@ test "compare tells an amendment from a birthday" with scenarios {
           citing reg 2, reg 5(1), reg 3(2), reg 1, reg 3(1)
 
         On 2026-04-01: 60.00 -> 67.00
-          reg 3(1) was replaced (Amendment Regulations 2026, reg 2)
+          reg 3(1) was replaced on 2026-04-01 (Amendment Regulations 2026, reg 2)
             was: "The standard charge is £120."
               then standard_charge = 120
             now: "The standard charge is £135."
               then standard_charge = 135
 
         On 2026-08-15: 67.00 -> 135.00
-          through the passing of time, and no amendment
+          through the passing of time
 
         """,
     }
@@ -122,11 +123,11 @@ test "compare shows a repeal, and an amendment that brings in a conflict" with s
     expect ran.exit_code == 1
     expect ran.stdout.lines().filter(line => not line.starts_with("    "))[5..] == [
       "On 2026-04-01: 67.50 -> 67.00",
-      "  reg 5(2) ceased to have effect (Amendment Regulations 2026, reg 4)",
-      "  reg 3(1) was replaced (Amendment Regulations 2026, reg 2)",
+      "  reg 5(2) ceased to have effect after 2026-03-31 (Amendment Regulations 2026, reg 4)",
+      "  reg 3(1) was replaced on 2026-04-01 (Amendment Regulations 2026, reg 2)",
       "",
       "On 2026-10-01: 67.00 -> no answer, because provisions conflict over permit_charge",
-      "  reg 4A came into force (Amendment Regulations 2026, reg 3)",
+      "  reg 4A came into force on 2026-10-01 (Amendment Regulations 2026, reg 3)",
     ]
   })
 }
@@ -140,5 +141,33 @@ test "compare takes any two days in order" with scenarios {
     expect run_command("compare permits ana --from 0000-01-01 --to 9999-12-31").exit_code == 1
     backward = run_command("compare permits ana --from 2026-04-02 --to 2026-04-01")
     expect backward.exit_code == 2 and backward.stderr.contains("--from is after --to")
+  })
+}
+
+test "compare names an amendment that kept the fee from rising" with scenarios {
+  with_tool(() => {
+    write_file("extended", helpers.source([
+      "value fee: money",
+      "provision 1; from 2020-01-01; then fee = 100",
+      "provision 2; from 2026-04-01; overrides 1; then fee = 50",
+      "provision 3; from 2020-01-01; overrides 1; when today < 2026-06-01; then fee = 50",
+    ]))
+    expect run_command("compare extended empty --from 2026-01-01 --to 2026-12-31")
+      == CommandResult {
+        stdout: """
+          fee on 2026-01-01: 50.00
+            citing 3
+          fee on 2026-12-31: 50.00
+            citing 2
+
+          These amendments made no difference at first, but do by the later date.
+          Without them: 100.00
+            2 came into force on 2026-04-01
+              now:
+                overrides 1
+                then fee = 50
+
+          """,
+      }
   })
 }

@@ -3,7 +3,7 @@ import time { Date }
 import ./draft { Boundary, Provision }
 import ./evaluate { Settlement }
 import ./facts { Facts }
-import ./history { Amendment, Change }
+import ./history { Amendment, Change, Delayed }
 import ./rulebook { Definition, Rulebook }
 import ./value { Kind, Outcome }
 
@@ -76,8 +76,8 @@ pub fn summary(book: Rulebook, settlements: [Settlement], day: Date) -> Text {
 }
 
 // Each change to the target, and its cause.
-pub fn timeline(book: Rulebook, target: Size, changes: [Change]) -> Text {
-  if changes.is_empty() { return "\nNo amendment changed the result.\n" }
+pub fn timeline(book: Rulebook, target: Size, changes: [Change], delayed: Delayed?) -> Text {
+  if changes.is_empty() and delayed is none { return "\nNo amendment changed the result.\n" }
 
   kind = book.definitions[target].kind
   var text = ""
@@ -87,11 +87,15 @@ pub fn timeline(book: Rulebook, target: Size, changes: [Change]) -> Text {
     text.add(
       "\n{when}: {outcome_text(change.before, kind)} -> {outcome_text(change.after, kind)}\n"
     )
-    if change.amendments.is_empty() {
-      text.add("  through the passing of time, and no amendment\n")
-    }
+    if change.amendments.is_empty() { text.add("  through the passing of time\n") }
 
     for amendment in change.amendments { text.add(amendment_text(book, amendment)) }
+  }
+
+  if delayed is some(late) {
+    text.add("\nThese amendments made no difference at first, but do by the later date.\n")
+    text.add("Without them: {outcome_text(late.without, kind)}\n")
+    for amendment in late.amendments { text.add(amendment_text(book, amendment)) }
   }
 
   text
@@ -99,23 +103,21 @@ pub fn timeline(book: Rulebook, target: Size, changes: [Change]) -> Text {
 
 fn amendment_text(book: Rulebook, amendment: Amendment) -> Text {
   paragraph = book.definitions[amendment.place.definition].paragraphs[amendment.place.paragraph]
-  var instruments = List<Text>(), details = ""
+  var instruments = List<Text>(), event = "", details = ""
   if amendment.before is some(at) {
     ended = paragraph.versions[at].provision
-    if ended.last?.instrument is some(instrument) { instruments.push(instrument) }
+    last = ended.last else panic("a version that has gone has a last day")
+    event = "ceased to have effect after {last.day}"
+    if last.instrument is some(instrument) { instruments.push(instrument) }
     details.add(version_text("was", ended))
   }
 
   if amendment.after is some(at) {
     begun = paragraph.versions[at].provision
+    verb = if amendment.before is none { "came into force" } else { "was replaced" }
+    event = "{verb} on {begun.first.day}"
     if begun.first.instrument is some(instrument) { instruments.push_unique(instrument) }
     details.add(version_text("now", begun))
-  }
-
-  event = match (amendment.before, amendment.after) {
-    (none, _) => "came into force"
-    (_, none) => "ceased to have effect"
-    else => "was replaced"
   }
 
   credit: Text = if instruments.is_empty() { "" } else { " ({instruments.join("; ")})" }
