@@ -1,0 +1,58 @@
+#!/bin/sh
+# Runs the built program on regulations that are far larger and deeper than real ones.
+set -eu
+: > case
+
+# Runs the program, and checks that it prints the given line.
+expect_line() {
+  line=$1
+  shift
+  start=$(date +%s)
+  "$PROGRAM" "$@" > out
+  grep -qxF -- "$line" out || { echo "$*: didn't print '$line'"; exit 1; }
+  echo "$1 $2 took $(( $(date +%s) - start )) s"
+}
+
+# 50,000 exceptions to exceptions, innermost first. All are made on one day, but for the first.
+awk 'BEGIN {
+  print "value fee: money"
+  for (n = 50000; n > 0; n--)
+    printf "provision %d\n from 2026-01-01\n overrides %d\n then fee = %d\n", n, n - 1, n
+  print "provision 0\n from 2020-01-01\n then fee = 0"
+}' > exceptions
+expect_line '  50000 prevails' eval exceptions case --on 2026-01-01
+expect_line '  50000 prevails' explain exceptions case --on 2026-01-01
+
+# 50,000 values that each use the one before, and a formula of 50,000 terms.
+awk 'BEGIN {
+  printf "value v0: number\nprovision 0\n from 2020-01-01\n then v0 = 0"
+  for (n = 0; n < 50000; n++) printf " + 1"
+  for (n = 1; n <= 50000; n++)
+    printf "\nvalue v%d: number\nprovision %d\n from 2020-01-01\n then v%d = v%d + 1", n, n, n, n - 1
+}' > values
+expect_line 'v50000 on 2026-01-01: 100000' eval values case --on 2026-01-01
+
+# 1,000 amendments, in as many years.
+awk 'BEGIN {
+  print "value fee: money\nprovision 0\n from 2000-01-01\n then fee = 0"
+  for (n = 1; n <= 1000; n++)
+    printf "provision %d\n from %d-01-01\n overrides %d\n then fee = %d\n", n, 2000 + n, n - 1, n
+}' > years
+expect_line 'On 3000-01-01: 999.00 -> 1000.00' compare years case --from 2000-01-01 --to 9999-12-31
+
+# 20,000 amendments on one day, of which one matters.
+awk 'BEGIN {
+  print "value fee: money\nprovision 0\n from 2020-01-01\n then fee = 0"
+  for (n = 1; n <= 20000; n++)
+    printf "provision %d\n from 2026-01-01\n overrides 0\n when %d is 777\n then fee = %d\n", n, n, n
+}' > reform
+expect_line '  777 came into force on 2026-01-01' compare reform case --from 2025-01-01 --to 2027-01-01
+[ "$(grep -c 'came into force' out)" = 1 ]
+
+# 1,000 amendments on one day, which all matter.
+awk 'BEGIN {
+  print "value fee: money\nprovision 0\n from 2020-01-01\n then fee = 0"
+  for (n = 1; n <= 1000; n++)
+    printf "provision %d\n from 2026-01-01\n overrides %d\n then fee = %d\n", n, n - 1, n
+}' > chain
+expect_line 'On 2026-01-01: 0.00 -> 1000.00' compare chain case --from 2025-01-01 --to 2027-01-01
