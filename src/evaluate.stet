@@ -79,11 +79,12 @@ pub fn under(
   settlements
 }
 
-// Whether the settlement heeds the chosen versions and no others: a paragraph with none overrides
-// nothing and never stands, and one that applies defeats all that its version names.
+// Whether the settlement is the ruling on the chosen versions and no others: a paragraph with none
+// overrides nothing and never stands, and one that applies defeats all that its version names.
 pub spec fn follows_versions(definition: Definition, settled: Settlement) -> Bool {
   settled.versions.size == definition.paragraphs.size
     and settled.candidates.size == definition.paragraphs.size
+    and settled.ruling == ruling.decide(definition.name, settled.candidates)
     and every at in 0..definition.paragraphs.size {
       if settled.versions[at] is some(chosen) {
         chosen < definition.paragraphs[at].versions.size
