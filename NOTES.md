@@ -19,3 +19,27 @@
 4. Every answer cites the provisions that prevailed, and each of those gives that very answer.
 5. The calculator never guesses: it doesn't assume a missing fact, or round unless a provision says to.
 6. A comparison blames only amendments that changed my result, and those explain the whole change.
+
+## Other rules that a user would notice
+- A provision whose condition needs a missing fact, or a value with no answer, blocks the answer
+  unless it's outranked. That's so even if it would give the same amount.
+- Either side can settle an `and` or an `or`, so `no and x` is no even if x is missing.
+- A missing fact or a failed formula is reported ahead of a conflict. If there are several, the
+  headline gives the first in the file.
+- A conflict over one value only blocks the answers that need that value.
+- `round` takes a half away from zero. `round_up` and `round_down` go toward plus and minus infinity.
+- A number with no exact decimal is printed as a fraction, such as 100/3.
+- Someone born on 29 February turns a year older on 1 March, in years without that day.
+- A file is refused, at its first mistake, if two versions of a label share a day or define different
+  values, if overrides form a circle on any one day, or if a value depends on itself, even through
+  provisions that are never in force together.
+- Names are ASCII letters, digits and underscores. Names, labels and choices are case-sensitive.
+- Quoted text can't hold a straight double quotation mark, and no line can hold a control character.
+- Brackets can be nested about 200 deep.
+- `compare` lists changes to the result, and not those that only change its citations.
+- `compare` blames a set of amendments that's enough, with none to spare. If either of two would do,
+  it names one, and prefers one that's left standing.
+- `compare` lists an amendment apart if it made no difference on its own day but does by the later
+  date, such as a new age limit that the applicant has since reached.
+- If a birthday and an amendment fall on one day, `compare` shows the birthday first, under the old
+  rules. It doesn't show a change that time alone makes and undoes between two amendments.
