@@ -42,7 +42,6 @@ pub fn outranked(entries: [Entry]) -> List<Bool> {
 
   var flags = List.filled(entries.size, false), pending = List<Size>()
   for at, entry in entries {
-    invariant every upper in pending { defeats(entries, flags, upper) }
     invariant every upper in 0..at {
       if entries[upper].status is :applies { pending.has(upper) }
     }
@@ -51,22 +50,17 @@ pub fn outranked(entries: [Entry]) -> List<Bool> {
   }
 
   while not pending.is_empty() {
-    invariant flags.size == entries.size
     invariant every at in 0..entries.size {
       if flags[at] { is_outranked(entries, at) }
     }
 
     invariant every at in pending { defeats(entries, flags, at) }
+
+    // This is why nothing is missed: once nothing is pending, every entry is done.
     invariant every at in 0..entries.size { pending.has(at) or is_done(entries, flags, at) }
 
     upper = pending.remove(pending.size - 1)
     for done, lower in entries[upper].overrides {
-      invariant flags.size == entries.size and defeats(entries, flags, upper)
-      invariant every at in 0..entries.size {
-        if flags[at] { is_outranked(entries, at) }
-      }
-
-      invariant every at in pending { defeats(entries, flags, at) }
       invariant every at in 0..entries.size {
         at == upper or pending.has(at) or is_done(entries, flags, at)
       }
@@ -116,11 +110,6 @@ pub proof fn rank_passes_down(entries: [Entry], upper: Int, lower: Int) {
   claim is_outranked(entries, lower)
 
   if entries[upper].status is :applies { one_more_link(entries, upper, lower, Links { count: 0 }) }
-  prove every links: Links {
-    if links.count >= 1 and has_chain(entries, upper, links.count) { is_outranked(entries, lower) }
-  } by {
-    one_more_link(entries, upper, lower, links)
-  }
 }
 
 proof fn one_more_link(entries: [Entry], upper: Int, lower: Int, links: Links) {
@@ -142,6 +131,5 @@ proof fn chains_are_flagged(entries: [Entry], flags: [Bool], lower: Int, links: 
     if names(entries, upper, lower) and has_chain(entries, upper, links - 1) { flags[lower] }
   } by {
     if links > 1 { chains_are_flagged(entries, flags, upper, links - 1) }
-    prove is_done(entries, flags, upper)
   }
 }
