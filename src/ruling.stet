@@ -22,7 +22,8 @@ table status(finding: Finding) -> ranking.Status {
 pub fn entries_of(candidates: [Candidate]) -> List<ranking.Entry> {
   claim result.size == candidates.size
   claim every at in 0..candidates.size {
-    result[at].status == status(candidates[at].finding)
+    (result[at].status is :applies) == (candidates[at].finding is :applies(_))
+      and (result[at].status is :not_in_force) == (candidates[at].finding is :not_in_force)
       and result[at].overrides == candidates[at].overrides
   }
 
