@@ -1,5 +1,5 @@
 import random
-import ./helpers { day, describe, source }
+import ./helpers { day, describe, january, question_about, source }
 import ./model
 
 // The fee on 1 January 2026, for a case that only gives `child = yes`.
@@ -58,17 +58,16 @@ test "outside its dates, a provision can't even block an answer" {
 }
 
 test "the answer and its citations match the model's, in any order of the file" (seed: u64) {
-  var rng = random.new(seed), rules = model.random_rules(edit rng)
-  for _ in 0..2 {
-    rng.shuffle(edit rules)
-    book = rulebook.parse(model.rules_text(rules))
-    case = facts.parse(model.case_text, book.facts)
+  var rng = random.new(seed), world = model.random_world(edit rng)
+  for name in [model.Name.fee, :fee, :rate, :base] {
+    rng.shuffle(edit world.file)
+    asked = question_about(world, name)
+    paragraphs = asked.book.definitions[asked.target].paragraphs
     for number in 1..=model.last_day {
-      law = model.in_force(rules, number)
-      settled = on_day(book, case, 0, day(model.date_text(number)))
-      cited = settled[0].ruling.standing.map(at => copy book.definitions[0].paragraphs[at].label)
-      expect describe(final_outcome(settled)) == model.answer(law)
-      expect cited.sorted() == model.standing(law).map(rule => "{rule.label}").sorted()
+      settled = on_day(asked.book, asked.case, asked.target, january(number))
+      cited = settled[settled.size - 1].ruling.standing.map(at => copy paragraphs[at].label)
+      expect describe(final_outcome(settled)) == world.on(number).described(name)
+      expect cited == world.on(number).standing(name).map(rule => copy rule.label)
     }
   }
 }

@@ -1,4 +1,8 @@
 import time { Date }
+import ./facts
+import ./history { Question }
+import ./model
+import ./rulebook
 import ./value { Kind, Outcome }
 
 pub fn day(text: Str) -> Date { Date.parse(text) else panic("not a date") }
@@ -11,4 +15,15 @@ pub fn describe(outcome: Outcome, kind: Kind = :number) -> Text {
     :known(given) => given.written(kind)
     :unknown(problem) => problem.description()
   }
+}
+
+// The date of one of the model's days.
+pub fn january(number: Int) -> Date { day(model.date_text(number)) }
+
+// Has the program read the model's rules and case.
+pub fn question_about(world: model.World, name: model.Name = :fee) -> Question {
+  book = rulebook.parse(world.rules_text())
+  case = facts.parse(world.case_text(), book.facts)
+  target = book.position_of(name.name) else panic("the model declares each of its values")
+  Question { book, case, target }
 }

@@ -1,6 +1,6 @@
 import random
-import ./helpers { day, describe, source }
-import ./model
+import ./helpers { day, describe, january, question_about, source }
+import ./model { World }
 
 fn question(rules: Str, case: Str) -> Question {
   book = rulebook.parse(rules)
@@ -86,63 +86,91 @@ test "an amendment that only tells later is still named" {
   ]) == "50 without C"
 }
 
-// The model's answer if, of the day's amendments, only those to these labels had been made.
-fn answer_with(rules: [model.Rule], number: Int, labels: [Text]) -> Text {
-  model.answer(with_versions(model.in_force(rules, number - 1), rules, number, labels))
-}
-
-// The law, with these labels brought up to the given day.
-fn with_versions(
-  law: [model.Rule],
-  rules: [model.Rule],
-  number: Int,
-  labels: [Text],
-) -> List<model.Rule> {
-  model.in_force(rules, number).filter(rule => labels.has("{rule.label}"))
-    + law.filter(rule => not labels.has("{rule.label}"))
+// Expects that bringing these labels up to date gives today's result, and that each is needed.
+fn expect_to_blame(unamended: World, labels: [Text]) {
+  today = unamended.today
+  actual = unamended.on(today).described()
+  expect unamended.amended(labels, today).described() == actual
+  for label in labels {
+    expect unamended.amended(labels.filter(other => other != label), today).described() != actual
+  }
 }
 
 test "every change is found, and what's blamed is enough, with none to spare" (seed: u64) {
   var rng = random.new(seed)
-  rules = model.random_rules(edit rng)
+  world = model.random_world(edit rng)
   start = 1 + rng.below(3)
-  end = model.last_day - rng.below(4)
-  asked = question(model.rules_text(rules), model.case_text)
-  var found = changes(asked, day(model.date_text(start)), day(model.date_text(end)))
+  end = model.last_day - rng.below(6)
+  asked = question_about(world)
+  var found = changes(asked, january(start), january(end))
+  found.retain(change => not change.amendments.is_empty())
   for number in start + 1..=end {
-    before = model.answer(model.in_force(rules, number - 1))
-    after = model.answer(model.in_force(rules, number))
+    unamended = World { ..world.on(number - 1), today: number }
+    before = unamended.described()
+    after = world.on(number).described()
     if before == after { continue }
 
     change = found.remove(0)
-    expect change.day.day == number
-      and describe(change.before) == before
-      and describe(change.after) == after
-    labels = blamed(asked, change.amendments)
-    expect answer_with(rules, number, labels) == after
-    for label in labels {
-      expect answer_with(rules, number, labels.filter(other => other != label)) != after
-    }
+    expect change.since == january(number - 1) and change.day == january(number)
+    expect describe(change.before) == before and describe(change.after) == after
+    expect_to_blame(unamended, blamed(asked, change.amendments))
   }
 
   expect found.is_empty()
 }
 
+test "time is blamed for just what it did, and the changes join up" (seed: u64) {
+  var rng = random.new(seed)
+  world = model.random_world(edit rng)
+  start = 1 + rng.below(3)
+  end = model.last_day - rng.below(3)
+  var reached = start, is_amended = true, outcome = world.on(start).described()
+  for change in changes(question_about(world), january(start), january(end)) {
+    // Two changes only share a day if time moves on, and then that day's amendments are made.
+    is_same_day = not is_amended and not change.amendments.is_empty() and change.day.day == reached
+    expect (is_same_day or reached <= change.since.day) and change.since.day < change.day.day <= end
+    expect describe(change.before) == outcome and describe(change.after) != outcome
+    if change.amendments.is_empty() {
+      earlier = world.on(change.since.day)
+      for number in change.since.day..change.day.day {
+        expect World { ..earlier, today: number }.described() == world.on(number).described()
+      }
+
+      expect earlier.described() == outcome
+      expect World { ..earlier, today: change.day.day }.described() == describe(change.after)
+
+      // It's only left as a span of days if the result was something else again on one of them.
+      between = List.filled_by(
+        change.day.day - change.since.day - 1,
+        at => world.on(change.since.day + 1 + at).described(),
+      )
+      expect between.is_empty()
+        or between.any(other => other != outcome and other != describe(change.after))
+    }
+
+    reached = change.day.day
+    is_amended = not change.amendments.is_empty()
+    outcome = describe(change.after)
+  }
+
+  expect outcome == world.on(end).described()
+}
+
 test "all the amendments that are named turn the first day's result into the last's" (seed: u64) {
   var rng = random.new(seed)
-  rules = model.random_rules(edit rng)
-  asked = question(model.rules_text(rules), model.case_text)
-  (start, end) = (day(model.date_text(2)), day(model.date_text(model.last_day)))
+  world = model.random_world(edit rng)
+  asked = question_about(world)
+  (start, end) = (january(2), january(model.last_day))
   found = changes(asked, start, end)
-  var law = model.in_force(rules, 2)
+  var named = World { ..world.on(2), today: model.last_day }
   for change in found {
-    law = with_versions(law, rules, change.day.day, blamed(asked, change.amendments))
+    named = named.amended(blamed(asked, change.amendments), change.day.day)
   }
 
   if delayed(asked, start, end, found) is some(late) {
-    expect model.answer(law) == describe(late.without) and not late.amendments.is_empty()
-    law = with_versions(law, rules, model.last_day, blamed(asked, late.amendments))
+    expect named.described() == describe(late.without) and not late.amendments.is_empty()
+    expect_to_blame(named, blamed(asked, late.amendments))
+  } else {
+    expect named.described() == world.on(model.last_day).described()
   }
-
-  expect model.answer(law) == model.answer(model.in_force(rules, model.last_day))
 }

@@ -2,88 +2,318 @@
 // program's code. Days are days of January 2026.
 import random
 
-pub const last_day = 6
+pub const last_day = 8
 
-pub table Condition | text: Str {
-  met               | "holds"
-  not_met           | "not holds"
-  unknown           | "missing"
-}
+// Each is a whole number, and only uses those after it.
+pub type Name = fee | rate | base
+
+pub type Test = holds | not_holds | member | before(Int) | since(Int) | above(Name, Int)
+pub type Condition = always | only(Test) | both(Test, Test) | either(Test, Test)
+pub type Amount = fixed(Int) | boats | days | less(Name, Int) | sum(Name, Name)
 
 // A rule only names lower labels, so there are no circles.
 pub data Rule {
-  label: Int,
+  label: Text,
   first: Int,
   last: Int,
-  names: List<Int>,
+  names: List<Text>,
   condition: Condition,
-  fee: Int,
+  defines: Name,
+  amount: Amount,
 }
 
-pub const case_text: Str = "holds = yes"
+// The fact `holds` is always given, as yes.
+pub data Case { member: Bool?, boats: Int? }
+
+// `law` is those of the file's rules that count, whatever their dates.
+pub data World { file: List<Rule>, case: Case, law: List<Rule> = [], today: Int = 1 }
+
+pub type Answer = amount(Int) | lacking(why: Text)
+pub type Verdict = met | not_met | unsure(why: Text)
 
 pub fn date_text(day: Int) -> Text { "2026-01-{day.zero_pad(2)}" }
 
+// A third of the worlds are plain: one value, fixed amounts and no `today`. Their rules agree more
+// often, so more turns on rank.
+pub fn random_world(edit rng: random.Rng) -> World {
+  is_plain = rng.below(3) == 0
+  var file = random_rules(edit rng, :fee, 6, is_plain)
+  if not is_plain {
+    for name in [Name.rate, Name.base] { file += random_rules(edit rng, name, 3, false) }
+  }
+
+  rng.shuffle(edit file)
+  member = if rng.below(2) == 0 { none } else { some(rng.below(2) == 0) }
+  boats = if rng.below(2) == 0 { none } else { some(rng.below(3)) }
+  World { file, case: Case { member, boats } }
+}
+
 // Each label has one version or more, which may have gaps between them.
-pub fn random_rules(edit rng: random.Rng) -> List<Rule> {
-  conditions = [Condition.met, :met, :met, :met, :met, :not_met, :not_met, :unknown]
+fn random_rules(
+  edit rng: random.Rng,
+  defines: Name,
+  max_labels: Int,
+  is_plain: Bool,
+) -> List<Rule> {
+  usable = Name.all.filter(name => Int(name) > Int(defines))
   var rules = List<Rule>()
-  for label in 0..1 + rng.below(6) {
+  for number in 0..1 + rng.below(max_labels) {
     var first = 1 + rng.below(2)
     while first <= last_day {
-      last = first + rng.below(5)
-      var names = List<Int>()
-      for lower in 0..label {
-        if rng.below(2) == 0 { names.push(lower) }
+      last = first + rng.below(if is_plain { 5 } else { 8 })
+      var names = List<Text>()
+      for lower in 0..number {
+        if rng.below(if is_plain { 2 } else { 5 }) > 0 { names.push("{defines.name}{lower}") }
       }
 
-      condition = conditions[rng.below(conditions.size)]
-      rules.push(Rule { label, first, last, names, condition, fee: rng.below(3) })
-      first = last + 1 + rng.below(2)
+      rules.push(Rule {
+        label: "{defines.name}{number}",
+        first,
+        last,
+        names,
+        condition: if number == 0 and not is_plain {
+          :always
+        } else {
+          random_condition(edit rng, usable, is_plain)
+        },
+        defines,
+        amount: random_amount(edit rng, usable, is_plain),
+      })
+
+      first = last + if rng.below(if is_plain { 2 } else { 5 }) == 0 { 2 } else { 1 }
     }
   }
 
-  rng.shuffle(edit rules)
   rules
 }
 
-pub fn rules_text(rules: [Rule]) -> Text {
-  var text = "value fee: number\nfact holds: yes or no\nfact missing: yes or no\n"
-  for rule in rules {
-    text.add(
-      "provision {rule.label}\n from {date_text(rule.first)}\n through {date_text(rule.last)}\n"
-    )
-    if not rule.names.is_empty() {
-      text.add(" overrides {rule.names.map(name => "{name}").join(", ")}\n")
-    }
+fn random_condition(edit rng: random.Rng, usable: [Name], is_plain: Bool) -> Condition {
+  one = random_test(edit rng, usable, is_plain)
+  other = random_test(edit rng, usable, is_plain)
+  match rng.below(5) {
+    0 => :always
+    1 => :both(one, other)
+    2 => :either(one, other)
+    else => :only(one)
+  }
+}
 
-    text.add(" when {rule.condition.text}\n then fee = {rule.fee}\n")
+fn random_test(edit rng: random.Rng, usable: [Name], is_plain: Bool) -> Test {
+  match rng.below(if is_plain { 4 } else { 10 }) {
+    0 | 1 => :holds
+    2 => :not_holds
+    3 => :member
+    4 | 5 if not usable.is_empty() => :above(usable[rng.below(usable.size)], rng.below(2))
+    6 | 7 => :before(2 + rng.below(last_day - 1))
+    else => :since(2 + rng.below(last_day - 1))
+  }
+}
+
+fn random_amount(edit rng: random.Rng, usable: [Name], is_plain: Bool) -> Amount {
+  match rng.below(if is_plain { 1 } else { 12 }) {
+    1 => :boats
+    2 => :days
+    3..=6 if not usable.is_empty() => :less(usable[rng.below(usable.size)], rng.below(2))
+    7..=8 if not usable.is_empty() => :sum(usable[0], usable[usable.size - 1])
+    else => :fixed(rng.below(3))
+  }
+}
+
+fn Test.written(self) -> Text {
+  match self {
+    :holds => "holds"
+    :not_holds => "not holds"
+    :member => "member"
+    :before(day) => "today < {date_text(day)}"
+    :since(day) => "today >= {date_text(day)}"
+    :above(used, limit) => "{used.name} > {limit}"
+  }
+}
+
+fn Amount.written(self) -> Text {
+  match self {
+    :fixed(amount) => "{amount}"
+    :boats => "boats"
+    :days => "days_between({date_text(1)}, today)"
+    :less(used, discount) => "{used.name} - {discount}"
+    :sum(one, other) => "{one.name} + {other.name}"
+  }
+}
+
+// The rule's `overrides`, `when` and `then` lines.
+pub fn Rule.logic(self) -> List<Text> {
+  var lines = List<Text>()
+  if not @names.is_empty() { lines.push("overrides {@names.join(", ")}") }
+  match @condition {
+    :always => {}
+    :only(one) => lines.push("when {one.written()}")
+    :both(one, other) => lines.push("when {one.written()} and {other.written()}")
+    :either(one, other) => lines.push("when {one.written()} or {other.written()}")
+  }
+
+  lines + ["then {@defines.name} = {@amount.written()}"]
+}
+
+// The values are declared in neither the order that they're needed in, nor its reverse.
+pub fn World.rules_text(self) -> Text {
+  var text = "fact holds: yes or no\nfact member: yes or no\nfact boats: whole number\n"
+  for name in [Name.rate, Name.fee, Name.base] { text.add("value {name.name}: whole number\n") }
+  for rule in @file {
+    text.add("provision {rule.label}\n from {date_text(rule.first)}\n")
+    text.add(" through {date_text(rule.last)}\n {rule.logic().join("\n ")}\n")
   }
 
   text
 }
 
-pub fn in_force(rules: [Rule], day: Int) -> List<Rule> {
-  rules.filter(rule => rule.first <= day <= rule.last)
+pub fn World.case_text(self) -> Text {
+  var text = "holds = yes\n"
+  if @case.member is some(is_member) {
+    text.add("member = {if is_member { "yes" } else { "no" }}\n")
+  }
+
+  if @case.boats is some(count) { text.add("boats = {count}\n") }
+  text
 }
 
-fn ranks_above(law: [Rule], upper: Rule, lower: Rule) -> Bool {
+pub fn World.on(self, day: Int) -> World {
+  World { ..self, law: @file.filter(rule => rule.first <= day <= rule.last), today: day }
+}
+
+// The world with just these labels brought up to the given day.
+pub fn World.amended(self, labels: [Text], day: Int) -> World {
+  newer = @on(day).law.filter(rule => labels.has(rule.label))
+  World { ..self, law: newer + @law.filter(rule => not labels.has(rule.label)) }
+}
+
+// The labels that define a value, in the order that the file first has them.
+pub fn World.labels(self, name: Name) -> List<Text> {
+  var labels = List<Text>()
+  for rule in @file {
+    if rule.defines == name { labels.push_unique(rule.label) }
+  }
+
+  labels
+}
+
+pub fn World.version(self, label: Str) -> Rule? { @law.first_where(rule => rule.label == label) }
+
+pub fn World.rules_for(self, name: Name) -> List<Rule> {
+  @labels(name).filter_map(label => @version(label))
+}
+
+fn verdict_of(is_met: Bool) -> Verdict {
+  if is_met { :met } else { :not_met }
+}
+
+fn World.passes(self, tried: Test) -> Verdict {
+  match tried {
+    :holds => :met
+    :not_holds => :not_met
+    :member => verdict_of(@case.member else return :unsure("the case doesn't give member"))
+    :before(day) => verdict_of(@today < day)
+    :since(day) => verdict_of(@today >= day)
+    :above(used, limit) => match @answer(used) {
+      :amount(amount) => verdict_of(amount > limit)
+      :lacking(why) => :unsure(why)
+    }
+  }
+}
+
+pub fn World.verdict(self, rule: Rule) -> Verdict {
+  match rule.condition {
+    :always => :met
+    :only(one) => @passes(one)
+    :both(one, other) => match (@passes(one), @passes(other)) {
+      (:not_met, _) | (_, :not_met) => :not_met
+      (:unsure(why), _) | (_, :unsure(why)) => :unsure(why)
+      else => :met
+    }
+    :either(one, other) => match (@passes(one), @passes(other)) {
+      (:met, _) | (_, :met) => :met
+      (:unsure(why), _) | (_, :unsure(why)) => :unsure(why)
+      else => :not_met
+    }
+  }
+}
+
+// What the rule gives if it applies.
+pub fn World.gives(self, rule: Rule) -> Answer {
+  match rule.amount {
+    :fixed(amount) => :amount(amount)
+    :boats => :amount(@case.boats else return :lacking("the case doesn't give boats"))
+    :days => :amount(@today - 1)
+    :less(used, discount) => match @answer(used) {
+      :amount(amount) if amount >= discount => :amount(amount - discount)
+      :amount(_) =>
+        :lacking("{rule.defines.name} would be -1, which isn't a whole number (0 or more)")
+      :lacking(why) => :lacking(why)
+    }
+    :sum(one, other) => match (@answer(one), @answer(other)) {
+      (:amount(a), :amount(b)) => :amount(a + b)
+      (:lacking(why), _) | (_, :lacking(why)) => :lacking(why)
+    }
+  }
+}
+
+fn World.ranks_above(self, upper: Rule, lower: Rule) -> Bool {
   upper.names.has(lower.label)
-    or law.any(middle => upper.names.has(middle.label) and ranks_above(law, middle, lower))
+    or @law.any(middle => upper.names.has(middle.label) and @ranks_above(middle, lower))
 }
 
-pub fn standing(law: [Rule]) -> List<Rule> {
-  law.filter(rule => {
-    rule.condition is not :not_met
-      and not law.any(other => other.condition is :met and ranks_above(law, other, rule))
-  })
+pub fn World.is_outranked(self, rule: Rule) -> Bool {
+  @law.any(other => @ranks_above(other, rule) and @verdict(other) is :met)
 }
 
-// The fee under these rules, which all count as in force, or why there's none.
-pub fn answer(law: [Rule]) -> Text {
-  left = standing(law)
-  if left.is_empty() { return "no provision for fee applies" }
-  if left.any(rule => rule.condition is :unknown) { return "the case doesn't give missing" }
-  if left.any(rule => rule.fee != left[0].fee) { return "provisions conflict over fee" }
-  "{left[0].fee}"
+pub fn World.standing(self, name: Name) -> List<Rule> {
+  @rules_for(name).filter(rule => not @is_outranked(rule) and @verdict(rule) is not :not_met)
+}
+
+pub fn World.answer(self, name: Name) -> Answer {
+  var amounts = List<Int>()
+  for rule in @standing(name) {
+    if @verdict(rule) is :unsure(why) { return :lacking(why) }
+    given = @gives(rule)
+    :amount(amount) = given else return given
+    amounts.push_unique(amount)
+  }
+
+  match amounts {
+    [] => :lacking("no provision for {name.name} applies")
+    [agreed] => :amount(agreed)
+    else => :lacking("provisions conflict over {name.name}")
+  }
+}
+
+// The value's amount, or why there's none.
+pub fn World.described(self, name: Name = :fee) -> Text {
+  match @answer(name) {
+    :amount(amount) => "{amount}"
+    :lacking(why) => why
+  }
+}
+
+// The tests that use the model would pass on regulations that seldom have an answer.
+test "the random regulations reach every kind of result" {
+  var rng = random.new(1), seen = List<Text>(), chained = 0, birthdays = 0
+  for _ in 0..200 {
+    world = random_world(edit rng)
+    for day in 2..=last_day {
+      result = world.on(day).described()
+      unamended = World { ..world.on(day - 1), today: day }.described()
+      if world.on(day - 1).described() != unamended and unamended != result { birthdays += 1 }
+      if result.to_int() is not none
+          and world.on(day).standing(:fee)[0].amount is :less(_, _) | :sum(_, _) {
+        chained += 1
+      }
+
+      seen.push(result)
+    }
+  }
+
+  expect seen.count(result => result.to_int() is not none) > seen.size / 2
+  expect chained > 100 and birthdays > 10
+  for words in ["give member", "give boats", "over fee", "over base", "for rate", "would be -1"] {
+    expect seen.any(result => result.contains(words))
+  }
 }
