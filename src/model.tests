@@ -293,6 +293,49 @@ pub fn World.described(self, name: Name = :fee) -> Text {
   }
 }
 
+fn Condition.mentions(self, name: Name) -> Bool {
+  match self {
+    :always => false
+    :only(one) => one is :above(used, _) and used == name
+    :both(one, other) | :either(one, other) =>
+      Condition.only(one).mentions(name) or Condition.only(other).mentions(name)
+  }
+}
+
+fn Amount.mentions(self, name: Name) -> Bool {
+  match self {
+    :fixed(_) | :boats | :days => false
+    :less(used, _) => used == name
+    :sum(one, other) => one == name or other == name
+  }
+}
+
+// The fee, and the values that it could use on some day.
+pub fn World.mentioned(self) -> List<Name> {
+  var found: List<Name> = [:fee]
+  for name in [Name.rate, Name.base] {
+    users = @file.filter(rule => rule.condition.mentions(name) or rule.amount.mentions(name))
+    if users.any(rule => found.has(rule.defines)) { found.push(name) }
+  }
+
+  found
+}
+
+// The fee, and the values that decided whether an undefeated rule applies, or what it gives.
+pub fn World.relied_on(self) -> List<Name> {
+  var found: List<Name> = [:fee]
+  for name in [Name.rate, Name.base] {
+    if @answer(:fee) is :amount(_) and @answer(name) is :lacking(_) { continue }
+    users = @law.filter(rule => {
+      rule.condition.mentions(name) or (rule.amount.mentions(name) and @verdict(rule) is :met)
+    })
+
+    if users.any(rule => found.has(rule.defines) and not @is_outranked(rule)) { found.push(name) }
+  }
+
+  found
+}
+
 // The tests that use the model would pass on regulations that seldom have an answer.
 test "the random regulations reach every kind of result" {
   var rng = random.new(1), seen = List<Text>(), chained = 0, birthdays = 0

@@ -195,9 +195,9 @@ fn defeats(definition: Definition, settled: Settlement) -> List<Text?> {
     label = definition.paragraphs[at].label
     for named in candidate.overrides {
       if candidate.finding is :applies(_) {
-        exceptions[named].push(label)
+        add_once(edit exceptions[named], label)
       } else if settled.ruling.is_outranked[at] {
-        go_betweens[named].push(label)
+        add_once(edit go_betweens[named], label)
       }
     }
   }
@@ -207,6 +207,11 @@ fn defeats(definition: Definition, settled: Settlement) -> List<Text?> {
     if not exceptions[at].is_empty() { return some("overridden by {exceptions[at].join(", ")}") }
     some("outranked by an exception to {go_betweens[at].join(", ")}")
   })
+}
+
+// A provision may name another twice, and its entries in a list are then side by side.
+fn add_once(edit labels: List<Text>, label: Str) {
+  if not (labels.last() is some(previous) and previous == label) { labels.push(label) }
 }
 
 fn citation(provision: Provision) -> Text {

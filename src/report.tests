@@ -1,4 +1,6 @@
-import ./helpers { day, source }
+import random
+import ./helpers { day, january, question_about, source }
+import ./model { Name, Rule, World }
 
 fn report_for(lines: [Str]) -> Text {
   book = rulebook.parse(source(lines))
@@ -103,4 +105,119 @@ test "an explanation accounts for every fact, paragraph and version" {
         (the version at line 26 runs from 2030-01-01)
 
     """
+}
+
+test "an exception that names a provision twice is cited once" {
+  expect report_for([
+    "value fee: money",
+    "provision A; from 2020-01-01; then fee = 9",
+    "provision B; from 2020-01-01; overrides A, A; when no; then fee = 5",
+    "provision C; from 2020-01-01; overrides B, D, D; then fee = 0",
+    "provision D; from 2020-01-01; then fee = 1",
+  ])
+      .lines()
+      .last_items(2)
+    == ["  A applies, but is outranked by an exception to B", "  D applies, but is overridden by C"]
+}
+
+fn expected_outcome(world: World, name: Name) -> Text {
+  if world.answer(name) is :lacking(why) {
+    "no answer, because {why}"
+  } else {
+    world.described(name)
+  }
+}
+
+fn expected_headline(world: World) -> Text {
+  "fee on {model.date_text(world.today)}: {expected_outcome(world, :fee)}"
+}
+
+fn expected_status(world: World, rule: Rule) -> Text {
+  verdict = world.verdict(rule)
+  if verdict is :not_met { return "doesn't apply" }
+  if world.is_outranked(rule) {
+    opening = if verdict is :met { "applies" } else { "may apply" }
+    above = world.rules_for(rule.defines).filter(other => other.names.has(rule.label))
+    exceptions = above.filter(other => world.verdict(other) is :met)
+    if not exceptions.is_empty() {
+      return "{opening}, but is overridden by {listed(exceptions)}"
+    }
+
+    go_betweens = above.filter(other => world.is_outranked(other))
+    return "{opening}, but is outranked by an exception to {listed(go_betweens)}"
+  }
+
+  if verdict is :unsure(why) { return "may apply, but {why}" }
+  match world.gives(rule) {
+    :lacking(why) => "applies, but {why}"
+    :amount(_) if world.answer(rule.defines) is :amount(_) => "prevails"
+    :amount(amount) => "applies, and gives {amount}"
+  }
+}
+
+fn listed(rules: [Rule]) -> Text { rules.map(rule => copy rule.label).join(", ") }
+
+// The dates show which of the label's versions is cited.
+fn expected_citation(world: World, rule: Rule) -> Text {
+  "\n  {rule.label} {expected_status(world, rule)}"
+    + "\n    in force from {model.date_text(rule.first)} through {model.date_text(rule.last)}"
+}
+
+// Expects the fee's section first, and the others in any order.
+fn expect_sections(printed: [Text], expected: [Text]) {
+  expect printed[0] == expected[0]
+  expect printed.sorted() == expected.sorted()
+}
+
+fn sections(report: Str) -> List<Text> { report.trim().split_text("\n\n").map(part => "{part}") }
+
+test "eval and compare cite just the provisions that the model relies on" (seed: u64) {
+  var rng = random.new(seed)
+  world = model.random_world(edit rng).on(1 + rng.below(model.last_day))
+  asked = question_about(world)
+  on = january(world.today)
+  printed = sections(citations(asked.book, asked.on_day(on), on))
+  expect printed[0] == expected_headline(world)
+  expect_sections(printed[1..], world.relied_on().map(name => {
+    var text = "{name.name}: {expected_outcome(world, name)}"
+    for rule in world.standing(name) { text.add(expected_citation(world, rule)) }
+    for rule in world.rules_for(name) {
+      if world.verdict(rule) is :met and world.is_outranked(rule) {
+        text.add("\n  {rule.label} {expected_status(world, rule)}")
+      }
+    }
+
+    text
+  }))
+
+  short = summary(asked.book, asked.on_day(on), on)
+  (heading, cited) = short.trim().cut_text("\n  citing ")
+  expect heading == expected_headline(world)
+  expect (cited else "").words().map(label => "{label.trim_suffix(",")}").sorted()
+    == world.relied_on()
+      .flat_map(name => world.standing(name))
+      .map(rule => copy rule.label)
+      .sorted()
+}
+
+test "explain says of each paragraph what the model does" (seed: u64) {
+  var rng = random.new(seed)
+  world = model.random_world(edit rng).on(1 + rng.below(model.last_day))
+  asked = question_about(world)
+  on = january(world.today)
+  report = explanation(asked.book, asked.case, asked.on_day(on), on)
+  printed = sections(report.lines().filter(line => not line.contains("(the version at")).join("\n"))
+  expect printed[0] == expected_headline(world)
+  expect_sections(printed[2..], world.mentioned().map(name => {
+    var text = "{name.name}: {expected_outcome(world, name)}"
+    for label in world.labels(name) {
+      if world.version(label) is some(rule) {
+        text.add("{expected_citation(world, rule)}\n    {rule.logic().join("\n    ")}")
+      } else {
+        text.add("\n  {label} isn't in force")
+      }
+    }
+
+    text
+  }))
 }
