@@ -4,7 +4,7 @@ import ./calculate
 import ./facts { Facts }
 import ./rulebook { Definition, Paragraph, Rulebook, Version, is_within_dates }
 import ./ruling { Candidate, Finding, Ruling }
-import ./value { Outcome }
+import ./value { Outcome, fits }
 
 // Which version of each paragraph counts, by definition and then by paragraph. A comparison mixes
 // two days' editions, to see what one amendment does without another.
@@ -45,10 +45,12 @@ pub fn edition_on(book: Rulebook, day: Date) -> Edition {
 
 // Settles the target, which comes last, and each value that it depends on.
 pub fn on_day(book: Rulebook, case: Facts, target: Size, day: Date) -> List<Settlement> {
+  claim result.size > 0 and result[result.size - 1].definition == target
   claim every each in result {
     each.definition < book.definitions.size
       and is_law_on(book.definitions[each.definition].paragraphs, each.versions, day)
       and follows_versions(book.definitions[each.definition], each)
+      and fits(each.ruling.outcome, book.definitions[each.definition].kind)
   }
 
   under(book, edition_on(book, day), case, target, day)
@@ -62,11 +64,13 @@ pub fn under(
   target: Size,
   today: Date,
 ) -> List<Settlement> {
+  claim result.size > 0 and result[result.size - 1].definition == target
   claim every each in result {
     each.definition < book.definitions.size
       and each.definition < edition.size
       and each.versions == edition[each.definition]
       and follows_versions(book.definitions[each.definition], each)
+      and fits(each.ruling.outcome, book.definitions[each.definition].kind)
   }
 
   var known = copy case, settlements = List<Settlement>()
@@ -112,6 +116,7 @@ fn settle(
   require versions.size == definition.paragraphs.size
   claim result.definition == position and result.versions == versions
   claim follows_versions(definition, result)
+  claim fits(result.ruling.outcome, definition.kind)
 
   var candidates = List<Candidate>()
   for at, paragraph in definition.paragraphs {
@@ -134,6 +139,8 @@ fn settle(
 
 // A formula that fails only matters if its provision turns out to stand.
 fn finding(version: Version, definition: Definition, known: Facts, today: Date) -> Finding {
+  claim if result is :applies(given) { fits(given, definition.kind) }
+
   if version.provision.condition is some(condition) {
     match calculate.outcome_of(condition, known, today) {
       :unknown(problem) => return :undecided(problem)

@@ -73,12 +73,26 @@ fn read_question(rules: cli.File, case: cli.File, name: Text?) -> Question {
 
 fn has_answer(settled: [Settlement]) -> Bool { evaluate.final_outcome(settled) is :known(_) }
 
+// Whether the output opens with the value that was asked for, and only counts as an answer if that
+// value has one.
+spec fn reports_target(output: Output, asked: Question, settled: [Settlement], day: Date) -> Bool {
+  settled.last() is some(last)
+    and last.definition == asked.target
+    and asked.book.definitions.get(asked.target) is some(definition)
+    and output.text.starts_with(report.result_line(definition, day, last.ruling.outcome))
+    and output.has_answer == (last.ruling.outcome is :known(_))
+}
+
 fn eval(asked: Question, day: Date) -> Output {
+  claim reports_target(result, asked, asked.on_day(day), day)
+
   settled = asked.on_day(day)
   Output { text: report.citations(asked.book, settled, day), has_answer: has_answer(settled) }
 }
 
 fn explain(asked: Question, day: Date) -> Output {
+  claim reports_target(result, asked, asked.on_day(day), day)
+
   settled = asked.on_day(day)
   text = report.explanation(asked.book, asked.case, settled, day)
   Output { text, has_answer: has_answer(settled) }

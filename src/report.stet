@@ -9,6 +9,8 @@ import ./value { Kind, Outcome }
 
 // The result, and then each value that it rests on, with the provisions that settled it.
 pub fn citations(book: Rulebook, settlements: [Settlement], day: Date) -> Text {
+  claim result.starts_with(headline(book, settlements, day))
+
   var text = headline(book, settlements, day)
   for settled in relied_on(book, settlements) {
     definition = book.definitions[settled.definition]
@@ -30,6 +32,8 @@ pub fn citations(book: Rulebook, settlements: [Settlement], day: Date) -> Text {
 
 // The result, the case, and then every paragraph that could bear on it, with how it fared.
 pub fn explanation(book: Rulebook, case: Facts, settlements: [Settlement], day: Date) -> Text {
+  claim result.starts_with(headline(book, settlements, day))
+
   var text = headline(book, settlements, day)
   if not book.facts.is_empty() { text.add("\nThe case\n") }
   for fact in book.facts {
@@ -138,8 +142,11 @@ fn outcome_text(outcome: Outcome, kind: Kind) -> Text {
 
 fn headline(book: Rulebook, settlements: [Settlement], day: Date) -> Text {
   settled = settlements[settlements.size - 1]
-  definition = book.definitions[settled.definition]
-  "{definition.name} on {day}: {outcome_text(settled.ruling.outcome, definition.kind)}\n"
+  result_line(book.definitions[settled.definition], day, settled.ruling.outcome)
+}
+
+pub fn result_line(definition: Definition, day: Date, outcome: Outcome) -> Text {
+  "{definition.name} on {day}: {outcome_text(outcome, definition.kind)}\n"
 }
 
 fn value_heading(definition: Definition, settled: Settlement) -> Text {

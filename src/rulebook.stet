@@ -52,8 +52,14 @@ pub fn Rulebook.position_of(self, name: Str) -> Size? { @positions.get(name) }
 
 // The definition and all that it depends on, each after those that it uses.
 pub fn Rulebook.needed_for(self, target: Size) -> List<Size> {
-  // allow(slow-guard): it checks a list of one item.
-  @dependencies.postorder([target]).map(node => Size(node))
+  claim result.size > 0 and result[result.size - 1] == target
+
+  used = @dependencies.successors(target).map(node => Int(node))
+
+  // allow(slow-guard): the search visits each of these anyway.
+  var needed = @dependencies.postorder(used).map(node => Size(node))
+  needed.push(target)
+  needed
 }
 
 // The definitions that no other uses, which are the rulebook's end results.

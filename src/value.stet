@@ -19,7 +19,26 @@ pub type Problem =
 
 pub type Outcome = known(Value) | unknown(Problem)
 
+// The kinds as README.md gives them.
+pub spec fn is_of_kind(value: Value, kind: Kind) -> Bool {
+  match value {
+    :number(amount) => kind is :number
+      or (kind is :whole_number and not amount.is_negative() and amount.fits_places(0))
+      or (kind is :money and not amount.is_negative() and amount.fits_places(2))
+    :truth(_) => kind is :yes_or_no
+    :date(_) => kind is :date
+    :choice(choice) => kind is :one_of(choices) and choices.has(choice)
+  }
+}
+
+// Whether the outcome's value, if it has one, is of the kind.
+pub spec fn fits(outcome: Outcome, kind: Kind) -> Bool {
+  if outcome is :known(given) { is_of_kind(given, kind) } else { true }
+}
+
 pub fn Kind.admits(self, value: Value) -> Bool {
+  claim result == is_of_kind(value, self)
+
   match self {
     :number => value is :number(_)
     :whole_number => value is :number(amount) and not amount.is_negative() and amount.fits_places(0)
