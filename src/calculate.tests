@@ -18,6 +18,7 @@ test answer {
   "100 / 3"                                => "100/3"
   "round(100 / 3, 0.01)"                   => "33.33"
   "round(2.5, 1)"                          => "3"
+  "round(-2.5, 1)"                         => "-3"
   "round_up(101, 5)"                       => "105"
   "round_down(104.99, 5)"                  => "100"
   "min(2, 3) + max(20, 30)"                => "32"
@@ -60,4 +61,17 @@ test "an operation that passes the check can be worked out, and gives the promis
       }
     }
   }
+}
+
+type Sixths = Int where -60 <= it <= 60
+type StepSize = Int where 1 <= it <= 4
+
+test "rounding picks the right multiple, on both sides of zero" (sixths: Sixths, step: StepSize) {
+  multiples = List.filled_by(25, at => (at - 12) * step)
+  nearest = multiples.min_by(multiple => ((6 * multiple - sixths).abs(), -multiple.abs()))
+  expect answer("round({sixths} / 6, {step})").to_int() == nearest
+  expect answer("round_up({sixths} / 6, {step})").to_int()
+    == multiples.first_where(multiple => 6 * multiple >= sixths)
+  expect answer("round_down({sixths} / 6, {step})").to_int()
+    == multiples.last_where(multiple => 6 * multiple <= sixths)
 }

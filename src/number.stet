@@ -3,25 +3,54 @@ import big { Integer }
 
 // It's kept in lowest terms with a positive denominator, so that `==` compares values.
 pub type Number { numerator: Integer, denominator: Integer }
+  claim @denominator.value() > 0
+
+pub spec fn Number.top(self) -> Int { @numerator.value() }
+pub spec fn Number.bottom(self) -> Int { @denominator.value() }
+
+// Whether the number is exactly `top / bottom`.
+pub spec fn Number.is_ratio(self, top: Int, bottom: Int) -> Bool {
+  bottom != 0 and @top() * bottom == top * @bottom()
+}
 
 fn reduced(numerator: Integer, denominator: Integer) -> Number {
   require not denominator.is_zero()
+  claim result.is_ratio(numerator.value(), denominator.value())
 
   common = Integer.from_sign_and_magnitude(
     denominator.negative,
     numerator.magnitude.gcd(denominator.magnitude),
   )
   Number {
-    numerator: quotient(numerator, common, :down),
-    denominator: quotient(denominator, common, :down),
+    numerator: without_factor(numerator, common),
+    denominator: without_factor(denominator, common),
   }
+}
+
+// The library's `gcd` isn't proved, so this checks that it found a factor.
+fn without_factor(product: Integer, factor: Integer) -> Integer {
+  claim result.value() * factor.value() == product.value()
+
+  division = product.div_rem_truncated(factor) else panic("a common factor is never zero")
+  if not division.remainder.is_zero() { panic("a common factor leaves no remainder") }
+  division.quotient
 }
 
 fn quotient(dividend: Integer, divisor: Integer, rounding: Round) -> Integer {
   dividend.div_rounded(divisor, rounding) else panic("a denominator is never zero")
 }
 
-fn power_of_ten(exponent: Size) -> Integer { Integer.from_int(10).pow(exponent) }
+fn power_of_ten(exponent: Size) -> Integer {
+  claim result.value() == 10.power(exponent)
+
+  proof powers_agree(exponent)
+  Integer.from_int(10).pow(exponent)
+}
+
+proof fn powers_agree(exponent: Int) {
+  require exponent >= 0
+  claim big.power(10, exponent) == 10.power(exponent)
+}
 
 fn from_integer(whole: Integer) -> Number {
   Number { numerator: whole, denominator: Integer.from_int(1) }
@@ -41,20 +70,39 @@ pub fn parse(text: Str) -> Number? {
 pub fn Number.negated(self) -> Number { Number { ..self, numerator: @numerator.neg() } }
 
 pub fn Number.plus(self, other: Number) -> Number {
+  claim result.is_ratio(
+    @top() * other.bottom() + other.top() * @bottom(),
+    @bottom() * other.bottom(),
+  )
+
   reduced(
     @numerator.mul(other.denominator).add(other.numerator.mul(@denominator)),
     @denominator.mul(other.denominator),
   )
 }
 
-pub fn Number.minus(self, other: Number) -> Number { @plus(other.negated()) }
+pub fn Number.minus(self, other: Number) -> Number {
+  claim result.is_ratio(
+    @top() * other.bottom() - other.top() * @bottom(),
+    @bottom() * other.bottom(),
+  )
+
+  @plus(other.negated())
+}
 
 pub fn Number.times(self, other: Number) -> Number {
+  claim result.is_ratio(@top() * other.top(), @bottom() * other.bottom())
+
   reduced(@numerator.mul(other.numerator), @denominator.mul(other.denominator))
 }
 
 // Returns none if `divisor` is zero.
 pub fn Number.divided_by(self, divisor: Number) -> Number? {
+  claim (result is none) == (divisor.top() == 0)
+  claim if result is some(share) {
+    share.is_ratio(@top() * divisor.bottom(), @bottom() * divisor.top())
+  }
+
   if divisor.numerator.is_zero() { return none }
   reduced(@numerator.mul(divisor.denominator), @denominator.mul(divisor.numerator))
 }
@@ -68,14 +116,36 @@ pub fn Number.rounded(self, step: Number, rounding: Round) -> Number? {
 
 // Returns -1, 0 or 1, as this number is below, equal to or above the other.
 pub fn Number.compare(self, other: Number) -> Int {
+  claim (result < 0) == (@top() * other.bottom() < other.top() * @bottom())
+  claim (result > 0) == (@top() * other.bottom() > other.top() * @bottom())
+
   @numerator.mul(other.denominator).compare(other.numerator.mul(@denominator))
 }
 
-pub fn Number.is_negative(self) -> Bool { @numerator.negative }
+pub fn Number.is_negative(self) -> Bool {
+  claim result == (@top() < 0)
+
+  proof @numerator.equals_by_value(Integer.from_int(0))
+  @numerator.negative
+}
 
 // Whether the number can be written exactly with this many decimal places.
 pub fn Number.fits_places(self, places: Size) -> Bool {
-  @times(from_integer(power_of_ten(places))).denominator == Integer.from_int(1)
+  claim if @top() >= 0 { result == (@top() * 10.power(places) % @bottom() == 0) }
+
+  scaled = @numerator.mul(power_of_ten(places))
+  division = scaled.div_rem_floor(@denominator) else panic("a denominator is never zero")
+  prove if @top() >= 0 { scaled.value() % @bottom() == division.remainder.value() } by {
+    power_grows_with_base(10, 10, places)
+    division_is_unique(
+      scaled.value(),
+      @bottom(),
+      division.quotient.value(),
+      division.remainder.value(),
+    )
+  }
+
+  division.remainder.is_zero()
 }
 
 // Writes the number exactly: as a decimal with at least `min_places` places, or else as "100/3".

@@ -23,8 +23,8 @@ pub type Outcome = known(Value) | unknown(Problem)
 pub spec fn is_of_kind(value: Value, kind: Kind) -> Bool {
   match value {
     :number(amount) => kind is :number
-      or (kind is :whole_number and not amount.is_negative() and amount.fits_places(0))
-      or (kind is :money and not amount.is_negative() and amount.fits_places(2))
+      or (kind is :whole_number and amount.top() >= 0 and amount.top() % amount.bottom() == 0)
+      or (kind is :money and amount.top() >= 0 and amount.top() * 100 % amount.bottom() == 0)
     :truth(_) => kind is :yes_or_no
     :date(_) => kind is :date
     :choice(choice) => kind is :one_of(choices) and choices.has(choice)
