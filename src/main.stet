@@ -50,6 +50,10 @@ fn read_file<T: Owned>(file: cli.File, parse: fn(Str) -> T fails Mistake) -> T {
 }
 
 fn choose_target(book: Rulebook, name: Text?) -> Size {
+  claim if succeeds and name is some(wanted) {
+    result < book.definitions.size and book.definitions[result].name == wanted
+  }
+
   if name is some(wanted) {
     return book.position_of(wanted)
       else fail Refusal { message: "the rules have no value called {wanted}" }

@@ -1,7 +1,9 @@
 // A rules file whose names all resolve, whose formulas are sound, and that has no circles.
+part proofs/rulebook
+
 import graph { Graph }
 import time { Date }
-import ./draft { Declaration, Provision }
+import ./draft { Declaration, Draft, Provision }
 import ./kinds
 import ./tokens { Mistake }
 import ./value { Kind }
@@ -20,6 +22,48 @@ pub type Rulebook {
   pub readonly definitions: List<Definition>,
   positions: Map<Text, Size>,
   dependencies: Graph,  // From each definition to those that its formulas mention.
+}
+  claim every name, at in @positions { at < @definitions.size and @definitions[at].name == name }
+  // A label in `overrides` leads to the one paragraph that has the provisions with that label.
+  claim every definition in @definitions {
+    has_distinct_labels(definition) and is_resolved(definition)
+  }
+  // No two versions of a label share a day.
+  claim every definition in @definitions {
+    every paragraph in definition.paragraphs { is_in_sequence(paragraph.versions) }
+  }
+
+pub spec fn has_distinct_labels(definition: Definition) -> Bool {
+  every later, paragraph in definition.paragraphs {
+    every earlier in 0..later { definition.paragraphs[earlier].label != paragraph.label }
+  }
+}
+
+// Whether each provision is filed under its own value and label, and points to what it names.
+pub spec fn is_resolved(definition: Definition) -> Bool {
+  every paragraph in definition.paragraphs {
+    every version in paragraph.versions {
+      version.provision.target == definition.name
+        and version.provision.label == paragraph.label
+        and points_to_named(version, definition.paragraphs)
+    }
+  }
+}
+
+pub spec fn points_to_named(version: Version, paragraphs: [Paragraph]) -> Bool {
+  version.overrides.size == version.provision.overrides.size
+    and every at, named in version.overrides {
+      named < paragraphs.size and paragraphs[named].label == version.provision.overrides[at]
+    }
+}
+
+// Whether each version ends before any later one begins.
+pub spec fn is_in_sequence(versions: [Version]) -> Bool {
+  every later, version in versions {
+    every earlier in 0..later {
+      versions[earlier].provision.last is some(last) and last.day < version.provision.first.day
+    }
+  }
 }
 
 // Where a paragraph is in a Rulebook.
@@ -48,7 +92,11 @@ pub spec fn is_within_dates(provision: Provision, day: Date) -> Bool {
   }
 }
 
-pub fn Rulebook.position_of(self, name: Str) -> Size? { @positions.get(name) }
+pub fn Rulebook.position_of(self, name: Str) -> Size? {
+  claim if result is some(at) { at < @definitions.size and @definitions[at].name == name }
+
+  @positions.get(name)
+}
 
 // The definition and all that it depends on, each after those that it uses.
 pub fn Rulebook.needed_for(self, target: Size) -> List<Size> {
@@ -73,7 +121,33 @@ pub fn Rulebook.results(self) -> List<Size> {
   found
 }
 
+pub spec fn Definition.holds(self, provision: Provision) -> Bool {
+  any paragraph in @paragraphs {
+    any version in paragraph.versions { version.provision == provision }
+  }
+}
+
+pub spec fn holds_just(definitions: [Definition], provisions: [Provision]) -> Bool {
+  every provision: Provision {
+    provisions.has(provision) == any definition in definitions { definition.holds(provision) }
+  }
+}
+
+// Whether no provision is lost, changed or made up, and each name has its declared kind.
+pub spec fn is_faithful(book: Rulebook, written: Draft) -> Bool {
+  holds_just(book.definitions, written.provisions)
+    and book.facts == written.facts
+    and book.definitions.size == written.values.size
+    and every at, each in written.values {
+      book.definitions[at].name == each.name and book.definitions[at].kind == each.kind
+    }
+}
+
 pub fn parse(source: Str) -> Rulebook {
+  claim if succeeds {
+    draft.parse(source) returns as_written and is_faithful(result, as_written)
+  }
+
   written = draft.parse(source)
   declared = declared_kinds(written.facts + written.values)
   var positions = Map<Text, Size>(), definitions = List<Definition>()
@@ -83,24 +157,8 @@ pub fn parse(source: Str) -> Rulebook {
   }
 
   places = place_labels(written.provisions, positions, edit definitions)
-  var edges = List<(Int, Int)>()
-  for provision in written.provisions {
-    place = places.get(provision.label) else panic("every label has been placed")
-    edit definition = definitions[place.definition]
-    kinds.check(provision.formula, definition.kind, declared)
-    if provision.condition is some(condition) { kinds.check(condition, :yes_or_no, declared) }
-
-    overrides = provision.overrides.map(label => resolve(label, provision, place, places))
-    definition.paragraphs[place.paragraph].versions.push(Version { provision, overrides })
-    for name in provision.formula.names() + (provision.condition?.names() else []) {
-      if positions.get(name) is some(used) { edges.push((place.definition, used)) }
-    }
-  }
-
-  for edit definition in definitions {
-    for edit paragraph in definition.paragraphs { order_versions(edit paragraph) }
-    refuse_circular_overrides(definition.paragraphs)
-  }
+  edges = add_versions(written.provisions, places, positions, declared, edit definitions)
+  for edit definition in definitions { check_dates(edit definition) }
 
   dependencies = Graph.from_edges(definitions.size, edges) else panic("each edge joins two values")
   _ = dependencies.reverse_toposort() catch cycle {
@@ -133,8 +191,31 @@ fn place_labels(
   positions: Map<Text, Size>,
   edit definitions: List<Definition>,
 ) -> Map<Text, Place> {
+  proved require every name, at in positions {
+    at < definitions.size and definitions[at].name == name
+  }
+
+  proved require every definition in definitions { definition.paragraphs.is_empty() }
+  claim are_same_values(old definitions, definitions)
+  claim if succeeds { leads_to_labels(result, definitions) }
+  claim if succeeds {
+    every provision in provisions { is_placed(provision, result, definitions) }
+  }
+
+  claim every definition in definitions { is_outline(definition) }
+
   var places = Map<Text, Place>()
-  for each in provisions {
+  for done, each in provisions {
+    invariant are_same_values(old definitions, definitions)
+    invariant leads_to_labels(places, definitions)
+    invariant every provision in provisions[..done] { is_placed(provision, places, definitions) }
+    invariant every definition in definitions { has_distinct_labels(definition) }
+    invariant every definition in definitions {
+      every paragraph in definition.paragraphs {
+        places.has(paragraph.label) and paragraph.versions.is_empty()
+      }
+    }
+
     line = each.formula.line
     at = positions.get(each.target)
       else fail Mistake { line, message: "`{each.target}` isn't declared as a value" }
@@ -154,19 +235,111 @@ fn place_labels(
   places
 }
 
-fn resolve(label: Str, exception: Provision, own_place: Place, places: Map<Text, Place>) -> Size {
-  line = exception.line
-  subject = "{exception.label} overrides {label}"
-  place = places.get(label)
-    else fail Mistake { line, message: "{subject}, which isn't in the file" }
-  if place.definition != own_place.definition {
-    fail Mistake { line, message: "{subject}, which doesn't define {exception.target}" }
+// Checks each provision and files it. Returns an edge from each value to each one that it uses.
+fn add_versions(
+  provisions: [Provision],
+  places: Map<Text, Place>,
+  positions: Map<Text, Size>,
+  declared: Map<Text, Kind>,
+  edit definitions: List<Definition>,
+) -> List<(Int, Int)> {
+  proved require leads_to_labels(places, definitions)
+  proved require every provision in provisions { is_placed(provision, places, definitions) }
+  proved require every definition in definitions { is_outline(definition) }
+
+  claim are_same_values(old definitions, definitions)
+  claim every definition in definitions {
+    has_distinct_labels(definition) and is_resolved(definition)
   }
 
-  place.paragraph
+  claim if succeeds { holds_just(definitions, provisions) }
+
+  var edges = List<(Int, Int)>()
+  for done, provision in provisions {
+    invariant are_same_values(old definitions, definitions)
+    invariant leads_to_labels(places, definitions)
+    invariant every definition in definitions {
+      has_distinct_labels(definition) and is_resolved(definition)
+    }
+
+    invariant holds_just(definitions, provisions[..done])
+
+    place = places.get(provision.label) else panic("every label has been placed")
+    kinds.check(provision.formula, definitions[place.definition].kind, declared)
+    if provision.condition is some(condition) { kinds.check(condition, :yes_or_no, declared) }
+
+    overrides = resolve(provision, place, places)
+    definitions[place.definition].add_version(place.paragraph, Version { provision, overrides })
+    for name in provision.formula.names() + (provision.condition?.names() else []) {
+      if positions.get(name) is some(used) { edges.push((place.definition, used)) }
+    }
+  }
+
+  edges
+}
+
+fn Definition.add_version(edit self, at: Size, take version: Version) {
+  proved require at < @paragraphs.size and @paragraphs[at].label == version.provision.label
+  proved require version.provision.target == @name and points_to_named(version, @paragraphs)
+  proved require has_distinct_labels(self) and is_resolved(self)
+  claim has_distinct_labels(self) and is_resolved(self)
+  claim has_same_headings(old self, self)
+  claim every provision: Provision {
+    @holds(provision) == ((old self).holds(provision) or provision == (old version).provision)
+  }
+
+  @paragraphs[at].versions.push(version)
+}
+
+// Returns the position of each paragraph that the exception names.
+fn resolve(exception: Provision, own_place: Place, places: Map<Text, Place>) -> List<Size> {
+  claim if succeeds {
+    result.size == exception.overrides.size and every at, named in result {
+      places.get(exception.overrides[at]) == Place { ..own_place, paragraph: named }
+    }
+  }
+
+  line = exception.line
+  var found = List<Size>()
+  for label in exception.overrides {
+    subject = "{exception.label} overrides {label}"
+    place = places.get(label)
+      else fail Mistake { line, message: "{subject}, which isn't in the file" }
+    if place.definition != own_place.definition {
+      fail Mistake { line, message: "{subject}, which doesn't define {exception.target}" }
+    }
+
+    found.push(place.paragraph)
+  }
+
+  found
+}
+
+// Puts each label's versions in order, and refuses any that overlap or form a circle.
+fn check_dates(edit definition: Definition) {
+  proved require has_distinct_labels(definition) and is_resolved(definition)
+  claim has_same_headings(old definition, definition)
+  claim if succeeds { has_distinct_labels(definition) and is_resolved(definition) }
+  claim if succeeds {
+    every paragraph in definition.paragraphs { is_in_sequence(paragraph.versions) }
+  }
+
+  claim if succeeds {
+    every provision: Provision {
+      definition.holds(provision) == (old definition).holds(provision)
+    }
+  }
+
+  for edit paragraph in definition.paragraphs { order_versions(edit paragraph) }
+  refuse_circular_overrides(definition.paragraphs)
 }
 
 fn order_versions(edit paragraph: Paragraph) {
+  claim paragraph.label == old paragraph.label
+  claim every version in paragraph.versions { (old paragraph.versions).has(version) }
+  claim every version in old paragraph.versions { paragraph.versions.has(version) }
+  claim if succeeds { is_in_sequence(paragraph.versions) }
+
   paragraph.versions.sort_by(each => each.provision.first.day)
   for at in 1..paragraph.versions.size {
     earlier = paragraph.versions[at - 1].provision

@@ -1,3 +1,4 @@
+import random
 import ./helpers { day, source }
 
 fn with_values(lines: [Str]) -> Text {
@@ -73,4 +74,34 @@ test "a value can't depend on itself" {
     "provision 1; from 2020-01-01; then fee = base",
     "provision 2; from 2020-01-01; when fee > 0; then base = 1",
   ]) == "1: a value depends on itself: fee uses base uses fee"
+}
+
+data Sketch { label: Int, first: Int, last: Int, named: Int? }
+
+// Whether following `overrides` from the sketch never comes to an end.
+fn goes_round(law: [Sketch], from: Sketch, links: Int) -> Bool {
+  links > law.size or law.any(next => from.named == next.label and goes_round(law, next, links + 1))
+}
+
+test "a file is refused just if it has a stray label, an overlap or a circle" (seed: u64) {
+  var rng = random.new(seed), sketches = List<Sketch>(), text = "value fee: money\n"
+  for at in 0..2 + rng.below(4) {
+    (label, first) = (at % 3, 1 + rng.below(5))
+    last = first + rng.below(4)
+    named = if rng.below(4) == 0 { none } else { some((label + 1 + rng.below(2)) % 3) }
+    sketches.push(Sketch { label, first, last, named })
+    text.add("provision {label}\n from 2026-01-0{first}\n through 2026-01-0{last}\n then fee = 1\n")
+    if named is some(other) { text.add(" overrides {other}\n") }
+  }
+
+  var is_sound =
+    sketches.all(one => one.named is none or sketches.any(other => one.named == other.label))
+  for today in 1..=8 {
+    law = sketches.filter(one => one.first <= today <= one.last)
+    if law.any(one => law.count(other => other.label == one.label) > 1 or goes_round(law, one, 0)) {
+      is_sound = false
+    }
+  }
+
+  if is_sound { expect parse(text) succeeds } else { expect parse(text) fails Mistake { .. } }
 }
