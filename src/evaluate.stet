@@ -1,6 +1,9 @@
 // Runs a case through a rulebook.
+part promises
+
 import time { Date }
 import ./calculate
+import ./draft { Provision }
 import ./facts { Facts }
 import ./rulebook { Definition, Paragraph, Rulebook, Version, is_within_dates }
 import ./ruling { Candidate, Finding, Ruling }
@@ -16,18 +19,7 @@ pub data Settlement {
   versions: List<Size?>,
   candidates: List<Candidate>,
   ruling: Ruling,
-}
-
-// Whether `versions` picks a version that's in force on the day, wherever there is one.
-pub spec fn is_law_on(paragraphs: [Paragraph], versions: [Size?], day: Date) -> Bool {
-  versions.size == paragraphs.size and every at in 0..paragraphs.size {
-    if versions[at] is some(chosen) {
-      chosen < paragraphs[at].versions.size
-        and is_within_dates(paragraphs[at].versions[chosen].provision, day)
-    } else {
-      every each in paragraphs[at].versions { not is_within_dates(each.provision, day) }
-    }
-  }
+  known: ProofOnly<Facts>,  // The facts and values that its formulas were given.
 }
 
 fn versions_on(definition: Definition, day: Date) -> List<Size?> {
@@ -53,7 +45,31 @@ pub fn on_day(book: Rulebook, case: Facts, target: Size, day: Date) -> List<Sett
       and fits(each.ruling.outcome, book.definitions[each.definition].kind)
   }
 
-  under(book, edition_on(book, day), case, target, day)
+  claim is_run(result, book, edition_on(book, day), case, target, day)
+
+  // These three are about labels, dates and formulas, as the provisions were written.
+  claim every each in result {
+    exceptions_defeat(book.definitions[each.definition], each, day)
+  }
+
+  claim every each in result {
+    cites_its_source(book.definitions[each.definition], each, day)
+  }
+
+  claim every each in result {
+    overlooks_nothing(book.definitions[each.definition], each, day)
+  }
+
+  settlements = under(book, edition_on(book, day), case, target, day)
+  prove every each in settlements {
+    exceptions_defeat(book.definitions[each.definition], each, day)
+      and cites_its_source(book.definitions[each.definition], each, day)
+      and overlooks_nothing(book.definitions[each.definition], each, day)
+  } by {
+    positions_stand_for_labels(book.definitions[each.definition], each, day)
+  }
+
+  settlements
 }
 
 // Like `on_day`, but the day only sets what `today` means.
@@ -73,37 +89,26 @@ pub fn under(
       and fits(each.ruling.outcome, book.definitions[each.definition].kind)
   }
 
+  claim is_run(result, book, edition, case, target, today)
+
   var known = copy case, settlements = List<Settlement>()
-  for at in book.needed_for(target) {
+  needed = book.needed_for(target)
+  for done, at in needed {
+    invariant settlements.size == done
+      and every index, each in settlements { each.definition == needed[index] }
+    invariant every each in settlements { is_settled(each, book, edition, today) }
+    invariant every index, each in settlements {
+      is_known_at(each.known, index, settlements, book, case)
+    }
+
+    invariant is_known_at(known, done, settlements, book, case)
+
     settlement = settle(at, book.definitions[at], edition[at], known, today)
     known[book.definitions[at].name] = settlement.ruling.outcome
     settlements.push(settlement)
   }
 
   settlements
-}
-
-// Whether the settlement is the ruling on the chosen versions and no others: a paragraph with none
-// overrides nothing and never stands, and one that applies defeats all that its version names.
-pub spec fn follows_versions(definition: Definition, settled: Settlement) -> Bool {
-  settled.versions.size == definition.paragraphs.size
-    and settled.candidates.size == definition.paragraphs.size
-    and settled.ruling == ruling.decide(definition.name, settled.candidates)
-    and every at in 0..definition.paragraphs.size {
-      if settled.versions[at] is some(chosen) {
-        chosen < definition.paragraphs[at].versions.size
-          and settled.candidates[at].overrides
-            == definition.paragraphs[at].versions[chosen].overrides
-          and (settled.candidates[at].finding is not :applies(_)
-            or every named in settled.candidates[at].overrides {
-              not settled.ruling.standing.has(named)
-            })
-      } else {
-        settled.candidates[at].finding is :not_in_force
-          and settled.candidates[at].overrides.is_empty()
-          and not settled.ruling.standing.has(at)
-      }
-    }
 }
 
 fn settle(
@@ -116,6 +121,7 @@ fn settle(
   require versions.size == definition.paragraphs.size
   claim result.definition == position and result.versions == versions
   claim follows_versions(definition, result)
+  claim identical(result.known, known) and has_true_findings(definition, result, today)
   claim fits(result.ruling.outcome, definition.kind)
 
   var candidates = List<Candidate>()
@@ -134,11 +140,18 @@ fn settle(
   }
 
   decided = ruling.decide(definition.name, candidates)
-  Settlement { definition: position, versions, candidates, ruling: decided }
+  Settlement {
+    definition: position,
+    versions,
+    candidates,
+    ruling: decided,
+    known: proof_only(known),
+  }
 }
 
 // A formula that fails only matters if its provision turns out to stand.
 fn finding(version: Version, definition: Definition, known: Facts, today: Date) -> Finding {
+  claim is_finding(result, version.provision, definition, known, today)
   claim if result is :applies(given) { fits(given, definition.kind) }
 
   if version.provision.condition is some(condition) {

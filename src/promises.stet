@@ -1,0 +1,198 @@
+// The terms in which src/evaluate.stet says what a run does.
+part of evaluate
+
+// Whether `versions` picks a version that's in force on the day, wherever there is one.
+pub spec fn is_law_on(paragraphs: [Paragraph], versions: [Size?], day: Date) -> Bool {
+  versions.size == paragraphs.size and every at in 0..paragraphs.size {
+    if versions[at] is some(chosen) {
+      chosen < paragraphs[at].versions.size
+        and is_within_dates(paragraphs[at].versions[chosen].provision, day)
+    } else {
+      every each in paragraphs[at].versions { not is_within_dates(each.provision, day) }
+    }
+  }
+}
+
+// Whether the settlement is the ruling on the chosen versions and no others: a paragraph with none
+// overrides nothing and never stands, and one that applies defeats all that its version names.
+pub spec fn follows_versions(definition: Definition, settled: Settlement) -> Bool {
+  settled.versions.size == definition.paragraphs.size
+    and settled.candidates.size == definition.paragraphs.size
+    and ruling.decide(definition.name, settled.candidates) returns _
+    and settled.ruling == ruling.decide(definition.name, settled.candidates)
+    and every at in 0..definition.paragraphs.size {
+      if settled.versions[at] is some(chosen) {
+        chosen < definition.paragraphs[at].versions.size
+          and settled.candidates[at].overrides
+            == definition.paragraphs[at].versions[chosen].overrides
+          and (settled.candidates[at].finding is not :applies(_)
+            or every named in settled.candidates[at].overrides {
+              not settled.ruling.standing.has(named)
+            })
+      } else {
+        settled.candidates[at].finding is :not_in_force
+          and settled.candidates[at].overrides.is_empty()
+          and not settled.ruling.standing.has(at)
+      }
+    }
+}
+
+pub spec fn verdict_on(provision: Provision, known: Facts, today: Date) -> Outcome {
+  condition = provision.condition else return :known(:truth(true))
+  calculate.outcome_of(condition, known, today)
+}
+
+// Whether this is what a provision that's in force says about the case.
+pub spec fn is_finding(
+  found: Finding,
+  provision: Provision,
+  definition: Definition,
+  known: Facts,
+  today: Date,
+) -> Bool {
+  match verdict_on(provision, known, today) {
+    :unknown(problem) => found == :undecided(problem)
+    :known(:truth(true)) => {
+      outcome = calculate.outcome_of(provision.formula, known, today)
+      if outcome is :known(given) and not fits(outcome, definition.kind) {
+        found == :applies(:unknown(:misfit(definition.name, given, definition.kind)))
+      } else {
+        found == :applies(outcome)
+      }
+    }
+    :known(_) => found is :not_met
+  }
+}
+
+// Whether each chosen version's candidate has that version's finding.
+pub spec fn has_true_findings(definition: Definition, settled: Settlement, today: Date) -> Bool {
+  every at, paragraph in definition.paragraphs {
+    if at < settled.versions.size and settled.versions[at] is some(chosen) {
+      chosen < paragraph.versions.size
+        and at < settled.candidates.size
+        and is_finding(
+          settled.candidates[at].finding,
+          paragraph.versions[chosen].provision,
+          definition,
+          settled.known,
+          today,
+        )
+    }
+  }
+}
+
+pub spec fn is_settled(settled: Settlement, book: Rulebook, edition: Edition, today: Date) -> Bool {
+  settled.definition < book.definitions.size
+    and settled.definition < edition.size
+    and settled.versions == edition[settled.definition]
+    and follows_versions(book.definitions[settled.definition], settled)
+    and has_true_findings(book.definitions[settled.definition], settled, today)
+}
+
+// Whether `known` is just the case, with the outcomes of the first `count` settlements added.
+pub spec fn is_known_at(
+  known: Facts,
+  count: Int,
+  settlements: [Settlement],
+  book: Rulebook,
+  case: Facts,
+) -> Bool {
+  if count == 0 { return identical(known, case) }
+  settlements.get(count - 1) is some(previous)
+    and book.definitions.get(previous.definition) is some(definition)
+    and every name: Text {
+      known.get(name)
+        == if name == definition.name {
+          some(previous.ruling.outcome)
+        } else {
+          previous.known.get(name)
+        }
+    }
+}
+
+// Whether each value that the target needs was settled in turn, from the case and those before it.
+pub spec fn is_run(
+  settlements: [Settlement],
+  book: Rulebook,
+  edition: Edition,
+  case: Facts,
+  target: Size,
+  today: Date,
+) -> Bool {
+  needed = book.needed_for(target)
+  settlements.size == needed.size and every at, each in settlements {
+    each.definition == needed[at]
+      and is_settled(each, book, edition, today)
+      and is_known_at(each.known, at, settlements, book, case)
+  }
+}
+
+pub spec fn is_in_force(provision: Provision, definition: Definition, day: Date) -> Bool {
+  definition.holds(provision) and is_within_dates(provision, day)
+}
+
+pub spec fn applies(
+  provision: Provision,
+  definition: Definition,
+  settled: Settlement,
+  day: Date,
+) -> Bool {
+  is_in_force(provision, definition, day)
+    and verdict_on(provision, settled.known, day) is :known(:truth(true))
+}
+
+pub spec fn stands(label: Text, definition: Definition, settled: Settlement) -> Bool {
+  any at, paragraph in definition.paragraphs {
+    paragraph.label == label and settled.ruling.standing.has(at)
+  }
+}
+
+// Nothing is left standing that an applicable provision names.
+pub spec fn exceptions_defeat(definition: Definition, settled: Settlement, day: Date) -> Bool {
+  every exception: Provision {
+    if applies(exception, definition, settled, day) {
+      every label in exception.overrides { not stands(label, definition, settled) }
+    }
+  }
+}
+
+// An answer has a citation, and each one is of a provision that applies and gives that answer.
+pub spec fn cites_its_source(definition: Definition, settled: Settlement, day: Date) -> Bool {
+  if settled.ruling.outcome is :unknown(_) { return true }
+  settled.ruling.standing.size > 0 and every at in settled.ruling.standing {
+    at < definition.paragraphs.size and any version in definition.paragraphs[at].versions {
+      applies(version.provision, definition, settled, day)
+        and calculate.outcome_of(version.provision.formula, settled.known, day)
+          == settled.ruling.outcome
+    }
+  }
+}
+
+// The harm: an answer never contradicts an applicable provision that nothing in force names.
+pub spec fn overlooks_nothing(definition: Definition, settled: Settlement, day: Date) -> Bool {
+  every provision: Provision {
+    if settled.ruling.outcome is :known(_) and applies(provision, definition, settled, day) {
+      calculate.outcome_of(provision.formula, settled.known, day) == settled.ruling.outcome
+        or any other: Provision {
+          is_in_force(other, definition, day) and other.overrides.has(provision.label)
+        }
+    }
+  }
+}
+
+proof fn positions_stand_for_labels(definition: Definition, settled: Settlement, day: Date) {
+  require rulebook.has_distinct_labels(definition), rulebook.is_resolved(definition)
+  require every paragraph in definition.paragraphs { rulebook.is_in_sequence(paragraph.versions) }
+  require is_law_on(definition.paragraphs, settled.versions, day)
+  require follows_versions(definition, settled), has_true_findings(definition, settled, day)
+  claim exceptions_defeat(definition, settled, day)
+  claim cites_its_source(definition, settled, day)
+  claim overlooks_nothing(definition, settled, day)
+
+  // No two versions share a day, so any that's in force is the one that was chosen.
+  prove every at, paragraph in definition.paragraphs {
+    every position, version in paragraph.versions {
+      if is_within_dates(version.provision, day) { settled.versions[at] == position }
+    }
+  }
+}
