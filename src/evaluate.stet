@@ -1,10 +1,12 @@
 // Runs a case through a rulebook.
-part promises
+part promises, proofs/missing_facts
 
 import time { Date }
 import ./calculate
 import ./draft { Provision }
 import ./facts { Facts }
+import ./formula { Formula }
+import ./ranking { Entry, Links, has_chain, is_outranked }
 import ./rulebook { Definition, Paragraph, Rulebook, Version, is_within_dates }
 import ./ruling { Candidate, Finding, Ruling }
 import ./value { Outcome, fits }

@@ -1,32 +1,63 @@
 // Reads an applicant's case, which has a line such as `age = 17` for each fact that's known.
 import ./draft { Declaration }
-import ./layout
+import ./layout { Block }
 import ./tokens { Tokens }
-import ./value { Outcome, Value }
+import ./value { Kind, Outcome, Value, fits }
 
 // Has an outcome for every declared fact, which is unknown if the case left it out.
 pub type Facts = Map<Text, Outcome>
 
 pub fn parse(source: Str, declared: [Declaration]) -> Facts {
-  kinds = Map.of(declared, fact => (copy fact.name, copy fact.kind))
+  // A fact is of its declared kind, or else is reported as missing.
+  claim if succeeds {
+    every name, outcome in result {
+      any fact in declared { fact.name == name and fits(outcome, fact.kind) }
+        and (outcome is :known(_) or outcome == :unknown(:missing_fact(name)))
+    }
+  }
+
+  claim if succeeds {
+    every fact in declared { result.has(fact.name) }
+  }
+
+  // No fact gets a default: it's only known if one of the case's lines gives it that value.
+  claim if succeeds {
+    layout.blocks(source) returns lines and every name, outcome in result {
+      outcome is :unknown(_) or any line in lines { gives(line, name, outcome, kinds_of(declared)) }
+    }
+  }
+
+  kinds = kinds_of(declared)
   var facts = Facts()
   for fact in declared { facts[fact.name] = :unknown(:missing_fact(fact.name)) }
 
   for block in layout.blocks(source) {
-    clause = block.joined()
-    var input = Tokens.new(clause.text, clause.line)
-    name = input.need_name()
-    kind = kinds.get(name) else fail input.mistake("the rules have no fact called {name}")
-    if facts.get(name) is some(:known(_)) { fail input.mistake("{name} is given twice") }
-
-    input.need("=")
-    given = read_value(edit input) else fail input.mistake("{name} has to be {kind.description()}")
-    if not kind.admits(given) { fail input.mistake("{name} has to be {kind.description()}") }
-    input.need_end()
+    (name, given) = read_fact(block, kinds)
+    if facts.get(name) is some(:known(_)) { fail block.heading.mistake("{name} is given twice") }
     facts[name] = :known(given)
   }
 
   facts
+}
+
+spec fn gives(line: Block, name: Text, outcome: Outcome, kinds: Map<Text, Kind>) -> Bool {
+  read_fact(line, kinds) returns fact and fact.0 == name and outcome == :known(fact.1)
+}
+
+fn kinds_of(declared: [Declaration]) -> Map<Text, Kind> {
+  Map.of(declared, fact => (copy fact.name, copy fact.kind))
+}
+
+fn read_fact(block: Block, kinds: Map<Text, Kind>) -> (Text, Value) {
+  clause = block.joined()
+  var input = Tokens.new(clause.text, clause.line)
+  name = input.need_name()
+  kind = kinds.get(name) else fail input.mistake("the rules have no fact called {name}")
+  input.need("=")
+  given = read_value(edit input) else fail input.mistake("{name} has to be {kind.description()}")
+  if not kind.admits(given) { fail input.mistake("{name} has to be {kind.description()}") }
+  input.need_end()
+  (name, given)
 }
 
 fn read_value(edit input: Tokens) -> Value? {

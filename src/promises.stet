@@ -50,9 +50,15 @@ pub spec fn is_finding(
   known: Facts,
   today: Date,
 ) -> Bool {
+  if provision.condition is some(condition)
+      and not (calculate.outcome_of(condition, known, today) returns _) {
+    return false
+  }
+
   match verdict_on(provision, known, today) {
     :unknown(problem) => found == :undecided(problem)
     :known(:truth(true)) => {
+      if not (calculate.outcome_of(provision.formula, known, today) returns _) { return false }
       outcome = calculate.outcome_of(provision.formula, known, today)
       if outcome is :known(given) and not fits(outcome, definition.kind) {
         found == :applies(:unknown(:misfit(definition.name, given, definition.kind)))
@@ -195,4 +201,35 @@ proof fn positions_stand_for_labels(definition: Definition, settled: Settlement,
       if is_within_dates(version.provision, day) { settled.versions[at] == position }
     }
   }
+}
+
+// Whether `fuller` is the same, or else fills in what was unknown.
+pub spec fn bears_out(fuller: Outcome, partial: Outcome) -> Bool {
+  partial is :unknown(_) or fuller == partial
+}
+
+// Whether `fuller` gives every fact that `partial` does, with the same value.
+pub spec fn adds_to(fuller: Facts, partial: Facts) -> Bool {
+  every name: Text {
+    if partial.get(name) is some(:known(_)) { fuller.get(name) == partial.get(name) }
+  }
+}
+
+// An answer that's given with facts missing is the answer whatever those facts turn out to be.
+pub proof fn no_fact_is_assumed(
+  book: Rulebook,
+  partial: Facts,
+  fuller: Facts,
+  target: Size,
+  day: Date,
+) {
+  require adds_to(fuller, partial)
+  require on_day(book, partial, target, day) returns _, on_day(book, fuller, target, day) returns _
+  claim bears_out(
+    final_outcome(on_day(book, fuller, target, day)),
+    final_outcome(on_day(book, partial, target, day)),
+  )
+
+  (less, more) = (on_day(book, partial, target, day), on_day(book, fuller, target, day))
+  runs_agree(book, edition_on(book, day), partial, fuller, target, day, less, more, less.size - 1)
 }

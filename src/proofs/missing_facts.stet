@@ -1,0 +1,195 @@
+// The steps behind `no_fact_is_assumed`. Each compares a run on fewer facts, `less`, with one on
+// `more`, and shows that whatever the first settles, the second settles in the same way.
+part of evaluate
+
+spec fn all_borne_out(more: [Outcome], less: [Outcome]) -> Bool {
+  more.size == less.size and every at in 0..less.size { bears_out(more[at], less[at]) }
+}
+
+proof fn formulas_agree(worked: Formula, partial: Facts, fuller: Facts, today: Date) {
+  require adds_to(fuller, partial)
+  require calculate.outcome_of(worked, partial, today) returns _
+  require calculate.outcome_of(worked, fuller, today) returns _
+  claim bears_out(
+    calculate.outcome_of(worked, fuller, today),
+    calculate.outcome_of(worked, partial, today),
+  )
+
+  stacks_agree(worked, partial, fuller, today, worked.steps.size)
+}
+
+proof fn stacks_agree(worked: Formula, partial: Facts, fuller: Facts, today: Date, done: Int) {
+  require adds_to(fuller, partial), 0 <= done <= worked.steps.size
+  require calculate.outcome_of.given(worked, partial, today).reaches(done)
+  require calculate.outcome_of.given(worked, fuller, today).reaches(done)
+  claim all_borne_out(
+    calculate.outcome_of.given(worked, fuller, today).after(done).stack,
+    calculate.outcome_of.given(worked, partial, today).after(done).stack,
+  )
+  decreases done
+
+  if done > 0 {
+    stacks_agree(worked, partial, fuller, today, done - 1)
+    less = calculate.outcome_of.given(worked, partial, today).after(done).stack
+    more = calculate.outcome_of.given(worked, fuller, today).after(done).stack
+    prove less.size == more.size and less.size > 0
+    prove every at in 0..less.size - 1 { bears_out(more[at], less[at]) }
+    prove bears_out(more[less.size - 1], less[less.size - 1]) by { cases worked.steps[done - 1] }
+  }
+}
+
+spec fn is_firmer(more: Finding, less: Finding) -> Bool {
+  match less {
+    :not_in_force | :not_met => more == less
+    :undecided(_) => more is not :not_in_force
+    :applies(outcome) => more is :applies(fuller) and bears_out(fuller, outcome)
+  }
+}
+
+proof fn findings_agree(
+  provision: Provision,
+  definition: Definition,
+  partial: Facts,
+  fuller: Facts,
+  today: Date,
+  less: Finding,
+  more: Finding,
+) {
+  require adds_to(fuller, partial)
+  require is_finding(less, provision, definition, partial, today)
+  require is_finding(more, provision, definition, fuller, today)
+  claim is_firmer(more, less)
+
+  if provision.condition is some(condition) { formulas_agree(condition, partial, fuller, today) }
+  if less is :applies(_) { formulas_agree(provision.formula, partial, fuller, today) }
+}
+
+spec fn all_firmer(more: [Candidate], less: [Candidate]) -> Bool {
+  more.size == less.size and every at in 0..less.size {
+    more[at].overrides == less[at].overrides and is_firmer(more[at].finding, less[at].finding)
+  }
+}
+
+// Whether all that applied still does, and any other entry that now applies was already outranked.
+spec fn only_losers_differ(more: [Entry], less: [Entry]) -> Bool {
+  more.size == less.size and every at in 0..less.size {
+    more[at].overrides == less[at].overrides
+      and (more[at].status is :not_in_force) == (less[at].status is :not_in_force)
+      and if less[at].status is :applies {
+        more[at].status is :applies
+      } else {
+        more[at].status is not :applies or is_outranked(less, at)
+      }
+  }
+}
+
+proof fn chains_agree(less: [Entry], more: [Entry], lower: Int, links: Int) {
+  require only_losers_differ(more, less), links >= 0
+  claim if has_chain(less, lower, links) { has_chain(more, lower, links) }
+  claim if links >= 1 and has_chain(more, lower, links) { is_outranked(less, lower) }
+  decreases links
+
+  if links >= 1 {
+    prove every upper in 0..less.size {
+      ranking.names(less, upper, lower) == ranking.names(more, upper, lower)
+    }
+
+    prove every upper in 0..less.size {
+      if has_chain(less, upper, links - 1) { has_chain(more, upper, links - 1) }
+    } by {
+      chains_agree(less, more, upper, links - 1)
+    }
+
+    prove every upper in 0..less.size {
+      if ranking.names(less, upper, lower) and has_chain(more, upper, links - 1) {
+        is_outranked(less, lower)
+      }
+    } by {
+      chains_agree(less, more, upper, links - 1)
+      ranking.rank_passes_down(less, upper, lower)
+    }
+  }
+}
+
+proof fn ranks_agree(less: [Entry], more: [Entry], at: Int) {
+  require only_losers_differ(more, less)
+  claim is_outranked(more, at) == is_outranked(less, at)
+
+  prove every links: Links {
+    if links.count >= 1 and (has_chain(less, at, links.count) or has_chain(more, at, links.count)) {
+      has_chain(more, at, links.count) and is_outranked(less, at)
+    }
+  } by {
+    chains_agree(less, more, at, links.count)
+  }
+}
+
+// There's only an answer if every undecided provision is outranked, and then all that those could
+// defeat is outranked too.
+proof fn rulings_agree(name: Str, less: [Candidate], more: [Candidate]) {
+  require all_firmer(more, less)
+  require ruling.decide(name, less) returns _, ruling.decide(name, more) returns _
+  claim bears_out(ruling.decide(name, more).outcome, ruling.decide(name, less).outcome)
+
+  (first, second) = (ruling.decide(name, less), ruling.decide(name, more))
+  if first.outcome is :known(_) {
+    prove only_losers_differ(ruling.entries_of(more), ruling.entries_of(less))
+    prove every at in 0..less.size { first.standing.has(at) == second.standing.has(at) } by {
+      ranks_agree(ruling.entries_of(less), ruling.entries_of(more), at)
+    }
+
+    prove second.standing.has(first.standing[0])
+    prove every at in second.standing { more[at].finding == :applies(first.outcome) }
+  }
+}
+
+proof fn settlements_agree(
+  book: Rulebook,
+  edition: Edition,
+  today: Date,
+  less: Settlement,
+  more: Settlement,
+) {
+  require is_settled(less, book, edition, today), is_settled(more, book, edition, today)
+  require less.definition == more.definition, adds_to(more.known, less.known)
+  claim bears_out(more.ruling.outcome, less.ruling.outcome)
+
+  definition = book.definitions[less.definition]
+  prove every at, paragraph in definition.paragraphs {
+    is_firmer(more.candidates[at].finding, less.candidates[at].finding)
+  } by {
+    if less.versions[at] is some(chosen) {
+      (one, other) = (less.candidates[at].finding, more.candidates[at].finding)
+      provision = paragraph.versions[chosen].provision
+      findings_agree(provision, definition, less.known, more.known, today, one, other)
+    }
+  }
+
+  rulings_agree(definition.name, less.candidates, more.candidates)
+}
+
+proof fn runs_agree(
+  book: Rulebook,
+  edition: Edition,
+  partial: Facts,
+  fuller: Facts,
+  target: Size,
+  today: Date,
+  less: [Settlement],
+  more: [Settlement],
+  at: Int,
+) {
+  require adds_to(fuller, partial), 0 <= at < less.size
+  require is_run(less, book, edition, partial, target, today)
+  require is_run(more, book, edition, fuller, target, today)
+  claim adds_to(more[at].known, less[at].known)
+  claim bears_out(more[at].ruling.outcome, less[at].ruling.outcome)
+  decreases at
+
+  if at > 0 {
+    runs_agree(book, edition, partial, fuller, target, today, less, more, at - 1)
+  }
+
+  prove adds_to(more[at].known, less[at].known)
+  settlements_agree(book, edition, today, less[at], more[at])
+}
