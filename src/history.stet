@@ -37,14 +37,50 @@ fn Question.outcome(self, edition: Edition, today: Date) -> Outcome {
   evaluate.final_outcome(@settle(edition, today))
 }
 
+// The result if, since the `earlier` edition, only these amendments had been made.
+fn Question.outcome_with(self, earlier: Edition, amendments: [Amendment], today: Date) -> Outcome {
+  @outcome(amended(copy earlier, amendments), today)
+}
+
+pub spec fn Question.result_on(self, day: Date) -> Outcome { evaluate.final_outcome(@on_day(day)) }
+
+// Whether each change is a real one, and starts from the result that the one before it left.
+pub spec fn joins_up(found: [Change], first: Outcome, last: Outcome) -> Bool {
+  last == (if found.last() is some(latest) { latest.after } else { first })
+    and every at, change in found {
+      change.before != change.after
+        and change.before == if at == 0 { first } else { found[at - 1].after }
+    }
+}
+
+pub spec fn has_none_to_spare(
+  amendments: [Amendment],
+  asked: Question,
+  earlier: Edition,
+  day: Date,
+  wanted: Outcome,
+) -> Bool {
+  every at in 0..amendments.size {
+    asked.outcome_with(earlier, amendments.without(at), day) != wanted
+  }
+}
+
 // Lists the changes in order. On a day with amendments, time moves on first, under the old
 // edition, so that an amendment isn't blamed for a birthday.
 pub fn changes(asked: Question, start: Date, end: Date) -> List<Change> {
   require start <= end
+  claim joins_up(result, asked.result_on(start), asked.result_on(end))
 
   var found = List<Change>(), since = start, edition = evaluate.edition_on(asked.book, start)
   var before = asked.outcome(edition, start)
-  for day in days_to_try(asked, start, end) {
+  days = days_to_try(asked, start, end)
+  spec first = before
+  for done, day in days {
+    invariant since == if done == 0 { start } else { days[done - 1] }
+    invariant edition == evaluate.edition_on(asked.book, since)
+    invariant before == asked.result_on(since)
+    invariant joins_up(found, first, before)
+
     unamended = asked.outcome(edition, day)
     if unamended != before {
       found.push(pinpoint(asked, edition, Change { since, day, before, after: unamended }))
@@ -84,7 +120,10 @@ fn day_before(day: Date) -> Date { day.plus_days(-1) else panic("the day is afte
 
 // Each day after `start` on which the edition differs from the day before's, and `end`.
 fn days_to_try(asked: Question, start: Date, end: Date) -> List<Date> {
-  var days = Set<Date>.of([end])
+  claim every day in result { start < day <= end }
+  claim (result.last() else start) == end or end < start
+
+  var days = Set<Date>()
   for at in asked.book.needed_for(asked.target) {
     for paragraph in asked.book.definitions[at].paragraphs {
       for version in paragraph.versions {
@@ -94,11 +133,15 @@ fn days_to_try(asked: Question, start: Date, end: Date) -> List<Date> {
     }
   }
 
-  days.keys().filter(day => start < day <= end).sorted()
+  var in_order = days.keys().filter(day => start < day < end).sorted()
+  if start < end { in_order.push(end) }
+  in_order
 }
 
 // Narrows a change that time made to one day, if it all happened on that day.
 fn pinpoint(asked: Question, edition: Edition, change: Change) -> Change {
+  claim result == Change { ..change, since: result.since, day: result.day }
+
   var since = change.since, day = change.day
   while time.days_between(since, day) > 1 {
     middle = since.plus_days(time.days_between(since, day) / 2) else panic("it's between two days")
@@ -143,13 +186,28 @@ fn blame(
   day: Date,
   wanted: Outcome,
 ) -> List<Amendment> {
+  claim has_none_to_spare(result, asked, earlier, day, wanted)
+  claim result == old kept or asked.outcome_with(earlier, result, day) == wanted
+  claim every each in result { (old kept).has(each) }
+
   loop {
+    invariant kept == old kept or asked.outcome_with(earlier, kept, day) == wanted
+    invariant every each in kept { (old kept).has(each) }
+
     count = kept.size
     var at = 0, run = 1
     while at < kept.size {
+      invariant kept.size <= count and run >= 1 and 0 <= at <= kept.size
+      invariant kept == old kept or asked.outcome_with(earlier, kept, day) == wanted
+      invariant every each in kept { (old kept).has(each) }
+      invariant kept.size < count or every tried in 0..at {
+        asked.outcome_with(earlier, kept.without(tried), day) != wanted
+      }
+
       var fewer = copy kept
       fewer.remove_range(at, min(at + run, kept.size))
-      if asked.outcome(amended(copy earlier, fewer), day) == wanted {
+      prove run > 1 or fewer == kept.without(at)
+      if asked.outcome_with(earlier, fewer, day) == wanted {
         kept = fewer
         run *= 2
       } else if run > 1 {
