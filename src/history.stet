@@ -1,4 +1,6 @@
 // Finds when a case's result changed between two days, and what changed it.
+part proofs/history
+
 import time { Date }
 import ./evaluate { Edition, Settlement }
 import ./facts { Facts }
@@ -65,11 +67,67 @@ pub spec fn has_none_to_spare(
   }
 }
 
+// Whether these amendments bring about the day's result by themselves, and each is needed.
+pub spec fn are_to_blame(
+  amendments: [Amendment],
+  asked: Question,
+  earlier: Edition,
+  day: Date,
+) -> Bool {
+  has_none_to_spare(amendments, asked, earlier, day, asked.result_on(day))
+    and every each in amendments {
+      is_between(each, earlier, evaluate.edition_on(asked.book, day))
+    }
+    and if asked.outcome_with(earlier, amendments, day) returns outcome {
+      outcome == asked.result_on(day)
+    }
+}
+
+// Whether the amendment is a real difference between the two editions.
+pub spec fn is_between(amendment: Amendment, earlier: Edition, later: Edition) -> Bool {
+  amendment.before != amendment.after
+    and has_version(earlier, amendment.place, amendment.before)
+    and has_version(later, amendment.place, amendment.after)
+}
+
+pub spec fn has_version(edition: Edition, place: Place, version: Size?) -> Bool {
+  place.definition < edition.size
+    and place.paragraph < edition[place.definition].size
+    and edition[place.definition][place.paragraph] == version
+}
+
+// Whether the change is what its amendments did to the law as it stood on the `earlier` day.
+pub spec fn is_explained(change: Change, asked: Question, earlier: Date) -> Bool {
+  edition = evaluate.edition_on(asked.book, earlier)
+  change.before == asked.outcome(edition, change.day)
+    and change.after == asked.result_on(change.day)
+    and are_to_blame(change.amendments, asked, edition, change.day)
+}
+
+// Whether the change comes about with the law kept as it stood on the `earlier` day.
+pub spec fn is_due_to_time(change: Change, asked: Question, earlier: Date) -> Bool {
+  edition = evaluate.edition_on(asked.book, earlier)
+  change.before == asked.outcome(edition, change.since)
+    and change.after == asked.outcome(edition, change.day)
+}
+
+pub spec fn has_true_cause(change: Change, asked: Question, start: Date) -> Bool {
+  any earlier: Date {
+    start <= earlier <= change.day
+      and if change.amendments.is_empty() {
+        is_due_to_time(change, asked, earlier)
+      } else {
+        is_explained(change, asked, earlier)
+      }
+  }
+}
+
 // Lists the changes in order. On a day with amendments, time moves on first, under the old
 // edition, so that an amendment isn't blamed for a birthday.
 pub fn changes(asked: Question, start: Date, end: Date) -> List<Change> {
   require start <= end
   claim joins_up(result, asked.result_on(start), asked.result_on(end))
+  claim every change in result { has_true_cause(change, asked, start) }
 
   var found = List<Change>(), since = start, edition = evaluate.edition_on(asked.book, start)
   var before = asked.outcome(edition, start)
@@ -80,18 +138,27 @@ pub fn changes(asked: Question, start: Date, end: Date) -> List<Change> {
     invariant edition == evaluate.edition_on(asked.book, since)
     invariant before == asked.result_on(since)
     invariant joins_up(found, first, before)
+    invariant every change in found { has_true_cause(change, asked, start) }
 
     unamended = asked.outcome(edition, day)
     if unamended != before {
-      found.push(pinpoint(asked, edition, Change { since, day, before, after: unamended }))
+      change = pinpoint(asked, edition, Change { since, day, before, after: unamended })
+      prove start <= since <= change.day and is_due_to_time(change, asked, since)
+      found.push(change)
     }
 
     next = evaluate.edition_on(asked.book, day)
     settled = asked.settle(next, day)
     after = evaluate.final_outcome(settled)
     if after != unamended {
-      amendments = blame(asked, edition, suspects(asked.book, edition, settled), day, after)
-      found.push(Change { since: day_before(day), day, before: unamended, after, amendments })
+      amendments = culprits(asked, edition, settled, day)
+      change = Change { since: day_before(day), day, before: unamended, after, amendments }
+      prove not change.amendments.is_empty() by {
+        no_amendment_changes_nothing(asked, edition, change.amendments, day)
+      }
+
+      prove start <= since <= day and is_explained(change, asked, since)
+      found.push(change)
     }
 
     since = day
@@ -105,15 +172,25 @@ pub fn changes(asked: Question, start: Date, end: Date) -> List<Change> {
 // Finds what `changes` can't see, such as a new age limit that the applicant reaches later, or a
 // rise in the fee during a waiver.
 pub fn delayed(asked: Question, start: Date, end: Date, found: [Change]) -> Delayed? {
-  named = found.flat_map(change => copy change.amendments)
-  edition = amended(evaluate.edition_on(asked.book, start), named)
+  // The amendments that are named, here or in the changes, account for the last day's result.
+  spec named = as_named(asked, start, found)
+  claim (result is none) == (asked.outcome(named, end) == asked.result_on(end))
+  claim if result is some(late) {
+    late.without == asked.outcome(named, end) and are_to_blame(late.amendments, asked, named, end)
+  }
+
+  edition = as_named(asked, start, found)
   without = asked.outcome(edition, end)
   settled = asked.on_day(end)
   actual = evaluate.final_outcome(settled)
   if without == actual { return none }
 
-  amendments = blame(asked, edition, suspects(asked.book, edition, settled), end, actual)
-  Delayed { without, amendments }
+  Delayed { without, amendments: culprits(asked, edition, settled, end) }
+}
+
+// The first day's edition, with only the amendments that the changes name.
+fn as_named(asked: Question, start: Date, found: [Change]) -> Edition {
+  amended(evaluate.edition_on(asked.book, start), found.flat_map(change => copy change.amendments))
 }
 
 fn day_before(day: Date) -> Date { day.plus_days(-1) else panic("the day is after the start") }
@@ -121,6 +198,7 @@ fn day_before(day: Date) -> Date { day.plus_days(-1) else panic("the day is afte
 // Each day after `start` on which the edition differs from the day before's, and `end`.
 fn days_to_try(asked: Question, start: Date, end: Date) -> List<Date> {
   claim every day in result { start < day <= end }
+  claim every at in 1..result.size { result[at - 1] <= result[at] }
   claim (result.last() else start) == end or end < start
 
   var days = Set<Date>()
@@ -140,11 +218,20 @@ fn days_to_try(asked: Question, start: Date, end: Date) -> List<Date> {
 
 // Narrows a change that time made to one day, if it all happened on that day.
 fn pinpoint(asked: Question, edition: Edition, change: Change) -> Change {
+  proved require change.since <= change.day
+  proved require asked.outcome(edition, change.since) == change.before
+  proved require asked.outcome(edition, change.day) == change.after
   claim result == Change { ..change, since: result.since, day: result.day }
+  claim change.since <= result.since <= result.day <= change.day
+  claim asked.outcome(edition, result.since) == change.before
+  claim asked.outcome(edition, result.day) == change.after
 
   var since = change.since, day = change.day
   while time.days_between(since, day) > 1 {
+    invariant change.since <= since <= day <= change.day
+
     middle = since.plus_days(time.days_between(since, day) / 2) else panic("it's between two days")
+    proof halfway_is_between(since, middle, day)
     outcome = asked.outcome(edition, middle)
     if outcome == change.before {
       since = middle
@@ -158,23 +245,62 @@ fn pinpoint(asked: Question, edition: Edition, change: Change) -> Change {
   Change { ..change, since, day }
 }
 
+// The amendments since `earlier` that are to blame for how the day was `settled`.
+fn culprits(
+  asked: Question,
+  earlier: Edition,
+  settled: [Settlement],
+  day: Date,
+) -> List<Amendment> {
+  proved require is_edition_of(earlier, asked.book)
+  spec law = evaluate.edition_on(asked.book, day)
+  proved require asked.settle(law, day) returns _ and identical(settled, asked.settle(law, day)[..])
+  claim are_to_blame(result, asked, earlier, day)
+
+  all = suspects(asked.book, earlier, settled)
+  proof suspects_are_enough(asked, earlier, law, all, day)
+  blame(asked, earlier, all, day, evaluate.final_outcome(settled))
+}
+
 // The amendments since `earlier` to paragraphs that the target depends on. `blame` clears the
 // earlier ones first, so those that now stand come last, and labels break ties whatever the file's
 // order.
 fn suspects(book: Rulebook, earlier: Edition, settlements: [Settlement]) -> List<Amendment> {
+  claim are_all_differences(result, earlier, settlements)
+
   var ranked = List<(Bool, Text, Amendment)>()
-  for settled in settlements {
+  spec var listed = List<Amendment>()
+  for done, settled in settlements {
+    invariant listed == ranked.map(each => each.2)
+    invariant only_differences(listed, earlier, settlements)
+    invariant every each in settlements[..done] {
+      covers(listed, earlier, each, each.versions.size)
+    }
+
     standing = Set.of(settled.ruling.standing)
     for paragraph, after in settled.versions {
+      invariant listed == ranked.map(each => each.2)
+      invariant only_differences(listed, earlier, settlements)
+      invariant every each in settlements[..done] {
+        covers(listed, earlier, each, each.versions.size)
+      }
+
+      invariant covers(listed, earlier, settled, paragraph)
+
       before = earlier[settled.definition][paragraph]
       if before == after { continue }
       place = Place { definition: settled.definition, paragraph }
       label = book.definitions[settled.definition].paragraphs[paragraph].label
+      prove is_difference(Amendment { place, before, after }, earlier, settled)
+      spec listed += [Amendment { place, before, after }]
       ranked.push((standing.has(paragraph), label, Amendment { place, before, after }))
     }
   }
 
-  ranked.sorted_by(each => (each.0, each.1[..])).map(each => each.2)
+  in_order = ranked.sorted_by(each => (each.0, each.1[..])).map(each => each.2)
+  prove every each in in_order { listed.has(each) }
+  prove every each in listed { in_order.has(each) }
+  in_order
 }
 
 // Returns amendments that bring about the `wanted` outcome by themselves, and of which none can be
@@ -223,6 +349,18 @@ fn blame(
 }
 
 fn amended(take edition: Edition, amendments: [Amendment]) -> Edition {
+  claim result.size == old edition.size
+  claim every at, versions in result { versions.size == (old edition)[at].size }
+  claim every definition, versions in result {
+    every paragraph, version in versions {
+      if any each in amendments { is_at(each, definition, paragraph) } {
+        any each in amendments { is_at(each, definition, paragraph) and each.after == version }
+      } else {
+        version == (old edition)[definition][paragraph]
+      }
+    }
+  }
+
   for each in amendments {
     edition[each.place.definition][each.place.paragraph] = each.after
   }

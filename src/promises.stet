@@ -233,3 +233,42 @@ pub proof fn no_fact_is_assumed(
   (less, more) = (on_day(book, partial, target, day), on_day(book, fuller, target, day))
   runs_agree(book, edition_on(book, day), partial, fuller, target, day, less, more, less.size - 1)
 }
+
+// Two editions give the same result if they agree on each value that the target needs.
+pub proof fn only_needed_values_matter(
+  book: Rulebook,
+  one: Edition,
+  other: Edition,
+  case: Facts,
+  target: Size,
+  today: Date,
+) {
+  require under(book, one, case, target, today) returns _
+  require under(book, other, case, target, today) returns _
+  require every each in under(book, other, case, target, today) {
+    one.get(each.definition) == other.get(each.definition)
+  }
+
+  claim final_outcome(under(book, one, case, target, today))
+    == final_outcome(under(book, other, case, target, today))
+
+  prove every at, needed in book.needed_for(target) { one[needed] == other[needed] } by {
+    prove under(book, other, case, target, today)[at].definition == needed
+  }
+
+  prove every done in 0..book.needed_for(target).size + 1 {
+    under.given(book, one, case, target, today).reaches(done)
+      and under.given(book, other, case, target, today).reaches(done)
+  }
+
+  prove every done in 0..book.needed_for(target).size + 1 {
+    identical(
+      under.given(book, one, case, target, today).after(done).known,
+      under.given(book, other, case, target, today).after(done).known,
+    )
+      and identical(
+        under.given(book, one, case, target, today).after(done).settlements,
+        under.given(book, other, case, target, today).after(done).settlements,
+      )
+  }
+}
