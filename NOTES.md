@@ -40,6 +40,7 @@
 - `compare` blames a set of amendments that's enough, with none to spare. If either of two would do,
   it names one, and prefers one that's left standing.
 - `compare` lists an amendment apart if it made no difference on its own day but does by the later
-  date, such as a new age limit that the applicant has since reached.
+  date, such as a new age limit that the applicant has since reached. If that paragraph was amended
+  several times, it lists each amendment that alters the later date's result, and no others.
 - If a birthday and an amendment fall on one day, `compare` shows the birthday first, under the old
   rules. It doesn't show a change that time alone makes and undoes between two amendments.

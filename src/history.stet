@@ -4,7 +4,7 @@ part proofs/history
 import time { Date }
 import ./evaluate { Edition, Settlement }
 import ./facts { Facts }
-import ./rulebook { Place, Rulebook }
+import ./rulebook { Paragraph, Place, Rulebook }
 import ./value { Outcome }
 
 // What's being asked, apart from when.
@@ -25,7 +25,11 @@ pub data Change {
 
 // Amendments that made no difference on their own day, but do by the last. `without` is what the
 // result would be then, with only the amendments that the changes name.
-pub data Delayed { without: Outcome, amendments: List<Amendment> }
+pub data Delayed {
+  without: Outcome,
+  amendments: List<Amendment>,  // One for each paragraph, which may leap over several versions.
+  steps: List<Amendment>,  // The same, as they were really made, less any that made no difference.
+}
 
 pub fn Question.on_day(self, day: Date) -> List<Settlement> {
   evaluate.on_day(@book, @case, @target, day)
@@ -185,7 +189,85 @@ pub fn delayed(asked: Question, start: Date, end: Date, found: [Change]) -> Dela
   actual = evaluate.final_outcome(settled)
   if without == actual { return none }
 
-  Delayed { without, amendments: culprits(asked, edition, settled, end) }
+  amendments = culprits(asked, edition, settled, end)
+  Delayed { without, amendments, steps: as_made(asked, amendments, found, start, end, actual) }
+}
+
+// Breaks each paragraph's leap into the amendments that brought about the `actual` result.
+fn as_made(
+  asked: Question,
+  leaps: [Amendment],
+  found: [Change],
+  start: Date,
+  end: Date,
+  actual: Outcome,
+) -> List<Amendment> {
+  var last_named = Map<Place, Date>()
+  for change in found {
+    for each in change.amendments { last_named[each.place] = change.day }
+  }
+
+  earlier = as_named(asked, start, found)
+  var law = amended(copy earlier, leaps), steps = List<Amendment>(), latest = List<Amendment>()
+  for leap in leaps {
+    since = last_named.get(leap.place) else start
+    telling = telling_steps(asked, edit law, leap.place, since, end)
+    latest.extend(telling.last_items(1))
+    steps += telling
+  }
+
+  if steps == leaps { return steps }
+
+  // One paragraph may have only been needed to undo a step of another, which has now been left out.
+  needed = Set.of(blame(asked, earlier, latest, end, actual).map(each => each.place))
+  steps.filter(step => needed.has(step.place))
+}
+
+// Of the amendments to a blamed paragraph after `since`, those that alter the result on `end`. It
+// leaves `law` with the last of those, so that other paragraphs are judged by what gets named.
+fn telling_steps(
+  asked: Question,
+  edit law: Edition,
+  place: Place,
+  since: Date,
+  end: Date,
+) -> List<Amendment> {
+  paragraph = asked.book.definitions[place.definition].paragraphs[place.paragraph]
+  steps = turning_days(paragraph).filter(day => since < day <= end).map(day => {
+    Amendment {
+      place,
+      before: paragraph.version_on(day_before(day)),
+      after: paragraph.version_on(day),
+    }
+  })
+
+  if steps.size == 1 { return steps }
+
+  var telling = List<Amendment>(), reached = steps[0].before
+  law[place.definition][place.paragraph] = reached
+  var before = asked.outcome(law, end)
+  for step in steps {
+    after = asked.outcome_with(law, [step], end)
+    if after == before { continue }
+    telling.push(step)
+    reached = step.after
+    before = after
+  }
+
+  law[place.definition][place.paragraph] = reached
+  telling
+}
+
+// The days on which the paragraph begins, is replaced or lapses, in order.
+fn turning_days(paragraph: Paragraph) -> List<Date> {
+  var days = List<Date>()
+  for version in paragraph.versions {
+    days.push(version.provision.first.day)
+    if version.provision.last?.day.plus_days(1) is some(lapsed) { days.push(lapsed) }
+  }
+
+  days.dedup()
+  days
 }
 
 // The first day's edition, with only the amendments that the changes name.
@@ -203,12 +285,7 @@ fn days_to_try(asked: Question, start: Date, end: Date) -> List<Date> {
 
   var days = Set<Date>()
   for at in asked.book.needed_for(asked.target) {
-    for paragraph in asked.book.definitions[at].paragraphs {
-      for version in paragraph.versions {
-        days.add(version.provision.first.day)
-        if version.provision.last?.day.plus_days(1) is some(lapsed) { days.add(lapsed) }
-      }
-    }
+    for paragraph in asked.book.definitions[at].paragraphs { days.extend(turning_days(paragraph)) }
   }
 
   var in_order = days.keys().filter(day => start < day < end).sorted()

@@ -86,6 +86,38 @@ test "an amendment that only tells later is still named" {
   ]) == "50 without C"
 }
 
+test "a later amendment isn't left out on the strength of another that's left out too" {
+  late = "overrides G; when today > 2026-09-01"
+  asked = question(
+    source([
+      "value fee: number",
+      "value base: number",
+      "provision G; from 2020-01-01; then fee = 100",
+      "provision B; from 2020-01-01; through 2026-01-31; then base = 0",
+      "provision B; from 2026-02-01; through 2026-02-28; then base = 1",
+      "provision B; from 2026-03-01; then base = 2",
+      "provision E; from 2026-04-01; through 2026-04-30; {late}; then fee = min(base + 1, 3)",
+      "provision E; from 2026-05-01; {late}; then fee = min(base + 2, 3)",
+    ]),
+    "",
+  )
+  (start, end) = (day("2026-01-01"), day("2026-12-31"))
+  found = delayed(asked, start, end, changes(asked, start, end)) else panic("the fee falls to 3")
+  expect blamed(asked, found.steps) == ["B", "E", "E"]
+}
+
+// Also expects that this is one amendment, and not several that have been run together.
+fn day_made(asked: Question, amendment: Amendment) -> Date {
+  paragraph =
+    asked.book.definitions[amendment.place.definition].paragraphs[amendment.place.paragraph]
+  for number in 2..=model.last_day {
+    versions = (paragraph.version_on(january(number - 1)), paragraph.version_on(january(number)))
+    if versions == (amendment.before, amendment.after) { return january(number) }
+  }
+
+  panic("no such amendment was made")
+}
+
 // Expects that bringing these labels up to date gives today's result, and that each is needed.
 fn expect_to_blame(unamended: World, labels: [Text]) {
   today = unamended.today
@@ -113,6 +145,7 @@ test "every change is found, and what's blamed is enough, with none to spare" (s
     change = found.remove(0)
     expect change.since == january(number - 1) and change.day == january(number)
     expect describe(change.before) == before and describe(change.after) == after
+    expect change.amendments.all(each => day_made(asked, each) == change.day)
     expect_to_blame(unamended, blamed(asked, change.amendments))
   }
 
@@ -156,7 +189,15 @@ test "time is blamed for just what it did, and the changes join up" (seed: u64) 
   expect outcome == world.on(end).described()
 }
 
-test "all the amendments that are named turn the first day's result into the last's" (seed: u64) {
+fn with_steps(take world: World, asked: Question, steps: [Amendment]) -> Text {
+  for step in steps {
+    world = world.amended(blamed(asked, [step]), day_made(asked, step).day)
+  }
+
+  world.described()
+}
+
+fn expect_all_explained(seed: u64) {
   var rng = random.new(seed)
   world = model.random_world(edit rng)
   asked = question_about(world)
@@ -167,10 +208,28 @@ test "all the amendments that are named turn the first day's result into the las
     named = named.amended(blamed(asked, change.amendments), change.day.day)
   }
 
+  actual = world.on(model.last_day).described()
   if delayed(asked, start, end, found) is some(late) {
     expect named.described() == describe(late.without) and not late.amendments.is_empty()
     expect_to_blame(named, blamed(asked, late.amendments))
+
+    // The steps are what's printed, so they too have to be enough, with no paragraph to spare.
+    expect with_steps(named, asked, late.steps) == actual
+    for step in late.steps {
+      expect start < day_made(asked, step)
+      expect with_steps(named, asked, late.steps.filter(other => other.place != step.place))
+        != actual
+    }
   } else {
-    expect named.described() == world.on(model.last_day).described()
+    expect named.described() == actual
   }
+}
+
+test "all the amendments that are named turn the first day's result into the last's" (seed: u64) {
+  expect_all_explained(seed)
+}
+
+// Few worlds have a paragraph that's amended twice and only tells later. Number 48 is one.
+test "that holds in each of the first 2,000 worlds" {
+  for seed in 0..2000 { expect_all_explained(u64(seed)) }
 }

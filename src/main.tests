@@ -171,3 +171,30 @@ test "compare names an amendment that kept the fee from rising" with scenarios {
       }
   })
 }
+
+// The amendments that compare names over 2026, given the versions of an exception to a fee of 100.
+fn amendments_named(versions: [Str]) -> List<Text> {
+  general = "value fee: money\nprovision G; from 2020-01-01; then fee = 100"
+  exception = versions.map(each => "provision E; overrides G; when today > 2026-09-01; {each}")
+  write_file("twice", helpers.source([general, exception.join("\n")]))
+  printed = run_command("compare twice empty --from 2026-01-01 --to 2026-12-31").stdout
+  printed.lines().filter(line => line.starts_with("  E ")).map(line => "{line.trim()}")
+}
+
+test "of a paragraph's amendments that only tell later, compare names those that mattered"
+    with scenarios {
+  with_tool(() => {
+    expect amendments_named([
+      `from 2026-02-01 by "Discount Act"; through 2026-03-31; then fee = 50`,
+      `from 2026-04-01 by "Wording Act"; then fee = 50`,
+    ]) == ["E came into force on 2026-02-01 (Discount Act)"]
+    expect amendments_named([
+      `from 2020-01-01; through 2026-03-31 by "Wording Act"; then fee = 50`,
+      `from 2026-04-01; through 2026-05-31 by "Repeal Act"; then fee = 50`,
+    ]) == ["E ceased to have effect after 2026-05-31 (Repeal Act)"]
+    expect amendments_named([
+      `from 2026-02-01; through 2026-03-31; then fee = 50`,
+      `from 2026-04-01; then fee = 40`,
+    ]) == ["E came into force on 2026-02-01", "E was replaced on 2026-04-01"]
+  })
+}

@@ -99,7 +99,7 @@ pub fn timeline(book: Rulebook, target: Size, changes: [Change], delayed: Delaye
   if delayed is some(late) {
     text.add("\nThese amendments made no difference at first, but do by the later date.\n")
     text.add("Without them: {outcome_text(late.without, kind)}\n")
-    for amendment in late.amendments { text.add(amendment_text(book, amendment)) }
+    for amendment in late.steps { text.add(amendment_text(book, amendment)) }
   }
 
   text
