@@ -103,6 +103,9 @@ fn explain(asked: Question, day: Date) -> Output {
 }
 
 fn compare(asked: Question, start: Date, end: Date) -> Output {
+  claim result.has_answer
+    == (asked.result_on(start) is :known(_) and asked.result_on(end) is :known(_))
+
   earlier = asked.on_day(start)
   later = asked.on_day(end)
   changes = history.changes(asked, start, end)

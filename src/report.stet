@@ -69,6 +69,8 @@ pub fn explanation(book: Rulebook, case: Facts, settlements: [Settlement], day: 
 
 // The result on a day, with only the labels of the provisions that it rests on.
 pub fn summary(book: Rulebook, settlements: [Settlement], day: Date) -> Text {
+  claim result.starts_with(headline(book, settlements, day))
+
   labels = relied_on(book, settlements).flat_map(settled => {
     settled.ruling.standing.map(
       at => copy book.definitions[settled.definition].paragraphs[at].label

@@ -221,3 +221,48 @@ test "explain says of each paragraph what the model does" (seed: u64) {
     text
   }))
 }
+
+fn expected_amendment(world: World, label: Str, number: Int) -> Text {
+  (was, now) = (world.on(number - 1).version(label), world.on(number).version(label))
+  var text = match (was, now) {
+    (none, _) => "  {label} came into force on {model.date_text(number)}"
+    (_, none) => "  {label} ceased to have effect after {model.date_text(number - 1)}"
+    else => "  {label} was replaced on {model.date_text(number)}"
+  }
+
+  if was is some(rule) {
+    text.add("\n    was:\n      {rule.logic().join("\n      ")}")
+  }
+
+  if now is some(rule) {
+    text.add("\n    now:\n      {rule.logic().join("\n      ")}")
+  }
+
+  text
+}
+
+test "the timeline quotes each blamed paragraph as the model has it, before and after" (seed: u64) {
+  var rng = random.new(seed)
+  world = model.random_world(edit rng)
+  asked = question_about(world)
+  found = history.changes(asked, january(1), january(model.last_day))
+  printed = sections(timeline(asked.book, asked.target, found, none))
+  expect printed.size == max(found.size, 1)
+  for at, change in found {
+    (heading, cause) = printed[at].cut('\n')
+    if change.amendments.is_empty() {
+      expect cause == "  through the passing of time"
+      continue
+    }
+
+    number = change.day.day
+    before = expected_outcome(World { ..world.on(number - 1), today: number }, :fee)
+    expect heading == "On {change.day}: {before} -> {expected_outcome(world.on(number), :fee)}"
+    quoted = change.amendments.map(each => {
+      paragraph = asked.book.definitions[each.place.definition].paragraphs[each.place.paragraph]
+      expected_amendment(world, paragraph.label, number)
+    })
+
+    expect (cause else "") == quoted.join("\n")
+  }
+}

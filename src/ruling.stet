@@ -45,6 +45,10 @@ pub fn decide(name: Str, candidates: [Candidate]) -> Ruling {
         and not is_outranked(entries_of(candidates), at))
   }
 
+  // Reports go by these flags when they say that a provision was defeated.
+  claim result.is_outranked.size == candidates.size
+    and every at, flag in result.is_outranked { flag == is_outranked(entries_of(candidates), at) }
+
   // An exception that applies always defeats what it names, wherever either is in the list.
   claim every exception in candidates {
     if exception.finding is :applies(_) {
