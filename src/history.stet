@@ -136,12 +136,11 @@ pub fn changes(asked: Question, start: Date, end: Date) -> List<Change> {
   var found = List<Change>(), since = start, edition = evaluate.edition_on(asked.book, start)
   var before = asked.outcome(edition, start)
   days = days_to_try(asked, start, end)
-  spec first = before
   for done, day in days {
     invariant since == if done == 0 { start } else { days[done - 1] }
     invariant edition == evaluate.edition_on(asked.book, since)
     invariant before == asked.result_on(since)
-    invariant joins_up(found, first, before)
+    invariant joins_up(found, asked.result_on(start), before)
     invariant every change in found { has_true_cause(change, asked, start) }
 
     unamended = asked.outcome(edition, day)
@@ -170,6 +169,8 @@ pub fn changes(asked: Question, start: Date, end: Date) -> List<Change> {
     before = after
   }
 
+  // The last day that's tried is `end`, so the changes reach its result.
+  prove since == end
   found
 }
 
@@ -305,10 +306,7 @@ fn pinpoint(asked: Question, edition: Edition, change: Change) -> Change {
 
   var since = change.since, day = change.day
   while time.days_between(since, day) > 1 {
-    invariant change.since <= since <= day <= change.day
-
     middle = since.plus_days(time.days_between(since, day) / 2) else panic("it's between two days")
-    proof halfway_is_between(since, middle, day)
     outcome = asked.outcome(edition, middle)
     if outcome == change.before {
       since = middle
@@ -357,27 +355,17 @@ fn suspects(book: Rulebook, earlier: Edition, settlements: [Settlement]) -> List
     standing = Set.of(settled.ruling.standing)
     for paragraph, after in settled.versions {
       invariant listed == ranked.map(each => each.2)
-      invariant only_differences(listed, earlier, settlements)
-      invariant every each in settlements[..done] {
-        covers(listed, earlier, each, each.versions.size)
-      }
-
-      invariant covers(listed, earlier, settled, paragraph)
 
       before = earlier[settled.definition][paragraph]
       if before == after { continue }
       place = Place { definition: settled.definition, paragraph }
       label = book.definitions[settled.definition].paragraphs[paragraph].label
-      prove is_difference(Amendment { place, before, after }, earlier, settled)
       spec listed += [Amendment { place, before, after }]
       ranked.push((standing.has(paragraph), label, Amendment { place, before, after }))
     }
   }
 
-  in_order = ranked.sorted_by(each => (each.0, each.1[..])).map(each => each.2)
-  prove every each in in_order { listed.has(each) }
-  prove every each in listed { in_order.has(each) }
-  in_order
+  ranked.sorted_by(each => (each.0, each.1[..])).map(each => each.2)
 }
 
 // Returns amendments that bring about the `wanted` outcome by themselves, and of which none can be
@@ -394,22 +382,18 @@ fn blame(
   claim every each in result { (old kept).has(each) }
 
   loop {
-    invariant kept == old kept or asked.outcome_with(earlier, kept, day) == wanted
-    invariant every each in kept { (old kept).has(each) }
-
     count = kept.size
     var at = 0, run = 1
     while at < kept.size {
       invariant kept.size <= count and run >= 1 and 0 <= at <= kept.size
-      invariant kept == old kept or asked.outcome_with(earlier, kept, day) == wanted
-      invariant every each in kept { (old kept).has(each) }
+
+      // A pass that clears nothing has tried leaving out each one by itself.
       invariant kept.size < count or every tried in 0..at {
         asked.outcome_with(earlier, kept.without(tried), day) != wanted
       }
 
       var fewer = copy kept
       fewer.remove_range(at, min(at + run, kept.size))
-      prove run > 1 or fewer == kept.without(at)
       if asked.outcome_with(earlier, fewer, day) == wanted {
         kept = fewer
         run *= 2

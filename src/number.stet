@@ -135,15 +135,7 @@ pub fn Number.fits_places(self, places: Size) -> Bool {
 
   scaled = @numerator.mul(power_of_ten(places))
   division = scaled.div_rem_floor(@denominator) else panic("a denominator is never zero")
-  prove if @top() >= 0 { scaled.value() % @bottom() == division.remainder.value() } by {
-    power_grows_with_base(10, 10, places)
-    division_is_unique(
-      scaled.value(),
-      @bottom(),
-      division.quotient.value(),
-      division.remainder.value(),
-    )
-  }
+  prove if @top() >= 0 { scaled.value() % @bottom() == division.remainder.value() }
 
   division.remainder.is_zero()
 }

@@ -206,10 +206,7 @@ fn place_labels(
 
   var places = Map<Text, Place>()
   for done, each in provisions {
-    invariant are_same_values(old definitions, definitions)
-    invariant leads_to_labels(places, definitions)
     invariant every provision in provisions[..done] { is_placed(provision, places, definitions) }
-    invariant every definition in definitions { has_distinct_labels(definition) }
     invariant every definition in definitions {
       every paragraph in definition.paragraphs {
         places.has(paragraph.label) and paragraph.versions.is_empty()
@@ -255,14 +252,11 @@ fn add_versions(
   claim if succeeds { holds_just(definitions, provisions) }
 
   var edges = List<(Int, Int)>()
-  for done, provision in provisions {
-    invariant are_same_values(old definitions, definitions)
+  for provision in provisions {
     invariant leads_to_labels(places, definitions)
     invariant every definition in definitions {
       has_distinct_labels(definition) and is_resolved(definition)
     }
-
-    invariant holds_just(definitions, provisions[..done])
 
     place = places.get(provision.label) else panic("every label has been placed")
     kinds.check(provision.formula, definitions[place.definition].kind, declared)

@@ -102,13 +102,3 @@ proof fn no_amendment_changes_nothing(
     prove amended(earlier, amendments) == earlier
   }
 }
-
-proof fn halfway_is_between(since: Date, middle: Date, day: Date) {
-  require time.days_between(since, day) > 1
-  require since.plus_days(time.days_between(since, day) / 2) == middle
-  claim since < middle < day
-
-  time.date_round_trip_from_day(since.day_number() + time.days_between(since, day) / 2)
-  time.epoch_day_is_monotonic(since, middle)
-  time.epoch_day_is_monotonic(middle, day)
-}

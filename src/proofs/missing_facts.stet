@@ -61,7 +61,6 @@ proof fn findings_agree(
   claim is_firmer(more, less)
 
   if provision.condition is some(condition) { formulas_agree(condition, partial, fuller, today) }
-  if less is :applies(_) { formulas_agree(provision.formula, partial, fuller, today) }
 }
 
 spec fn all_firmer(more: [Candidate], less: [Candidate]) -> Bool {
@@ -90,10 +89,6 @@ proof fn chains_agree(less: [Entry], more: [Entry], lower: Int, links: Int) {
   decreases links
 
   if links >= 1 {
-    prove every upper in 0..less.size {
-      ranking.names(less, upper, lower) == ranking.names(more, upper, lower)
-    }
-
     prove every upper in 0..less.size {
       if has_chain(less, upper, links - 1) { has_chain(more, upper, links - 1) }
     } by {
@@ -133,13 +128,11 @@ proof fn rulings_agree(name: Str, less: [Candidate], more: [Candidate]) {
 
   (first, second) = (ruling.decide(name, less), ruling.decide(name, more))
   if first.outcome is :known(_) {
+    // Filling in a fact can only wake a provision that has already lost.
     prove only_losers_differ(ruling.entries_of(more), ruling.entries_of(less))
     prove every at in 0..less.size { first.standing.has(at) == second.standing.has(at) } by {
       ranks_agree(ruling.entries_of(less), ruling.entries_of(more), at)
     }
-
-    prove second.standing.has(first.standing[0])
-    prove every at in second.standing { more[at].finding == :applies(first.outcome) }
   }
 }
 
@@ -190,6 +183,5 @@ proof fn runs_agree(
     runs_agree(book, edition, partial, fuller, target, today, less, more, at - 1)
   }
 
-  prove adds_to(more[at].known, less[at].known)
   settlements_agree(book, edition, today, less[at], more[at])
 }
