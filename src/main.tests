@@ -198,3 +198,13 @@ test "of a paragraph's amendments that only tell later, compare names those that
     ]) == ["E came into force on 2026-02-01", "E was replaced on 2026-04-01"]
   })
 }
+
+test "an amendment that has been named isn't listed again with one that tells later"
+    with scenarios {
+  with_tool(() => {
+    expect amendments_named([
+      "from 2026-10-01; through 2026-10-31; then fee = 50",
+      "from 2026-11-01; then fee = 50 + days_between(2026-11-01, today)",
+    ]) == ["E came into force on 2026-10-01", "E was replaced on 2026-11-01"]
+  })
+}
