@@ -25,7 +25,7 @@
   unless it's outranked. That's so even if it would give the same amount.
 - Either side can settle an `and` or an `or`, so `no and x` is no even if x is missing.
 - A missing fact or a failed formula is reported ahead of a conflict. If there are several, the
-  headline gives the first in the file.
+  headline gives the one whose label comes first in the file, in any of its versions.
 - A conflict over one value only blocks the answers that need that value.
 - `round` takes a half away from zero. `round_up` and `round_down` go toward plus and minus infinity.
 - A number with no exact decimal is printed as a fraction, such as 100/3.
@@ -41,6 +41,6 @@
   it names one, and prefers one that's left standing.
 - `compare` lists an amendment apart if it made no difference on its own day but does by the later
   date, such as a new age limit that the applicant has since reached. If that paragraph was amended
-  several times, it lists each amendment that alters the later date's result, and no others.
+  several times, it takes them in order, and lists each that alters the later date's result.
 - If a birthday and an amendment fall on one day, `compare` shows the birthday first, under the old
   rules. It doesn't show a change that time alone makes and undoes between two amendments.

@@ -92,21 +92,52 @@ declared kind, as with a third of a penny. NOTES.md has the finer points.
 
 ## What's proved, and what's tested
 
-Proved, of the step that settles a value once each provision's condition and formula are worked out:
-- An exception that applies defeats the provision that it names, whichever comes first. A provision
-  is outranked exactly when a chain of overrides, all in force, leads to it from one that applies.
+The proofs start from the provisions and facts as they've been read from the files, and cover every
+run that finishes. None says that a run can't crash, or that a sound file is accepted.
+
+**Proved of the rules file**
+- No provision is lost or altered. A label in `overrides` leads to the provisions with that label,
+  and no two versions of a label share a day.
+
+**Proved of the result on a day,** and of each value that's worked out for it
+- A provision applies exactly when the day is within its dates and its condition comes out as yes.
+  Outside its dates it can't prevail, conflict or override.
+- An exception that applies defeats each label that it names, wherever either is in the file. A
+  provision is outranked exactly when a chain of overrides, all in force, leads to it from one that
+  applies.
 - There's an answer exactly when some provision is left standing, and all that are left apply and
   give that answer. If they all give values and two differ, the result is a conflict.
 - No answer contradicts an applicable provision that nothing in force names.
-- On a chosen day, a paragraph is only read in a version whose dates cover that day. If it has none,
-  it can't prevail, conflict or override.
+- Each fact and each answer is of its declared kind, so money is 0 or more, in whole pennies. That's
+  because each is checked on every run: a formula that breaks its kind gives no answer.
+- A missing fact is never assumed. A fact is only known if a line of the case gives it, and an answer
+  that's given without some facts is the same whatever they turn out to be.
+- `eval` and `explain` open with the result for the value that was asked for.
 
-Checked on every run: each fact and each answer is of its declared kind, so money is never negative
-and never needs rounding.
+Those take a formula's meaning from the code that works it out. The routines that add, subtract,
+multiply, divide and put numbers in order are proved exact, with a check on every call that
+cancelling a fraction left no remainder. That each operator does the right thing is only tested.
 
-Only tested: reading the files, matching labels to provisions, refusing circles, working out
-formulas and missing facts, the printed reports, and all of `compare`. Answers, citations and the
-amendments that get blamed are also compared with a plain model, on shuffled random regulations.
+**Proved of `compare`**
+- The changes join up, from the first day's result to the last day's, and each is a real change.
+- The amendments blamed for a change are real differences from the law on an earlier day of the
+  period. Made to that law, they give the new result, and don't if any one is left out.
+- A change that's put down to time happens with the law held still.
+- Any difference that's left by the last day is put down to paragraphs that account for it, with
+  none to spare.
+
+It's only tested that every day with an amendment is tried, so that the earlier law is the day
+before's. So are narrowing a change to one day, and choosing which of those last paragraphs'
+amendments to print.
+
+**Only tested**
+- Reading the files, refusing circles, checking formulas, and choosing the default result.
+- Rounding, date arithmetic, and that equal numbers count as equal however they were reached.
+- That values are worked out after those that they use.
+- The wording of the reports, which provisions they print, and the exit codes.
+
+Answers, the printed citations, `explain` and `compare` are also compared with a plain model, on
+shuffled random regulations with values that use each other, missing facts and `today`.
 
 `eval` takes under a second on 50,000 provisions. `compare` runs the case again for each day that has
 an amendment, so it takes about ten seconds on 5,000 provisions that each have a different date.
