@@ -39,6 +39,16 @@ test "a missing fact is never assumed" {
     == "7.00"
 }
 
+test "a conflict isn't hidden by a missing fact or a failed formula that can't settle it" {
+  rival = "provision 2; from 2020-01-01; then fee = 20"
+  bystander = each(
+    "provision 3; from 2020-01-01; when income < 10; then fee = 0",
+    "provision 3; from 2020-01-01; then fee = income",
+    "provision 3; from 2020-01-01; then fee = 1 / 0",
+  )
+  expect fee([general, base, rival, bystander]) == "provisions conflict over fee"
+}
+
 test "a fee is never rounded by accident, or negative" {
   rule = "which isn't money (0 or more, with at most two decimal places)"
   expect fee([base, "provision 1; from 2020-01-01; then fee = base / 3"])
