@@ -269,7 +269,20 @@ pub fn World.standing(self, name: Name) -> List<Rule> {
   @rules_for(name).filter(rule => not @is_outranked(rule) and @verdict(rule) is not :not_met)
 }
 
+// Whether the rule applies, and nothing that ranks above it could.
+fn World.is_sure_to_stand(self, rule: Rule) -> Bool {
+  @verdict(rule) is :met
+    and @law.all(other => not @ranks_above(other, rule) or @verdict(other) is :not_met)
+}
+
 pub fn World.answer(self, name: Name) -> Answer {
+  var certain = Set<Int>()
+  for rule in @rules_for(name) {
+    if @is_sure_to_stand(rule) and @gives(rule) is :amount(amount) { certain.add(amount) }
+  }
+
+  if certain.size > 1 { return :lacking("provisions conflict over {name.name}") }
+
   var amounts = List<Int>()
   for rule in @standing(name) {
     if @verdict(rule) is :unsure(why) { return :lacking(why) }

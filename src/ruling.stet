@@ -36,6 +36,12 @@ spec fn is_named(candidates: [Candidate], at: Int) -> Bool {
   }
 }
 
+spec fn disagree(one: Candidate, other: Candidate) -> Bool {
+  one.finding is :applies(:known(first))
+    and other.finding is :applies(:known(second))
+    and first != second
+}
+
 pub fn decide(name: Str, candidates: [Candidate]) -> Ruling {
   // Exactly those stand that apply, or might, and have no applicable provision ranked above them.
   claim every at in result.standing { at < candidates.size }
@@ -83,6 +89,17 @@ pub fn decide(name: Str, candidates: [Candidate]) -> Ruling {
   claim every at in 0..candidates.size {
     if candidates[at].finding is :applies(given) and result.outcome is :known(_) {
       result.outcome == given or is_named(candidates, at)
+    }
+  }
+
+  // Nor is a disagreement between two of those ever hidden, whatever the other provisions say.
+  claim every one, first in candidates {
+    every other, second in candidates {
+      if disagree(first, second)
+          and not is_named(candidates, one)
+          and not is_named(candidates, other) {
+        result.outcome == :unknown(:conflict(name))
+      }
     }
   }
 
