@@ -14,7 +14,8 @@
 ## Rules that must always hold
 1. An exception that applies always defeats the provision that it names, wherever either is in the
    file, and nothing is defeated unless a provision that applies ranks above it.
-2. If two provisions apply and disagree, and neither is outranked, I get a conflict and no answer.
+2. If two provisions apply and disagree, and neither is outranked, I get no answer. I'm told that
+   it's a conflict, unless a provision that may yet apply ranks above one of them.
 3. A provision has no effect before its first day or after its last.
 4. Every answer cites the provisions that prevailed, and each of those gives that very answer.
 5. The calculator never guesses: it doesn't assume a missing fact, or round unless a provision says to.
@@ -24,8 +25,9 @@
 - A provision whose condition needs a missing fact, or a value with no answer, blocks the answer
   unless it's outranked. That's so even if it would give the same amount.
 - Either side can settle an `and` or an `or`, so `no and x` is no even if x is missing.
-- A missing fact or a failed formula is reported ahead of a conflict. If there are several, the
-  headline gives the one whose label comes first in the file, in any of its versions.
+- A conflict over a value is reported ahead of its missing facts and failed formulas, unless a
+  provision that may yet apply ranks above one side. Of several missing facts and failed formulas,
+  the headline gives the one whose label comes first in the file, in any of its versions.
 - A conflict over one value only blocks the answers that need that value.
 - `round` takes a half away from zero. `round_up` and `round_down` go toward plus and minus infinity.
 - A number with no exact decimal is printed as a fraction, such as 100/3.

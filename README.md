@@ -106,7 +106,8 @@ run that finishes. None says that a run can't crash, or that a sound file is acc
   provision is outranked exactly when a chain of overrides, all in force, leads to it from one that
   applies.
 - There's an answer exactly when some provision is left standing, and all that are left apply and
-  give that answer. If they all give values and two differ, the result is a conflict.
+  give that answer. If they all give values and two differ, the result is a conflict. So it is if
+  two differ and nothing that may yet apply ranks above either, whatever else is missing.
 - No answer contradicts an applicable provision that nothing in force names.
 - Each fact and each answer is of its declared kind, so money is 0 or more, in whole pennies. That's
   because each is checked on every run: a formula that breaks its kind gives no answer.

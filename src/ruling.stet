@@ -30,6 +30,21 @@ pub fn entries_of(candidates: [Candidate]) -> List<ranking.Entry> {
   candidates.map(each => ranking.Entry { status: status(each.finding), overrides: each.overrides })
 }
 
+// The entries as they'd be if every undecided provision turned out to apply.
+fn widest_entries(candidates: [Candidate]) -> List<ranking.Entry> {
+  claim result.size == candidates.size
+  claim every at, each in candidates {
+    (result[at].status is :applies) == (each.finding is :applies(_) | :undecided(_))
+      and (result[at].status is :not_in_force) == (each.finding is :not_in_force)
+      and result[at].overrides == each.overrides
+  }
+
+  candidates.map(each => ranking.Entry {
+    status: if each.finding is :undecided(_) { :applies } else { status(each.finding) },
+    overrides: each.overrides,
+  })
+}
+
 spec fn is_named(candidates: [Candidate], at: Int) -> Bool {
   any other in candidates {
     other.finding is not :not_in_force and any named in other.overrides { named == at }
@@ -85,6 +100,17 @@ pub fn decide(name: Str, candidates: [Candidate]) -> Ruling {
     }
   }
 
+  // So it is if two differ that no undecided provision could outrank, whatever else is missing.
+  claim every one in result.standing {
+    every other in result.standing {
+      if disagree(candidates[one], candidates[other]) {
+        result.outcome == :unknown(:conflict(name))
+          or is_outranked(widest_entries(candidates), one)
+          or is_outranked(widest_entries(candidates), other)
+      }
+    }
+  }
+
   // The harm: a provision that applies, and that nothing in force names, is never contradicted.
   claim every at in 0..candidates.size {
     if candidates[at].finding is :applies(given) and result.outcome is :known(_) {
@@ -121,10 +147,18 @@ pub fn decide(name: Str, candidates: [Candidate]) -> Ruling {
   Ruling { outcome: agreed_outcome(name, candidates, standing), standing, is_outranked: flags }
 }
 
-// A problem comes before a conflict, since an undecided exception might have settled it.
+// Whether two provisions disagree that will stand however the undecided ones turn out.
+fn is_sure_to_conflict(candidates: [Candidate], standing: [Size]) -> Bool {
+  may_fall = ranking.outranked(widest_entries(candidates))
+  sure = standing.filter(at => candidates[at].finding is :applies(:known(_)) and not may_fall[at])
+  sure.any(at => candidates[at].finding != candidates[sure[0]].finding)
+}
+
+// A problem only comes before a conflict if an undecided exception might have settled that.
 fn agreed_outcome(name: Str, candidates: [Candidate], standing: [Size]) -> Outcome {
   for at in standing {
     if candidates[at].finding is :undecided(problem) | :applies(:unknown(problem)) {
+      if is_sure_to_conflict(candidates, standing) { return :unknown(:conflict(name)) }
       return :unknown(problem)
     }
   }
