@@ -25,6 +25,14 @@ test "an exception can build on another value" {
   expect fee([general, base, half]) == "50.00" and fee([half, base, general]) == "50.00"
 }
 
+test "an exception defeats a new version whose label was pasted with a no-break space" {
+  expect fee([
+    "provision reg 3; from 2020-01-01; through 2024-12-31; then fee = 100",
+    "provision reg\u{a0}3; from 2025-01-01; then fee = 120",
+    "provision reg 4; from 2020-01-01; overrides reg 3; when child; then fee = 5",
+  ]) == "5.00"
+}
+
 test "a conflict over a value only matters where that value is needed" {
   rival = "provision C; from 2020-01-01; then base = 90"
   expect fee([general, base, rival]) == "provisions conflict over base"
