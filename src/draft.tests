@@ -1,3 +1,4 @@
+import unicode
 import ./tokens { Mistake }
 
 test "a provision is read with all its clauses, in any order" {
@@ -24,6 +25,39 @@ test "a provision is read with all its clauses, in any order" {
       formula: formula.parse("base / 2", 2),
     },
   ]
+}
+
+// Each of Unicode's spaces and invisible characters, with what a reader takes it for.
+fn unseen_characters() -> List<(Char, Text)> {
+  var found = List<(Char, Text)>()
+  for code in 0..=0x10ffff {
+    char = Char.of(u32(code)) else continue
+    if char.is_space() { found.push((char, " ")) }
+    if unicode.is_default_ignorable(char) { found.push((char, "")) }
+  }
+
+  found
+}
+
+// The label as it's read from a heading, and from an `overrides` line.
+fn read_both_ways(label: Str) -> List<Text> {
+  draft = parse("provision {label}\n overrides {label}\n from 2026-01-01\n then x = 1")
+  [copy draft.provisions[0].label] + draft.provisions[0].overrides
+}
+
+test "nothing that a reader can't see tells two labels apart" {
+  for (char, seen) in unseen_characters() {
+    label = "{char}reg{char}3 {char} A{char}"
+    if char.is_unsafe_to_print() and char != '\t' {
+      expect read_both_ways(label) fails Mistake { .. }
+    } else {
+      expect read_both_ways(label) == ["reg{seen}3 A", "reg{seen}3 A"]
+      expect read_both_ways("{char}") fails Mistake { .. }
+    }
+  }
+
+  expect read_both_ways(each("r\u{e8}gle", "re\u{300}gle", "re\u{200b}\u{300}gle"))
+    == ["r\u{e8}gle", "r\u{e8}gle"]
 }
 
 fn declared_kind(text: Str) -> Kind { parse("fact x: {text}").facts[0].kind }
