@@ -36,6 +36,8 @@
   values, if overrides form a circle on any one day, or if a value depends on itself, even through
   provisions that are never in force together.
 - Names are ASCII letters, digits and underscores. Names, labels and choices are case-sensitive.
+- In a label, any run of spaces counts as one, even no-break spaces. Invisible characters are dropped,
+  and it doesn't matter how an accent was typed. Letters and dashes that only look alike still differ.
 - Quoted text can't hold a straight double quotation mark, and no line can hold a control character.
 - Brackets can be nested about 200 deep.
 - `compare` lists changes to the result, and not those that only change its citations.

@@ -1,5 +1,6 @@
 // Reads a rules file as it's written. src/rulebook.stet then checks that its parts fit together.
 import time { Date }
+import unicode
 import ./formula { Formula }
 import ./layout { Block, Clause }
 import ./tokens { Tokens }
@@ -133,10 +134,13 @@ fn by_keyword(block: Block) -> Map<Text, Clause> {
   clauses
 }
 
+// Labels get pasted from documents, so they mustn't differ by anything that a reader can't see.
 fn read_label(text: Str, clause: Clause) -> Text {
-  if text.is_blank() { fail clause.mistake("expected a label, such as reg 3(1)") }
-  if text.has(',') { fail clause.mistake("a label can't have a comma") }
-  text.words().list().join(" ")
+  visible = unicode.split_where(text, char => unicode.is_default_ignorable(char)).join("")
+  label = unicode.nfc(unicode.words(visible).join(" "))
+  if label.is_empty() { fail clause.mistake("expected a label, such as reg 3(1)") }
+  if label.has(',') { fail clause.mistake("a label can't have a comma") }
+  label
 }
 
 fn read_labels(clause: Clause) -> List<Text> {
