@@ -53,6 +53,32 @@ test "of two that would each do, the one that prevails is blamed" {
   ]) == ["2026-03-31..2026-04-01: 100 to 0 [{upper}]"]
 }
 
+test "an amendment isn't blamed for what it would have done without the day's others" {
+  asked = question(
+    source([
+      "value fee: number\nvalue age_limit: number\nvalue income_limit: number",
+      "fact age: number\nfact income: number",
+      "provision 1; from 2020-01-01; through 2026-03-31; then age_limit = 25",
+      "provision 1; from 2026-04-01; then age_limit = 18",
+      "provision 2; from 2026-04-01; overrides 4; then fee = 0",
+      "provision 3; from 2020-01-01; through 2026-03-31; then income_limit = 10",
+      "provision 3; from 2026-04-01; then income_limit = 20",
+      "provision 4; from 2020-01-01; then fee = 100",
+      "provision 5; from 2020-01-01; overrides 4; when age < age_limit and income < income_limit; then fee = 0",
+    ]),
+    "age = 20\nincome = 15",
+  )
+  found = changes(asked, day("2026-01-01"), day("2026-12-31"))
+  expect found.map(change => blamed(asked, change.amendments)) == [["2"]]
+}
+
+test "a new rate that the applicant doesn't pay isn't blamed in place of the one that they do" {
+  label = each("A", "Z")
+  flat = "provision {label}; from 2026-04-01; overrides G; then fee = 120"
+  expect story([general, old_base, new_base, flat])
+    == ["2026-03-31..2026-04-01: 100 to 120 [{label}]"]
+}
+
 test "no amendment is blamed for the passing of time" {
   for (birthday, eve) in [("2026-04-01", "2026-03-31"), ("2026-02-10", "2026-02-09")] {
     child = "provision C; from 2020-01-01; overrides G; when today < {birthday}; then fee = 50"
