@@ -152,9 +152,29 @@ fn expect_to_blame(unamended: World, labels: [Text]) {
   for label in labels {
     expect unamended.amended(labels.filter(other => other != label), today).described() != actual
   }
+
+  expect_no_scapegoat(unamended, labels)
 }
 
-test "every change is found, and what's blamed is enough, with none to spare" (seed: u64) {
+// Others may give the same result by chance. So they're only blamed if it takes more than the
+// amendments that today's law can't do without, or more than those and the ones that are cited.
+fn expect_no_scapegoat(unamended: World, labels: [Text]) {
+  today = unamended.today
+  now = unamended.on(today)
+  all = model.Name.all.flat_map(name => now.labels(name))
+  decisive = all.filter(label => {
+    unamended.amended(all.filter(other => other != label), today).described() != now.described()
+  })
+
+  cited = now.relied_on().flat_map(name => now.standing(name)).map(rule => copy rule.label)
+  for likely in [decisive, decisive + cited] {
+    if unamended.amended(likely, today).described() == now.described() {
+      expect labels.all(label => likely.has(label))
+    }
+  }
+}
+
+fn expect_changes_explained(seed: u64) {
   var rng = random.new(seed)
   world = model.random_world(edit rng)
   start = 1 + rng.below(3)
@@ -176,6 +196,16 @@ test "every change is found, and what's blamed is enough, with none to spare" (s
   }
 
   expect found.is_empty()
+}
+
+test "every change is found, and what's blamed is enough, with none to spare" (seed: u64) {
+  expect_changes_explained(seed)
+}
+
+// Few worlds have an amendment that gives the day's result by chance.
+test "the right amendments are blamed in each of the first 1,000 worlds" {
+  set_time_limit(120s)
+  for seed in 0..1000 { expect_changes_explained(u64(seed)) }
 }
 
 test "time is blamed for just what it did, and the changes join up" (seed: u64) {
