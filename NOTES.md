@@ -41,8 +41,9 @@
 - Quoted text can't hold a straight double quotation mark, and no line can hold a control character.
 - Brackets can be nested about 200 deep.
 - `compare` lists changes to the result, and not those that only change its citations.
-- `compare` blames a set of amendments that's enough, with none to spare. If either of two would do,
-  it names one, and prefers one that's left standing.
+- `compare` blames a set of amendments that's enough, with none to spare. It looks first among those
+  without which the day's result would be different, then adds those that are cited, and only then
+  the rest. If either of two would do equally well, it names one.
 - `compare` lists an amendment apart if it made no difference on its own day but does by the later
   date, such as a new age limit that the applicant has since reached. If that paragraph was amended
   several times, it takes them in order, and lists each that alters the later date's result.

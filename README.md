@@ -128,7 +128,7 @@ cancelling a fraction left no remainder. That each operator does the right thing
   none to spare.
 
 It's only tested that every day with an amendment is tried, so that the earlier law is the day
-before's. So are narrowing a change to one day, and choosing which of those last paragraphs'
+before's. So are choosing between sets of amendments that would each do, narrowing a change to one day, and choosing which of those last paragraphs'
 amendments to print.
 
 **Only tested**

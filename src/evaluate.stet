@@ -152,7 +152,7 @@ fn settle(
 }
 
 // A formula that fails only matters if its provision turns out to stand.
-fn finding(version: Version, definition: Definition, known: Facts, today: Date) -> Finding {
+pub fn finding(version: Version, definition: Definition, known: Facts, today: Date) -> Finding {
   claim is_finding(result, version.provision, definition, known, today)
   claim if result is :applies(given) { fits(given, definition.kind) }
 
@@ -173,4 +173,31 @@ fn finding(version: Version, definition: Definition, known: Facts, today: Date) 
 
 pub fn final_outcome(settlements: [Settlement]) -> Outcome {
   settlements[settlements.size - 1].ruling.outcome
+}
+
+pub fn provision_at(definition: Definition, settled: Settlement, at: Size) -> read Provision {
+  chosen = settled.versions[at] else panic("only a provision in force is cited")
+  definition.paragraphs[at].versions[chosen].provision
+}
+
+// The target first, and then the values that fed a standing provision, or ruled out its rivals. An
+// answer can't rest on a value that has none, so those are only listed when there's no answer.
+pub fn relied_on(book: Rulebook, settlements: [Settlement]) -> List<Settlement> {
+  has_answer = final_outcome(settlements) is :known(_)
+  var found = List<Settlement>(), wanted = Set<Text>()
+  for settled in reverse settlements {
+    definition = book.definitions[settled.definition]
+    if not found.is_empty() and not wanted.has(definition.name) { continue }
+    if has_answer and settled.ruling.outcome is :unknown(_) { continue }
+
+    found.push(settled)
+    for at, candidate in settled.candidates {
+      if candidate.finding is :not_in_force or settled.ruling.is_outranked[at] { continue }
+      provision = provision_at(definition, settled, at)
+      if provision.condition is some(condition) { wanted.extend(condition.names()) }
+      if candidate.finding is :applies(_) { wanted.extend(provision.formula.names()) }
+    }
+  }
+
+  found
 }

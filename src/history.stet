@@ -5,6 +5,7 @@ import time { Date }
 import ./evaluate { Edition, Settlement }
 import ./facts { Facts }
 import ./rulebook { Paragraph, Place, Rulebook }
+import ./suspicion { Level, Suspicions }
 import ./value { Outcome }
 
 // What's being asked, apart from when.
@@ -332,18 +333,33 @@ fn culprits(
   proved require asked.settle(law, day) returns _ and identical(settled, asked.settle(law, day)[..])
   claim are_to_blame(result, asked, earlier, day)
 
-  all = suspects(asked.book, earlier, settled)
+  actual = evaluate.final_outcome(settled)
+  suspicions = Suspicions.new(asked.book, asked.case, earlier, settled, day)
+  all = suspects(asked.book, earlier, settled, suspicions)
   proof suspects_are_enough(asked, earlier, law, all, day)
-  blame(asked, earlier, all, day, evaluate.final_outcome(settled))
+
+  // The others are only looked at if the likelier ones aren't enough.
+  for least in [Level.decisive, Level.cited] {
+    likely = all.filter(each => Int(suspicions.level(each.place)) >= Int(least))
+    if likely.size < all.size and asked.outcome_with(earlier, likely, day) == actual {
+      return blame(asked, earlier, likely, day, actual)
+    }
+  }
+
+  blame(asked, earlier, all, day, actual)
 }
 
 // The amendments since `earlier` to paragraphs that the target depends on. `blame` clears the
-// earlier ones first, so those that now stand come last, and labels break ties whatever the file's
-// order.
-fn suspects(book: Rulebook, earlier: Edition, settlements: [Settlement]) -> List<Amendment> {
+// earlier ones first, so the likeliest come last, and labels break ties whatever the file's order.
+fn suspects(
+  book: Rulebook,
+  earlier: Edition,
+  settlements: [Settlement],
+  suspicions: Suspicions,
+) -> List<Amendment> {
   claim are_all_differences(result, earlier, settlements)
 
-  var ranked = List<(Bool, Text, Amendment)>()
+  var ranked = List<((Int, Bool), Text, Amendment)>()
   spec var listed = List<Amendment>()
   for done, settled in settlements {
     invariant listed == ranked.map(each => each.2)
@@ -361,7 +377,8 @@ fn suspects(book: Rulebook, earlier: Edition, settlements: [Settlement]) -> List
       place = Place { definition: settled.definition, paragraph }
       label = book.definitions[settled.definition].paragraphs[paragraph].label
       spec listed += [Amendment { place, before, after }]
-      ranked.push((standing.has(paragraph), label, Amendment { place, before, after }))
+      likelihood = (Int(suspicions.level(place)), standing.has(paragraph))
+      ranked.push((likelihood, label, Amendment { place, before, after }))
     }
   }
 

@@ -1,7 +1,7 @@
 // Puts results into words.
 import time { Date }
 import ./draft { Boundary, Provision }
-import ./evaluate { Settlement }
+import ./evaluate { Settlement, provision_at, relied_on }
 import ./facts { Facts }
 import ./history { Amendment, Change, Delayed }
 import ./rulebook { Definition, Rulebook }
@@ -153,33 +153,6 @@ pub fn result_line(definition: Definition, day: Date, outcome: Outcome) -> Text 
 
 fn value_heading(definition: Definition, settled: Settlement) -> Text {
   "\n{definition.name}: {outcome_text(settled.ruling.outcome, definition.kind)}\n"
-}
-
-fn provision_at(definition: Definition, settled: Settlement, at: Size) -> read Provision {
-  chosen = settled.versions[at] else panic("only a provision in force is cited")
-  definition.paragraphs[at].versions[chosen].provision
-}
-
-// The target first, and then the values that fed a standing provision, or ruled out its rivals. An
-// answer can't rest on a value that has none, so those are only listed when there's no answer.
-fn relied_on(book: Rulebook, settlements: [Settlement]) -> List<Settlement> {
-  has_answer = evaluate.final_outcome(settlements) is :known(_)
-  var found = List<Settlement>(), wanted = Set<Text>()
-  for settled in reverse settlements {
-    definition = book.definitions[settled.definition]
-    if not found.is_empty() and not wanted.has(definition.name) { continue }
-    if has_answer and settled.ruling.outcome is :unknown(_) { continue }
-
-    found.push(settled)
-    for at, candidate in settled.candidates {
-      if candidate.finding is :not_in_force or settled.ruling.is_outranked[at] { continue }
-      provision = provision_at(definition, settled, at)
-      if provision.condition is some(condition) { wanted.extend(condition.names()) }
-      if candidate.finding is :applies(_) { wanted.extend(provision.formula.names()) }
-    }
-  }
-
-  found
 }
 
 // How a paragraph fared. `defeat` is its item in `defeats`.

@@ -56,3 +56,16 @@ awk 'BEGIN {
     printf "provision %d\n from 2026-01-01\n overrides %d\n then fee = %d\n", n, n - 1, n
 }' > chain
 expect_line 'On 2026-01-01: 0.00 -> 1000.00' compare chain case --from 2025-01-01 --to 2027-01-01
+
+# 10,000 rates that all go up on one day, of which the applicant pays one.
+awk 'BEGIN {
+  print "value fee: money"
+  for (n = 1; n <= 10000; n++) {
+    printf "value r%d: money\nprovision f%d\n from 2020-01-01\n", n, n
+    printf " when %d is 777\n then fee = r%d\n", n, n
+    printf "provision r%d\n from 2020-01-01\n through 2025-12-31\n then r%d = %d\n", n, n, n
+    printf "provision r%d\n from 2026-01-01\n then r%d = %d\n", n, n, n + 1
+  }
+}' > rates
+expect_line '  r777 was replaced on 2026-01-01' compare rates case --from 2025-01-01 --to 2027-01-01
+[ "$(grep -c 'was replaced' out)" = 1 ]

@@ -1,0 +1,61 @@
+// Judges each amended paragraph by its part in the day's real result. A mix of old and new law can
+// give that result by chance, so being enough to give it doesn't show that an amendment did.
+import time { Date }
+import ./evaluate { Edition, Settlement }
+import ./facts { Facts }
+import ./rulebook { Place, Rulebook }
+
+pub type Level =
+  | slight
+  | cited     // It's left standing, in a value that the result rests on.
+  | decisive  // The result would be different if it alone hadn't been amended.
+
+pub type Suspicions { levels: Map<Place, Level> }
+
+pub fn Suspicions.level(self, place: Place) -> Level { @levels.get(place) else :slight }
+
+// Judges the paragraphs that differ between the `earlier` edition and the day's settlements.
+pub fn Suspicions.new(
+  book: Rulebook,
+  case: Facts,
+  earlier: Edition,
+  settlements: [Settlement],
+  day: Date,
+) -> Suspicions {
+  target = settlements[settlements.size - 1]
+  var law = evaluate.edition_on(book, day), known = copy case, levels = Map<Place, Level>()
+  for each in settlements {
+    known[book.definitions[each.definition].name] = each.ruling.outcome
+  }
+
+  for settled in evaluate.relied_on(book, settlements) {
+    definition = book.definitions[settled.definition]
+    named = Set.of(settled.candidates.flat_map(each => copy each.overrides))
+    for at, after in settled.versions {
+      before = earlier[settled.definition][at]
+      if before == after { continue }
+
+      // This spares a run for each one that neither applies nor passes on rank, before or after.
+      could_matter = named.has(at) or [before, after].any(version => {
+        version is some(chosen)
+          and evaluate.finding(definition.paragraphs[at].versions[chosen], definition, known, day)
+            is not :not_met
+      })
+
+      if not could_matter { continue }
+
+      law[settled.definition][at] = before
+      without = evaluate.final_outcome(evaluate.under(book, law, case, target.definition, day))
+      law[settled.definition][at] = after
+
+      place = Place { definition: settled.definition, paragraph: at }
+      if without != target.ruling.outcome {
+        levels[place] = :decisive
+      } else if settled.ruling.standing.has(at) {
+        levels[place] = :cited
+      }
+    }
+  }
+
+  Suspicions { levels }
+}
