@@ -208,3 +208,12 @@ test "an amendment that has been named isn't listed again with one that tells la
     ]) == ["E came into force on 2026-10-01", "E was replaced on 2026-11-01"]
   })
 }
+
+test "a discount that was repealed before it told isn't blamed" with scenarios {
+  with_tool(() => {
+    expect amendments_named([
+      "from 2026-02-01; through 2026-02-28; then fee = 50",
+      "from 2026-06-01; then fee = 40",
+    ]) == ["E came into force on 2026-06-01"]
+  })
+}
