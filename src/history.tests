@@ -132,6 +132,29 @@ test "a later amendment isn't left out on the strength of another that's left ou
   expect blamed(asked, found.steps) == ["B", "E", "E"]
 }
 
+test "of a paragraph's amendments that tell later, none that are named cancel out" {
+  // The exception's fee from each day in turn, where 100 means that it isn't in force.
+  choices = [100, 50, 40]
+  fees = [each(choices), each(choices), each(choices), each(choices), each(choices)]
+  var rules = "value fee: number\nprovision G; from 2020-01-01; then fee = 100"
+  for at, fee in fees {
+    last = if at == fees.size - 1 { model.last_day } else { at + 1 }
+    if fee == 100 { continue }
+    rules.add("\nprovision E; from {january(at + 1)}; through {january(last)}; overrides G")
+    rules.add("; when today > {january(fees.size)}; then fee = {fee}")
+  }
+
+  asked = question(source([rules]), "")
+  (start, end) = (january(1), january(model.last_day))
+  var reached: List<Int> = [fees[0]]
+  if delayed(asked, start, end, changes(asked, start, end)) is some(late) {
+    for step in late.steps { reached.push(fees[day_made(asked, step).day - 1]) }
+  }
+
+  expect reached.last() == fees.last()
+  expect Set.of(reached).size == reached.size
+}
+
 // Also expects that this is one amendment, and not several that have been run together.
 fn day_made(asked: Question, amendment: Amendment) -> Date {
   paragraph =
