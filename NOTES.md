@@ -46,6 +46,7 @@
   the rest. If either of two would do equally well, it names one.
 - `compare` lists an amendment apart if it made no difference on its own day but does by the later
   date, such as a new age limit that the applicant has since reached. If that paragraph was amended
-  several times, it takes them in order, and lists each that alters the later date's result.
+  several times, it takes them in order, and lists each that alters the later date's result, apart
+  from any run of them that cancels out.
 - If a birthday and an amendment fall on one day, `compare` shows the birthday first, under the old
   rules. It doesn't show a change that time alone makes and undoes between two amendments.

@@ -245,18 +245,23 @@ fn telling_steps(
 
   if steps.size == 1 { return steps }
 
-  var telling = List<Amendment>(), reached = steps[0].before
-  law[place.definition][place.paragraph] = reached
-  var before = asked.outcome(law, end)
+  law[place.definition][place.paragraph] = steps[0].before
+
+  // `outcomes` has the result before each telling step, and after the last.
+  var telling = List<Amendment>(), outcomes: List<Outcome> = [asked.outcome(law, end)]
   for step in steps {
     after = asked.outcome_with(law, [step], end)
-    if after == before { continue }
-    telling.push(step)
-    reached = step.after
-    before = after
+    if outcomes.find(after) is some(count) {
+      // It's back to an earlier result, so any steps since then have come to nothing.
+      telling.truncate(count)
+      outcomes.truncate(count + 1)
+    } else {
+      telling.push(step)
+      outcomes.push(after)
+    }
   }
 
-  law[place.definition][place.paragraph] = reached
+  if telling.last() is some(last) { law[place.definition][place.paragraph] = last.after }
   telling
 }
 
