@@ -217,3 +217,17 @@ test "a discount that was repealed before it told isn't blamed" with scenarios {
     ]) == ["E came into force on 2026-06-01"]
   })
 }
+
+test "an amendment that told later is named even if its paragraph is then amended again"
+    with scenarios {
+  with_tool(() => {
+    expect amendments_named([
+      `from 2026-02-01 by "Discount Act"; through 2026-10-31; then fee = 50`,
+      `from 2026-11-01 by "Uprating Act"; then fee = 51`,
+    ])
+      == [
+        "E came into force on 2026-02-01 (Discount Act)",
+        "E was replaced on 2026-11-01 (Uprating Act)",
+      ]
+  })
+}
