@@ -1,6 +1,8 @@
 // These tests run the real main on a simulated machine.
+import random
 import server/scenarios { CommandResult, run_command, write_file }
-import ./helpers
+import ./helpers { january, question_about }
+import ./model { World }
 
 const permits: [u8] = embed "../examples/permits.rules"
 const ana: [u8] = embed "../examples/ana.case"
@@ -230,4 +232,41 @@ test "an amendment that told later is named even if its paragraph is then amende
         "E was replaced on 2026-11-01 (Uprating Act)",
       ]
   })
+}
+
+// The last of the model's days that the text mentions.
+fn day_in(text: Str) -> Int {
+  (text.words().filter_map(word => Date.parse(word)).last() else panic("it has a date")).day
+}
+
+// Reads a comparison from the top, and makes each amendment that it names to the first day's law.
+fn expect_reader_can_follow(seed: u64) {
+  var rng = random.new(seed)
+  world = model.random_world(edit rng)
+  var followed = world.on(2)
+  for line in compare(question_about(world), january(2), january(model.last_day)).text.lines() {
+    if line.starts_with("On ") or line.starts_with("Between ") {
+      next = day_in(line.cut(':').0)
+      if next > followed.today {
+        expect followed.described() == world.on(followed.today).described()
+      }
+
+      followed.today = next
+    } else if line.words().list() is [label, verb, ..] and verb is "came" | "was" | "ceased" {
+      followed = followed.amended(["{label}"], day_in(line) + if verb == "ceased" { 1 } else { 0 })
+    }
+  }
+
+  for today in [followed.today, model.last_day] {
+    expect World { ..followed, today }.described() == world.on(today).described()
+  }
+}
+
+test "each result that compare shows follows from the amendments that it has named" (seed: u64) {
+  expect_reader_can_follow(seed)
+}
+
+test "a reader can follow the comparison in each of the first 1,000 worlds" {
+  set_time_limit(120s)
+  for seed in 0..1000 { expect_reader_can_follow(u64(seed)) }
 }
