@@ -44,9 +44,9 @@
 - `compare` blames a set of amendments that's enough, with none to spare. It looks first among those
   without which the day's result would be different, then adds those that are cited, and only then
   the rest. If either of two would do equally well, it names one.
-- `compare` lists an amendment apart if it made no difference on its own day but does by the later
-  date, such as a new age limit that the applicant has since reached. If that paragraph was amended
-  several times, it takes them in order, and lists each that alters the later date's result, apart
-  from any run of them that cancels out.
+- `compare` lists an amendment apart if it made no difference on its own day but does by the day of
+  a later change, or by the last day, such as a new age limit that the applicant has since reached.
+  It comes after that day's changes. If its paragraph was amended several times, `compare` takes
+  them in order, and lists each that alters that day's result, apart from any run that cancels out.
 - If a birthday and an amendment fall on one day, `compare` shows the birthday first, under the old
   rules. It doesn't show a change that time alone makes and undoes between two amendments.

@@ -24,12 +24,23 @@ pub data Change {
   amendments: List<Amendment> = [],
 }
 
-// Amendments that made no difference on their own day, but do by the last. `without` is what the
-// result would be then, with only the amendments that the changes name.
+// Amendments that made no difference on their own day, but do by `day`. `without` is what the
+// result would be then, with only the amendments that earlier events name.
 pub data Delayed {
+  day: Date,
   without: Outcome,
   amendments: List<Amendment>,  // One for each paragraph, which may leap over several versions.
   steps: List<Amendment>,  // The same, as they were really made, less any that made no difference.
+}
+
+// One entry in a comparison's timeline.
+pub type Event = change(Change) | delayed(Delayed)
+
+pub fn Event.named(self) -> [Amendment] {
+  match self {
+    :change(change) => change.amendments
+    :delayed(late) => late.steps
+  }
 }
 
 pub fn Question.on_day(self, day: Date) -> List<Settlement> {
@@ -175,41 +186,89 @@ pub fn changes(asked: Question, start: Date, end: Date) -> List<Change> {
   found
 }
 
-// Finds what `changes` can't see, such as a new age limit that the applicant reaches later, or a
-// rise in the fee during a waiver.
-pub fn delayed(asked: Question, start: Date, end: Date, found: [Change]) -> Delayed? {
-  // The amendments that are named, here or in the changes, account for the last day's result.
-  spec named = as_named(asked, start, found)
-  claim (result is none) == (asked.outcome(named, end) == asked.result_on(end))
-  claim if result is some(late) {
-    late.without == asked.outcome(named, end) and are_to_blame(late.amendments, asked, named, end)
+// Whether the amendments that the events name give the day's result, with no others.
+pub spec fn account_for(told: [Event], asked: Question, start: Date, day: Date) -> Bool {
+  asked.outcome(as_named(asked, start, told), day) == asked.result_on(day)
+}
+
+// Whether the late amendments are what it takes to make up for those that haven't been told.
+pub spec fn fills_gap(late: Delayed, told: [Event], asked: Question, start: Date) -> Bool {
+  named = as_named(asked, start, told)
+  late.without == asked.outcome(named, late.day)
+    and late.without != asked.result_on(late.day)
+    and are_to_blame(late.amendments, asked, named, late.day)
+}
+
+// Whether the events explain the day's result, or end with the amendments that it still needed.
+pub spec fn settle_day(told: [Event], asked: Question, start: Date, day: Date) -> Bool {
+  (told.last() is some(:delayed(late)) and late.day == day) or account_for(told, asked, start, day)
+}
+
+pub spec fn changes_in(told: [Event]) -> [Change] {
+  told.filter_map(event => if event is :change(change) { some(change) } else { none })
+}
+
+// The changes, with any delayed amendments after each day's. Those can't wait for the last day, by
+// when a newer version of the same paragraph may have covered their tracks.
+pub fn events(asked: Question, start: Date, end: Date) -> List<Event> {
+  require start <= end
+  claim changes_in(result) == changes(asked, start, end)
+  claim settle_day(result, asked, start, end)
+  claim every at, event in result {
+    if event is :delayed(late) { fills_gap(late, result[..at], asked, start) }
   }
 
-  edition = as_named(asked, start, found)
-  without = asked.outcome(edition, end)
-  settled = asked.on_day(end)
-  actual = evaluate.final_outcome(settled)
-  if without == actual { return none }
+  found = changes(asked, start, end)
+  var told = List<Event>()
+  for at, change in found {
+    told.push(:change(change))
+    next_day = found.get(at + 1)?.day else end
+    if change.day < next_day { add_delayed(edit told, asked, start, change.day) }
+  }
 
-  amendments = culprits(asked, edition, settled, end)
-  Delayed { without, amendments, steps: as_made(asked, amendments, found, start, end, actual) }
+  add_delayed(edit told, asked, start, end)
+  told
+}
+
+// Adds what `changes` can't see, such as a new age limit that the applicant reaches later, or a
+// rise in the fee during a waiver.
+fn add_delayed(edit told: List<Event>, asked: Question, start: Date, day: Date) {
+  claim if account_for(old told, asked, start, day) {
+    told == old told
+  } else {
+    told.last() is some(:delayed(late))
+      and told == old told + [Event.delayed(late)]
+      and late.day == day
+      and fills_gap(late, old told, asked, start)
+  }
+
+  edition = as_named(asked, start, told)
+  settled = asked.on_day(day)
+  actual = evaluate.final_outcome(settled)
+  is_all_named = edition == evaluate.edition_on(asked.book, day)
+  without = if is_all_named { copy actual } else { asked.outcome(edition, day) }
+  if without == actual { return }
+
+  amendments = culprits(asked, edition, settled, day)
+  steps = as_made(asked, amendments, told, start, day, actual)
+  told.push(:delayed(Delayed { day, without, amendments, steps }))
 }
 
 // Breaks each paragraph's leap into the amendments that brought about the `actual` result.
 fn as_made(
   asked: Question,
   leaps: [Amendment],
-  found: [Change],
+  told: [Event],
   start: Date,
   end: Date,
   actual: Outcome,
 ) -> List<Amendment> {
   var last_named = Map<Place, Date>()
-  for change in found {
-    for each in change.amendments { last_named[each.place] = change.day }
+  for event in told {
+    for each in event.named() { last_named[each.place] = made_on(asked.book, each) }
   }
 
-  earlier = as_named(asked, start, found)
+  earlier = as_named(asked, start, told)
   var law = amended(copy earlier, leaps), steps = List<Amendment>(), latest = List<Amendment>()
   for leap in leaps {
     since = last_named.get(leap.place) else start
@@ -277,9 +336,20 @@ fn turning_days(paragraph: Paragraph) -> List<Date> {
   days
 }
 
-// The first day's edition, with only the amendments that the changes name.
-fn as_named(asked: Question, start: Date, found: [Change]) -> Edition {
-  amended(evaluate.edition_on(asked.book, start), found.flat_map(change => copy change.amendments))
+// The day on which a single amendment took effect.
+fn made_on(book: Rulebook, amendment: Amendment) -> Date {
+  versions =
+    book.definitions[amendment.place.definition].paragraphs[amendment.place.paragraph].versions
+  if amendment.after is some(begun) { return versions[begun].provision.first.day }
+  ended = amendment.before else panic("an amendment begins or ends a version")
+  versions[ended].provision.last?.day.plus_days(1) else panic("a version that has gone has lapsed")
+}
+
+// The first day's edition, with only the amendments that the events name.
+fn as_named(asked: Question, start: Date, told: [Event]) -> Edition {
+  var named = List<Amendment>()
+  for event in told { named.extend(event.named()) }
+  amended(evaluate.edition_on(asked.book, start), named)
 }
 
 fn day_before(day: Date) -> Date { day.plus_days(-1) else panic("the day is after the start") }

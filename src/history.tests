@@ -91,11 +91,18 @@ test "no amendment is blamed for the passing of time" {
   ]) == ["2026-01-01..2026-12-31: 0 to 364 []"]
 }
 
-// What the fee would be at the end of 2026 without the amendments that only told later.
+fn delayed(asked: Question, start: Date, end: Date) -> List<Delayed> {
+  events(asked, start, end)
+    .filter_map(event => if event is :delayed(late) { some(copy late) } else { none })
+}
+
+// What the fee would have been in 2026 without the amendments that only told later.
 fn late_story(provisions: [Str]) -> Text? {
   asked = question(source(["value fee: number", "value base: number", source(provisions)]), "")
   (start, end) = (day("2026-01-01"), day("2026-12-31"))
-  late = try delayed(asked, start, end, changes(asked, start, end))
+  found = delayed(asked, start, end)
+  expect found.size <= 1
+  late = try found.first()
   "{describe(late.without)} without {blamed(asked, late.amendments).join(" ")}"
 }
 
@@ -128,7 +135,7 @@ test "a later amendment isn't left out on the strength of another that's left ou
     "",
   )
   (start, end) = (day("2026-01-01"), day("2026-12-31"))
-  found = delayed(asked, start, end, changes(asked, start, end)) else panic("the fee falls to 3")
+  [found] = delayed(asked, start, end) else panic("the fee falls to 3")
   expect blamed(asked, found.steps) == ["B", "E", "E"]
 }
 
@@ -147,7 +154,7 @@ test "of a paragraph's amendments that tell later, none that are named cancel ou
   asked = question(source([rules]), "")
   (start, end) = (january(1), january(model.last_day))
   var reached: List<Int> = [fees[0]]
-  if delayed(asked, start, end, changes(asked, start, end)) is some(late) {
+  for late in delayed(asked, start, end) {
     for step in late.steps { reached.push(fees[day_made(asked, step).day - 1]) }
   }
 
@@ -268,12 +275,12 @@ test "time is blamed for just what it did, and the changes join up" (seed: u64) 
   expect outcome == world.on(end).described()
 }
 
-fn with_steps(take world: World, asked: Question, steps: [Amendment]) -> Text {
+fn with_steps(take world: World, asked: Question, steps: [Amendment]) -> World {
   for step in steps {
     world = world.amended(blamed(asked, [step]), day_made(asked, step).day)
   }
 
-  world.described()
+  world
 }
 
 fn expect_all_explained(seed: u64) {
@@ -281,27 +288,28 @@ fn expect_all_explained(seed: u64) {
   world = model.random_world(edit rng)
   asked = question_about(world)
   (start, end) = (january(2), january(model.last_day))
-  found = changes(asked, start, end)
-  var named = World { ..world.on(2), today: model.last_day }
-  for change in found {
-    named = named.amended(blamed(asked, change.amendments), change.day.day)
-  }
+  var named = world.on(2)
+  for event in events(asked, start, end) {
+    if event is :delayed(late) {
+      named.today = late.day.day
+      actual = world.on(named.today).described()
+      expect named.described() == describe(late.without) and not late.amendments.is_empty()
+      expect_to_blame(named, blamed(asked, late.amendments))
 
-  actual = world.on(model.last_day).described()
-  if delayed(asked, start, end, found) is some(late) {
-    expect named.described() == describe(late.without) and not late.amendments.is_empty()
-    expect_to_blame(named, blamed(asked, late.amendments))
-
-    // The steps are what's printed, so they too have to be enough, with no paragraph to spare.
-    expect with_steps(named, asked, late.steps) == actual
-    for step in late.steps {
-      expect start < day_made(asked, step)
-      expect with_steps(named, asked, late.steps.filter(other => other.place != step.place))
-        != actual
+      // The steps are what's printed, so they too have to be enough, with no paragraph to spare.
+      expect with_steps(named, asked, late.steps).described() == actual
+      for step in late.steps {
+        expect start < day_made(asked, step) <= late.day
+        others = late.steps.filter(other => other.place != step.place)
+        expect with_steps(named, asked, others).described() != actual
+      }
     }
-  } else {
-    expect named.described() == actual
+
+    named = with_steps(named, asked, event.named())
   }
+
+  named.today = model.last_day
+  expect named.described() == world.on(model.last_day).described()
 }
 
 test "all the amendments that are named turn the first day's result into the last's" (seed: u64) {

@@ -108,11 +108,9 @@ fn compare(asked: Question, start: Date, end: Date) -> Output {
 
   earlier = asked.on_day(start)
   later = asked.on_day(end)
-  changes = history.changes(asked, start, end)
-  delayed = history.delayed(asked, start, end, changes)
   text = report.summary(asked.book, earlier, start)
     + report.summary(asked.book, later, end)
-    + report.timeline(asked.book, asked.target, changes, delayed)
+    + report.timeline(asked.book, asked.target, history.events(asked, start, end))
   Output { text, has_answer: has_answer(earlier) and has_answer(later) }
 }
 

@@ -162,7 +162,7 @@ test "compare names an amendment that kept the fee from rising" with scenarios {
           fee on 2026-12-31: 50.00
             citing 2
 
-          These amendments made no difference at first, but do by the later date.
+          These amendments made no difference at first, but do by 2026-12-31.
           Without them: 100.00
             2 came into force on 2026-04-01
               now:
@@ -245,8 +245,8 @@ fn expect_reader_can_follow(seed: u64) {
   world = model.random_world(edit rng)
   var followed = world.on(2)
   for line in compare(question_about(world), january(2), january(model.last_day)).text.lines() {
-    if line.starts_with("On ") or line.starts_with("Between ") {
-      next = day_in(line.cut(':').0)
+    if line.cut(' ').0 is "On" | "Between" | "These" {
+      next = day_in(line.cut(':').0.trim_suffix("."))
       if next > followed.today {
         expect followed.described() == world.on(followed.today).described()
       }
@@ -269,4 +269,8 @@ test "each result that compare shows follows from the amendments that it has nam
 test "a reader can follow the comparison in each of the first 1,000 worlds" {
   set_time_limit(120s)
   for seed in 0..1000 { expect_reader_can_follow(u64(seed)) }
+}
+
+test "a reader can follow one with delayed amendments after its last change, and at its end" {
+  expect_reader_can_follow(18048319356877062534)
 }

@@ -3,7 +3,7 @@ import time { Date }
 import ./draft { Boundary, Provision }
 import ./evaluate { Settlement, provision_at, relied_on }
 import ./facts { Facts }
-import ./history { Amendment, Change, Delayed }
+import ./history { Amendment, Change, Delayed, Event }
 import ./rulebook { Definition, Rulebook }
 import ./value { Kind, Outcome }
 
@@ -82,29 +82,33 @@ pub fn summary(book: Rulebook, settlements: [Settlement], day: Date) -> Text {
 }
 
 // Each change to the target, and its cause.
-pub fn timeline(book: Rulebook, target: Size, changes: [Change], delayed: Delayed?) -> Text {
-  if changes.is_empty() and delayed is none { return "\nNo amendment changed the result.\n" }
+pub fn timeline(book: Rulebook, target: Size, events: [Event]) -> Text {
+  if events.is_empty() { return "\nNo amendment changed the result.\n" }
 
   kind = book.definitions[target].kind
   var text = ""
-  for change in changes {
-    is_one_day = time.days_between(change.since, change.day) == 1
-    when = if is_one_day { "On {change.day}" } else { "Between {change.since} and {change.day}" }
-    text.add(
-      "\n{when}: {outcome_text(change.before, kind)} -> {outcome_text(change.after, kind)}\n"
-    )
-    if change.amendments.is_empty() { text.add("  through the passing of time\n") }
+  for event in events {
+    text.add(match event {
+      :change(change) => change_heading(change, kind)
+      :delayed(late) => delayed_heading(late, kind)
+    })
 
-    for amendment in change.amendments { text.add(amendment_text(book, amendment)) }
-  }
-
-  if delayed is some(late) {
-    text.add("\nThese amendments made no difference at first, but do by the later date.\n")
-    text.add("Without them: {outcome_text(late.without, kind)}\n")
-    for amendment in late.steps { text.add(amendment_text(book, amendment)) }
+    for amendment in event.named() { text.add(amendment_text(book, amendment)) }
   }
 
   text
+}
+
+fn change_heading(change: Change, kind: Kind) -> Text {
+  is_one_day = time.days_between(change.since, change.day) == 1
+  when = if is_one_day { "On {change.day}" } else { "Between {change.since} and {change.day}" }
+  text = "\n{when}: {outcome_text(change.before, kind)} -> {outcome_text(change.after, kind)}\n"
+  if change.amendments.is_empty() { "{text}  through the passing of time\n" } else { text }
+}
+
+fn delayed_heading(late: Delayed, kind: Kind) -> Text {
+  "\nThese amendments made no difference at first, but do by {late.day}.\n"
+    + "Without them: {outcome_text(late.without, kind)}\n"
 }
 
 fn amendment_text(book: Rulebook, amendment: Amendment) -> Text {

@@ -246,7 +246,7 @@ test "the timeline quotes each blamed paragraph as the model has it, before and 
   world = model.random_world(edit rng)
   asked = question_about(world)
   found = history.changes(asked, january(1), january(model.last_day))
-  printed = sections(timeline(asked.book, asked.target, found, none))
+  printed = sections(timeline(asked.book, asked.target, found.map(change => Event.change(change))))
   expect printed.size == max(found.size, 1)
   for at, change in found {
     (heading, cause) = printed[at].cut('\n')
