@@ -54,6 +54,7 @@ test "of two that would each do, the one that prevails is blamed" {
 }
 
 test "an amendment isn't blamed for what it would have done without the day's others" {
+  second_waiver = each("", "provision 1A; from 2026-04-01; overrides 4; then fee = 0")
   asked = question(
     source([
       "value fee: number\nvalue age_limit: number\nvalue income_limit: number",
@@ -61,6 +62,7 @@ test "an amendment isn't blamed for what it would have done without the day's ot
       "provision 1; from 2020-01-01; through 2026-03-31; then age_limit = 25",
       "provision 1; from 2026-04-01; then age_limit = 18",
       "provision 2; from 2026-04-01; overrides 4; then fee = 0",
+      second_waiver,
       "provision 3; from 2020-01-01; through 2026-03-31; then income_limit = 10",
       "provision 3; from 2026-04-01; then income_limit = 20",
       "provision 4; from 2020-01-01; then fee = 100",
