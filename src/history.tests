@@ -189,7 +189,8 @@ fn expect_to_blame(unamended: World, labels: [Text]) {
 }
 
 // Others may give the same result by chance. So they're only blamed if it takes more than the
-// amendments that today's law can't do without, or more than those and the ones that are cited.
+// amendments that today's law can't do without, then the result's sources, and then all that's
+// cited.
 fn expect_no_scapegoat(unamended: World, labels: [Text]) {
   today = unamended.today
   now = unamended.on(today)
@@ -198,8 +199,9 @@ fn expect_no_scapegoat(unamended: World, labels: [Text]) {
     unamended.amended(all.filter(other => other != label), today).described() != now.described()
   })
 
+  sources = now.sources().map(rule => copy rule.label)
   cited = now.relied_on().flat_map(name => now.standing(name)).map(rule => copy rule.label)
-  for likely in [decisive, decisive + cited] {
+  for likely in [decisive, decisive + sources, decisive + cited] {
     if unamended.amended(likely, today).described() == now.described() {
       expect labels.all(label => likely.has(label))
     }
@@ -210,7 +212,10 @@ fn expect_changes_explained(seed: u64) {
   var rng = random.new(seed)
   world = model.random_world(edit rng)
   start = 1 + rng.below(3)
-  end = model.last_day - rng.below(6)
+  expect_right_changes(world, start, model.last_day - rng.below(6))
+}
+
+fn expect_right_changes(world: World, start: Int, end: Int) {
   asked = question_about(world)
   var found = changes(asked, january(start), january(end))
   found.retain(change => not change.amendments.is_empty())
@@ -238,6 +243,41 @@ test "every change is found, and what's blamed is enough, with none to spare" (s
 test "the right amendments are blamed in each of the first 1,000 worlds" {
   set_time_limit(120s)
   for seed in 0..1000 { expect_changes_explained(u64(seed)) }
+}
+
+test "the right amendments are blamed when a concession's limits move as waivers begin" {
+  standard = model.Rule {
+    label: "G",
+    first: 1,
+    last: 2,
+    names: [],
+    condition: :always,
+    defines: :fee,
+    amount: :fixed(2),
+  }
+
+  waiver = model.Rule { ..standard, names: ["G"], amount: :fixed(0) }
+  (one, other) = (model.Test.above(:rate, 0), model.Test.above(:base, 0))
+  condition = each(model.Condition.both(one, other), model.Condition.either(one, other))
+  var file: List<model.Rule> = [standard, model.Rule { ..waiver, label: "C", condition }]
+  for (label, defines) in [("A", model.Name.rate), (each("B", "Z"), model.Name.base)] {
+    for number in 1..=2 {
+      file.push(model.Rule {
+        ..standard,
+        label,
+        first: number,
+        last: number,
+        defines,
+        amount: :fixed(each(0, 1)),
+      })
+    }
+  }
+
+  for number in 0..each(0..3) {
+    file.push(model.Rule { ..waiver, label: "W{number}", first: 2 })
+  }
+
+  expect_right_changes(World { file, case: model.Case { member: none, boats: none } }, 1, 2)
 }
 
 test "time is blamed for just what it did, and the changes join up" (seed: u64) {

@@ -349,6 +349,20 @@ pub fn World.relied_on(self) -> List<Name> {
   found
 }
 
+// The rules left standing for the fee, and for each value that one of them uses.
+pub fn World.sources(self) -> List<Rule> {
+  var found = @standing(:fee)
+  for name in @relied_on()[1..] {
+    is_used = found.any(rule => {
+      rule.condition.mentions(name) or (rule.amount.mentions(name) and @verdict(rule) is :met)
+    })
+
+    if is_used { found += @standing(name) }
+  }
+
+  found
+}
+
 // The tests that use the model would pass on regulations that seldom have an answer.
 test "the random regulations reach every kind of result" {
   var rng = random.new(1), seen = List<Text>(), chained = 0, birthdays = 0
