@@ -42,8 +42,9 @@
 - Brackets can be nested about 200 deep.
 - `compare` lists changes to the result, and not those that only change its citations.
 - `compare` blames a set of amendments that's enough, with none to spare. It looks first among those
-  without which the day's result would be different, then adds those that are cited, and only then
-  the rest. If either of two would do equally well, it names one.
+  without which the day's result would be different. If they aren't enough, it adds the provisions
+  that supply the result, then the others that are cited, and then the rest. If either of two would
+  do equally well, it names one.
 - `compare` lists an amendment apart if it made no difference on its own day but does by the day of
   a later change, or by the last day, such as a new age limit that the applicant has since reached.
   It comes after that day's changes. If its paragraph was amended several times, `compare` takes

@@ -180,6 +180,14 @@ pub fn provision_at(definition: Definition, settled: Settlement, at: Size) -> re
   definition.paragraphs[at].versions[chosen].provision
 }
 
+// The facts and values in a provision's condition, and in its formula if it applies.
+pub fn names_used(definition: Definition, settled: Settlement, at: Size) -> List<Text> {
+  provision = provision_at(definition, settled, at)
+  var names = provision.condition?.names() else []
+  if settled.candidates[at].finding is :applies(_) { names += provision.formula.names() }
+  names
+}
+
 // The target first, and then the values that fed a standing provision, or ruled out its rivals. An
 // answer can't rest on a value that has none, so those are only listed when there's no answer.
 pub fn relied_on(book: Rulebook, settlements: [Settlement]) -> List<Settlement> {
@@ -193,9 +201,7 @@ pub fn relied_on(book: Rulebook, settlements: [Settlement]) -> List<Settlement> 
     found.push(settled)
     for at, candidate in settled.candidates {
       if candidate.finding is :not_in_force or settled.ruling.is_outranked[at] { continue }
-      provision = provision_at(definition, settled, at)
-      if provision.condition is some(condition) { wanted.extend(condition.names()) }
-      if candidate.finding is :applies(_) { wanted.extend(provision.formula.names()) }
+      wanted.extend(names_used(definition, settled, at))
     }
   }
 

@@ -414,7 +414,7 @@ fn culprits(
   proof suspects_are_enough(asked, earlier, law, all, day)
 
   // The others are only looked at if the likelier ones aren't enough.
-  for least in [Level.decisive, Level.cited] {
+  for least in [Level.decisive, Level.source, Level.cited] {
     likely = all.filter(each => Int(suspicions.level(each.place)) >= Int(least))
     if likely.size < all.size and asked.outcome_with(earlier, likely, day) == actual {
       return blame(asked, earlier, likely, day, actual)

@@ -7,7 +7,8 @@ import ./rulebook { Place, Rulebook }
 
 pub type Level =
   | slight
-  | cited     // It's left standing, in a value that the result rests on.
+  | cited     // It's left standing, in a value that helped to rule out a rival provision.
+  | source    // It's left standing, in the result or in a value that another source uses.
   | decisive  // The result would be different if it alone hadn't been amended.
 
 pub type Suspicions { levels: Map<Place, Level> }
@@ -28,6 +29,7 @@ pub fn Suspicions.new(
     known[book.definitions[each.definition].name] = each.ruling.outcome
   }
 
+  sources = source_values(book, settlements)
   for settled in evaluate.relied_on(book, settlements) {
     definition = book.definitions[settled.definition]
     named = Set.of(settled.candidates.flat_map(each => copy each.overrides))
@@ -52,10 +54,23 @@ pub fn Suspicions.new(
       if without != target.ruling.outcome {
         levels[place] = :decisive
       } else if settled.ruling.standing.has(at) {
-        levels[place] = :cited
+        levels[place] = if sources.has(definition.name) { :source } else { :cited }
       }
     }
   }
 
   Suspicions { levels }
+}
+
+// The names of the target, and of whatever the provisions left standing for it use, and so on.
+fn source_values(book: Rulebook, settlements: [Settlement]) -> Set<Text> {
+  var names = Set<Text>()
+  names.add(book.definitions[settlements[settlements.size - 1].definition].name)
+  for settled in reverse settlements {
+    definition = book.definitions[settled.definition]
+    if not names.has(definition.name) { continue }
+    for at in settled.ruling.standing { names.extend(evaluate.names_used(definition, settled, at)) }
+  }
+
+  names
 }
