@@ -10,6 +10,17 @@
    Defeating an exception doesn't bring the general case back.
 4. **Do provisions conflict if a third has defeated one or both?** No. Only those left standing can
    conflict, or no exception could ever settle a disagreement.
+5. **May an amendment reverse which of two values is worked out from the other?** Say that gross came
+   from net, and now net comes from gross. We refuse the file, though no one day has a circle. "No
+   effect outside its dates" could mean that it should be accepted, with the order found for each day.
+6. **Should `compare` show what comes and goes between two amendments?** It doesn't. If a new summer
+   waiver has its dates in `when`, a comparison of January with December says that no amendment
+   changed the result. One that uses `from` and `through` is shown. We could try every day instead.
+7. **If a birthday and an amendment fall on one day, is that one change or two?** We show two, with
+   the birthday first, under the old rules. The amount between them was never payable, and earlier
+   amendments that only bear on that amount aren't named. We could show one change, with both causes.
+8. **Is a line that begins with `#` a comment even inside a `says` quotation?** We say yes, so wording
+   that wraps just before "#3" is cited without that line. We could keep the line, or refuse it.
 
 ## Rules that must always hold
 1. An exception that applies always defeats the provision that it names, wherever either is in the
@@ -32,9 +43,9 @@
 - `round` takes a half away from zero. `round_up` and `round_down` go toward plus and minus infinity.
 - A number with no exact decimal is printed as a fraction, such as 100/3.
 - Someone born on 29 February turns a year older on 1 March, in years without that day.
-- A file is refused, at its first mistake, if two versions of a label share a day or define different
-  values, if overrides form a circle on any one day, or if a value depends on itself, even through
-  provisions that are never in force together.
+- A file is refused if two versions of a label share a day or define different values, if overrides
+  form a circle on any one day, or if a value depends on itself. Only one mistake is reported, which
+  needn't be the first in the file.
 - Names are ASCII letters, digits and underscores. Names, labels and choices are case-sensitive.
 - In a label, any run of spaces counts as one, even no-break spaces. Invisible characters are dropped,
   and it doesn't matter how an accent was typed. Letters and dashes that only look alike still differ.
@@ -49,5 +60,3 @@
   a later change, or by the last day, such as a new age limit that the applicant has since reached.
   It comes after that day's changes. If its paragraph was amended several times, `compare` takes
   them in order, and lists each that alters that day's result, apart from any run that cancels out.
-- If a birthday and an amendment fall on one day, `compare` shows the birthday first, under the old
-  rules. It doesn't show a change that time alone makes and undoes between two amendments.

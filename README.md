@@ -145,5 +145,10 @@ last paragraphs' amendments to print.
 Answers, the printed citations, `explain` and `compare` are also compared with a plain model, on
 shuffled random regulations with values that use each other, missing facts and `today`.
 
-`eval` takes under a second on 50,000 provisions. `compare` runs the case again for each day that has
-an amendment, so it takes about ten seconds on 5,000 provisions that each have a different date.
+`eval` takes under a second on 50,000 provisions. It takes several if a fact has 20,000 choices, or if
+a ranking that an amendment reversed runs through 20,000 dates. Numbers have no size limit, so a value
+that's squared thirty times over won't finish.
+
+`compare` runs the case again for each day that has an amendment, and for each amendment that could
+have caused a change. So it takes about ten seconds on 5,000 provisions that each have a different
+date, and five if they begin together and all apply.
