@@ -234,6 +234,87 @@ test "an amendment that told later is named even if its paragraph is then amende
   })
 }
 
+test "an Act that tells on a birthday is named, though it's amended that very day" with scenarios {
+  with_tool(() => {
+    pensioner = "overrides reg 1; when years_between(born, today) >= 65"
+    write_file("born", "born = 1960-09-01")
+    write_file("pensions", helpers.source([
+      "fact born: date\nvalue fee: money",
+      "provision reg 1; from 2024-01-01; then fee = 100",
+      `provision reg 2; from 2025-03-01 by "Pensioners Act"; through 2025-08-31`,
+      "  {pensioner}; then fee = 50",
+      `provision reg 2; from 2025-09-01 by "Uprating Order"`,
+      "  {pensioner}; then fee = 51",
+    ]))
+    expect run_command("compare pensions born --from 2025-01-01 --to 2025-12-31") == CommandResult {
+      stdout: """
+        fee on 2025-01-01: 100.00
+          citing reg 1
+        fee on 2025-12-31: 51.00
+          citing reg 2
+
+        On 2025-09-01: 100.00 -> 50.00
+          through the passing of time, before the amendments of 2025-09-01
+
+        These amendments made no difference at first, but do by 2025-09-01.
+        Without them: 100.00
+          reg 2 came into force on 2025-03-01 (Pensioners Act)
+            now:
+              overrides reg 1
+              when years_between(born, today) >= 65
+              then fee = 50
+
+        On 2025-09-01: 50.00 -> 51.00
+          reg 2 was replaced on 2025-09-01 (Uprating Order)
+            was:
+              overrides reg 1
+              when years_between(born, today) >= 65
+              then fee = 50
+            now:
+              overrides reg 1
+              when years_between(born, today) >= 65
+              then fee = 51
+
+        """,
+    }
+  })
+}
+
+test "a span of time says so if amendments change the result on its last day" with scenarios {
+  with_tool(() => {
+    write_file("due", "due = 2025-03-01")
+    write_file("penalties", helpers.source([
+      "fact due: date\nvalue penalty: money",
+      "provision reg 1; from 2024-01-01; through 2025-03-31",
+      "  then penalty = days_between(due, today)",
+      `provision reg 1; from 2025-04-01 by "Penalties Order"`,
+      "  then penalty = days_between(due, today) * 2",
+    ]))
+    expect run_command("compare penalties due --from 2025-03-11 --to 2025-04-11") == CommandResult {
+      stdout: """
+        penalty on 2025-03-11: 10.00
+          citing reg 1
+        penalty on 2025-04-11: 82.00
+          citing reg 1
+
+        Between 2025-03-11 and 2025-04-01: 10.00 -> 31.00
+          through the passing of time, before the amendments of 2025-04-01
+
+        On 2025-04-01: 31.00 -> 62.00
+          reg 1 was replaced on 2025-04-01 (Penalties Order)
+            was:
+              then penalty = days_between(due, today)
+            now:
+              then penalty = days_between(due, today) * 2
+
+        Between 2025-04-01 and 2025-04-11: 62.00 -> 82.00
+          through the passing of time
+
+        """,
+    }
+  })
+}
+
 // The last of the model's days that the text mentions.
 fn day_in(text: Str) -> Int {
   (text.words().filter_map(word => Date.parse(word)).last() else panic("it has a date")).day
