@@ -17,6 +17,10 @@ pub fn describe(outcome: Outcome, kind: Kind = :number) -> Text {
   }
 }
 
+pub fn sections(report: Str) -> List<Text> {
+  report.trim().split_text("\n\n").map(part => "{part}")
+}
+
 // The date of one of the model's days.
 pub fn january(number: Int) -> Date { day(model.date_text(number)) }
 

@@ -204,6 +204,19 @@ pub spec fn settle_day(told: [Event], asked: Question, start: Date, day: Date) -
   (told.last() is some(:delayed(late)) and late.day == day) or account_for(told, asked, start, day)
 }
 
+// Whether the change at this position has a new result that follows from the first day's law and
+// the amendments named so far, with any delayed ones that come straight after it.
+pub spec fn follows_from_named(told: [Event], at: Int, asked: Question, start: Date) -> Bool {
+  some(:change(change)) = told.get(at) else return true
+  named = as_named(asked, start, told[..at + 1])
+  asked.outcome(named, change.day) == change.after
+    or (told.get(at + 1) is some(:delayed(late))
+      and late.day == change.day
+      and if asked.outcome_with(named, late.amendments, change.day) returns outcome {
+        outcome == change.after
+      })
+}
+
 pub spec fn changes_in(told: [Event]) -> [Change] {
   told.filter_map(event => if event is :change(change) { some(change) } else { none })
 }
@@ -213,6 +226,7 @@ pub spec fn changes_in(told: [Event]) -> [Change] {
 pub fn events(asked: Question, start: Date, end: Date) -> List<Event> {
   require start <= end
   claim changes_in(result) == changes(asked, start, end)
+  claim every at in 0..result.size { follows_from_named(result, at, asked, start) }
   claim settle_day(result, asked, start, end)
   claim every at, event in result {
     if event is :delayed(late) { fills_gap(late, result[..at], asked, start) }

@@ -1,7 +1,7 @@
 // These tests run the real main on a simulated machine.
 import random
 import server/scenarios { CommandResult, run_command, write_file }
-import ./helpers { january, question_about }
+import ./helpers { january, question_about, sections }
 import ./model { World }
 
 const permits: [u8] = embed "../examples/permits.rules"
@@ -320,21 +320,54 @@ fn day_in(text: Str) -> Int {
   (text.words().filter_map(word => Date.parse(word)).last() else panic("it has a date")).day
 }
 
+// The day that an entry in a comparison's timeline ends on.
+fn day_of(entry: Str) -> Int { day_in(entry.cut('\n').0.cut(':').0.trim_suffix(".")) }
+
+fn is_change(entry: Str) -> Bool { entry.cut(' ').0 is "On" | "Between" }
+
+// The label and the day of each amendment that the entry names.
+fn amendments_in(entry: Str) -> List<(Text, Int)> {
+  var found = List<(Text, Int)>()
+  for line in entry.lines() {
+    if line.words().list() is [label, verb, ..] and verb is "came" | "was" | "ceased" {
+      found.push((label, day_in(line) + if verb == "ceased" { 1 } else { 0 }))
+    }
+  }
+
+  found
+}
+
 // Reads a comparison from the top, and makes each amendment that it names to the first day's law.
 fn expect_reader_can_follow(seed: u64) {
   var rng = random.new(seed)
   world = model.random_world(edit rng)
-  var followed = world.on(2)
-  for line in compare(question_about(world), january(2), january(model.last_day)).text.lines() {
-    if line.cut(' ').0 is "On" | "Between" | "These" {
-      next = day_in(line.cut(':').0.trim_suffix("."))
-      if next > followed.today {
-        expect followed.described() == world.on(followed.today).described()
-      }
+  entries = sections(compare(question_about(world), january(2), january(model.last_day)).text)[1..]
+  var followed = world.on(2), shown = ""
+  for at, entry in entries {
+    if entry == "No amendment changed the result." { continue }
+    if day_of(entry) > followed.today {
+      expect followed.described() == world.on(followed.today).described()
+    }
 
-      followed.today = next
-    } else if line.words().list() is [label, verb, ..] and verb is "came" | "was" | "ceased" {
-      followed = followed.amended(["{label}"], day_in(line) + if verb == "ceased" { 1 } else { 0 })
+    followed.today = day_of(entry)
+    if is_change(entry) { shown = entry.lines()[0] }
+    next_change = entries[at + 1..].first_where(later => is_change(later))
+    is_interim = next_change is some(next) and day_of(next) == followed.today
+    for (label, made) in amendments_in(entry) {
+      expect if is_interim { made < followed.today } else { made <= followed.today }
+      followed = followed.amended([label], made)
+    }
+
+    // An amount that was never payable has to say so, and no other may.
+    expect entry.ends_with(", before the amendments of {january(followed.today)}")
+      == (is_change(entry) and is_interim)
+
+    // A change's result has to follow by the end of its entry, or of a delayed one just after it.
+    is_continued =
+      entries.get(at + 1) is some(next) and not is_change(next) and day_of(next) == followed.today
+    if not shown.is_empty() and not is_continued {
+      expect shown.replace("no answer, because ", "").ends_with(" -> {followed.described()}")
+      shown = ""
     }
   }
 

@@ -1,5 +1,5 @@
 import random
-import ./helpers { day, january, question_about, source }
+import ./helpers { day, january, question_about, sections, source }
 import ./model { Name, Rule, World }
 
 fn report_for(lines: [Str]) -> Text {
@@ -168,8 +168,6 @@ fn expect_sections(printed: [Text], expected: [Text]) {
   expect printed[0] == expected[0]
   expect printed.sorted() == expected.sorted()
 }
-
-fn sections(report: Str) -> List<Text> { report.trim().split_text("\n\n").map(part => "{part}") }
 
 test "eval and compare cite just the provisions that the model relies on" (seed: u64) {
   var rng = random.new(seed)
