@@ -16,9 +16,6 @@
 6. **Should `compare` show what comes and goes between two amendments?** It doesn't. If a new summer
    waiver has its dates in `when`, a comparison of January with December says that no amendment
    changed the result. One that uses `from` and `through` is shown. We could try every day instead.
-7. **If a birthday and an amendment fall on one day, is that one change or two?** We show two, with
-   the birthday first, under the old rules. The amount between them was never payable, and earlier
-   amendments that only bear on that amount aren't named. We could show one change, with both causes.
 8. **Is a line that begins with `#` a comment even inside a `says` quotation?** We say yes, so wording
    that wraps just before "#3" is cited without that line. We could keep the line, or refuse it.
 
@@ -31,6 +28,8 @@
 4. Every answer cites the provisions that prevailed, and each of those gives that very answer.
 5. The calculator never guesses: it doesn't assume a missing fact, or round unless a provision says to.
 6. A comparison blames only amendments that changed my result, and those explain the whole change.
+7. In a comparison, each change's new result follows from the first day's law and the amendments
+   named for that change or before it.
 
 ## Other rules that a user would notice
 - A provision whose condition needs a missing fact, or a value with no answer, blocks the answer
@@ -58,5 +57,6 @@
   do equally well, it names one.
 - `compare` lists an amendment apart if it made no difference on its own day but does by the day of
   a later change, or by the last day, such as a new age limit that the applicant has since reached.
-  It comes after that day's changes. If its paragraph was amended several times, `compare` takes
-  them in order, and lists each that alters that day's result, apart from any run that cancels out.
+  It comes straight after the change in which it tells, even if another follows that day. If its
+  paragraph was amended several times, `compare` takes them in order, and lists each that alters
+  that result, apart from any run that cancels out.

@@ -33,7 +33,11 @@ On 2026-08-15: 67.00 -> 135.00
 ```
 
 If an amendment only made a difference later, such as a new age limit that the applicant then
-reached, it's listed after the change in which it told.
+reached, it's listed straight after the change in which it told.
+
+If time and amendments both change the result on one day, those are two changes, with time first. The
+amount between them was never payable, so the first reads "through the passing of time, before the
+amendments of DATE".
 
 The result is the one value that no other uses, or the one that you name with `--value NAME`. The
 exit code is 0 for an answer (on both dates, for `compare`), 1 for no answer, 2 for a mistake in a
@@ -127,14 +131,13 @@ cancelling a fraction left no remainder. That each operator does the right thing
 - The amendments blamed for a change are real differences from the law on an earlier day of the
   period. Made to that law, they give the new result, and don't if any one is left out.
 - A change that's put down to time happens with the law held still.
-- If the amendments that have been named don't give the last day's result, the difference is put
-  down to paragraphs that account for it, with none to spare. Any that are listed for an earlier day
-  account for that day's result in the same way.
+- If the amendments that have been named don't give a change's new result, or the last day's, the
+  next entry puts the difference down to paragraphs that account for it, with none to spare.
 
 It's only tested that every day with an amendment is tried, so that the earlier law is the day
-before's, and that such a difference is looked for after each day's changes. So are choosing between
-sets of amendments that would each do, narrowing a change to one day, and choosing which of those
-last paragraphs' amendments to print.
+before's. So are choosing between sets of amendments that would each do, narrowing a change to one
+day, and choosing which of those last paragraphs' amendments to print, so that they still give the
+result.
 
 **Only tested**
 - Reading the files, refusing circles, checking formulas, and choosing the default result.

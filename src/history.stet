@@ -19,6 +19,7 @@ pub data Amendment { place: Place, before: Size?, after: Size? }
 pub data Change {
   since: Date,
   day: Date,
+  law_day: Date,  // The day whose law gives `after`. For a change through time, it's before `day`.
   before: Outcome,
   after: Outcome,
   amendments: List<Amendment> = [],
@@ -28,6 +29,7 @@ pub data Change {
 // result would be then, with only the amendments that earlier events name.
 pub data Delayed {
   day: Date,
+  law_day: Date,  // They were made by this day, and bring about the result that its law gives.
   without: Outcome,
   amendments: List<Amendment>,  // One for each paragraph, which may leap over several versions.
   steps: List<Amendment>,  // The same, as they were really made, less any that made no difference.
@@ -62,6 +64,11 @@ fn Question.outcome_with(self, earlier: Edition, amendments: [Amendment], today:
 
 pub spec fn Question.result_on(self, day: Date) -> Outcome { evaluate.final_outcome(@on_day(day)) }
 
+// The result on `today`, with the law as it stood on `law_day`.
+pub spec fn Question.result_under(self, law_day: Date, today: Date) -> Outcome {
+  @outcome(evaluate.edition_on(@book, law_day), today)
+}
+
 // Whether each change is a real one, and starts from the result that the one before it left.
 pub spec fn joins_up(found: [Change], first: Outcome, last: Outcome) -> Bool {
   last == (if found.last() is some(latest) { latest.after } else { first })
@@ -83,19 +90,18 @@ pub spec fn has_none_to_spare(
   }
 }
 
-// Whether these amendments bring about the day's result by themselves, and each is needed.
+// Whether these amendments bring about the `later` law's result by themselves, and each is needed.
 pub spec fn are_to_blame(
   amendments: [Amendment],
   asked: Question,
   earlier: Edition,
+  later: Edition,
   day: Date,
 ) -> Bool {
-  has_none_to_spare(amendments, asked, earlier, day, asked.result_on(day))
-    and every each in amendments {
-      is_between(each, earlier, evaluate.edition_on(asked.book, day))
-    }
+  has_none_to_spare(amendments, asked, earlier, day, asked.outcome(later, day))
+    and every each in amendments { is_between(each, earlier, later) }
     and if asked.outcome_with(earlier, amendments, day) returns outcome {
-      outcome == asked.result_on(day)
+      outcome == asked.outcome(later, day)
     }
 }
 
@@ -115,9 +121,12 @@ pub spec fn has_version(edition: Edition, place: Place, version: Size?) -> Bool 
 // Whether the change is what its amendments did to the law as it stood on the `earlier` day.
 pub spec fn is_explained(change: Change, asked: Question, earlier: Date) -> Bool {
   edition = evaluate.edition_on(asked.book, earlier)
+  later = evaluate.edition_on(asked.book, change.day)
   change.before == asked.outcome(edition, change.day)
+    and change.after == asked.outcome(later, change.day)
     and change.after == asked.result_on(change.day)
-    and are_to_blame(change.amendments, asked, edition, change.day)
+    and change.law_day == change.day
+    and are_to_blame(change.amendments, asked, edition, later, change.day)
 }
 
 // Whether the change comes about with the law kept as it stood on the `earlier` day.
@@ -125,6 +134,7 @@ pub spec fn is_due_to_time(change: Change, asked: Question, earlier: Date) -> Bo
   edition = evaluate.edition_on(asked.book, earlier)
   change.before == asked.outcome(edition, change.since)
     and change.after == asked.outcome(edition, change.day)
+    and change.law_day == earlier
 }
 
 pub spec fn has_true_cause(change: Change, asked: Question, start: Date) -> Bool {
@@ -157,7 +167,8 @@ pub fn changes(asked: Question, start: Date, end: Date) -> List<Change> {
 
     unamended = asked.outcome(edition, day)
     if unamended != before {
-      change = pinpoint(asked, edition, Change { since, day, before, after: unamended })
+      change =
+        pinpoint(asked, edition, Change { since, day, law_day: since, before, after: unamended })
       prove start <= since <= change.day and is_due_to_time(change, asked, since)
       found.push(change)
     }
@@ -166,8 +177,16 @@ pub fn changes(asked: Question, start: Date, end: Date) -> List<Change> {
     settled = asked.settle(next, day)
     after = evaluate.final_outcome(settled)
     if after != unamended {
-      amendments = culprits(asked, edition, settled, day)
-      change = Change { since: day_before(day), day, before: unamended, after, amendments }
+      amendments = culprits(asked, edition, next, settled, day)
+      change = Change {
+        since: day_before(day),
+        day,
+        law_day: day,
+        before: unamended,
+        after,
+        amendments,
+      }
+
       prove not change.amendments.is_empty() by {
         no_amendment_changes_nothing(asked, edition, change.amendments, day)
       }
@@ -194,14 +213,16 @@ pub spec fn account_for(told: [Event], asked: Question, start: Date, day: Date) 
 // Whether the late amendments are what it takes to make up for those that haven't been told.
 pub spec fn fills_gap(late: Delayed, told: [Event], asked: Question, start: Date) -> Bool {
   named = as_named(asked, start, told)
+  law = evaluate.edition_on(asked.book, late.law_day)
   late.without == asked.outcome(named, late.day)
-    and late.without != asked.result_on(late.day)
-    and are_to_blame(late.amendments, asked, named, late.day)
+    and late.without != asked.outcome(law, late.day)
+    and are_to_blame(late.amendments, asked, named, law, late.day)
 }
 
 // Whether the events explain the day's result, or end with the amendments that it still needed.
 pub spec fn settle_day(told: [Event], asked: Question, start: Date, day: Date) -> Bool {
-  (told.last() is some(:delayed(late)) and late.day == day) or account_for(told, asked, start, day)
+  (told.last() is some(:delayed(late)) and late.day == day and late.law_day == day)
+    or account_for(told, asked, start, day)
 }
 
 // Whether the change at this position has a new result that follows from the first day's law and
@@ -221,8 +242,8 @@ pub spec fn changes_in(told: [Event]) -> [Change] {
   told.filter_map(event => if event is :change(change) { some(change) } else { none })
 }
 
-// The changes, with any delayed amendments after each day's. Those can't wait for the last day, by
-// when a newer version of the same paragraph may have covered their tracks.
+// The changes, each followed by any delayed amendments that tell in it. Those can't wait even for
+// the day's next change, in which a newer version of the same paragraph may cover their tracks.
 pub fn events(asked: Question, start: Date, end: Date) -> List<Event> {
   require start <= end
   claim changes_in(result) == changes(asked, start, end)
@@ -232,40 +253,40 @@ pub fn events(asked: Question, start: Date, end: Date) -> List<Event> {
     if event is :delayed(late) { fills_gap(late, result[..at], asked, start) }
   }
 
-  found = changes(asked, start, end)
   var told = List<Event>()
-  for at, change in found {
+  for change in changes(asked, start, end) {
     told.push(:change(change))
-    next_day = found.get(at + 1)?.day else end
-    if change.day < next_day { add_delayed(edit told, asked, start, change.day) }
+    add_delayed(edit told, asked, start, change.law_day, change.day)
   }
 
-  add_delayed(edit told, asked, start, end)
+  add_delayed(edit told, asked, start, end, end)
   told
 }
 
 // Adds what `changes` can't see, such as a new age limit that the applicant reaches later, or a
 // rise in the fee during a waiver.
-fn add_delayed(edit told: List<Event>, asked: Question, start: Date, day: Date) {
-  claim if account_for(old told, asked, start, day) {
+fn add_delayed(edit told: List<Event>, asked: Question, start: Date, law_day: Date, day: Date) {
+  claim if asked.outcome(as_named(asked, start, old told), day)
+      == asked.result_under(law_day, day) {
     told == old told
   } else {
     told.last() is some(:delayed(late))
       and told == old told + [Event.delayed(late)]
       and late.day == day
+      and late.law_day == law_day
       and fills_gap(late, old told, asked, start)
   }
 
-  edition = as_named(asked, start, told)
-  settled = asked.on_day(day)
+  named = as_named(asked, start, told)
+  law = evaluate.edition_on(asked.book, law_day)
+  settled = asked.settle(law, day)
   actual = evaluate.final_outcome(settled)
-  is_all_named = edition == evaluate.edition_on(asked.book, day)
-  without = if is_all_named { copy actual } else { asked.outcome(edition, day) }
+  without = if named == law { copy actual } else { asked.outcome(named, day) }
   if without == actual { return }
 
-  amendments = culprits(asked, edition, settled, day)
-  steps = as_made(asked, amendments, told, start, day, actual)
-  told.push(:delayed(Delayed { day, without, amendments, steps }))
+  amendments = culprits(asked, named, law, settled, day)
+  steps = as_made(asked, amendments, told, start, law_day, day, actual)
+  told.push(:delayed(Delayed { day, law_day, without, amendments, steps }))
 }
 
 // Breaks each paragraph's leap into the amendments that brought about the `actual` result.
@@ -274,7 +295,8 @@ fn as_made(
   leaps: [Amendment],
   told: [Event],
   start: Date,
-  end: Date,
+  law_day: Date,
+  today: Date,
   actual: Outcome,
 ) -> List<Amendment> {
   var last_named = Map<Place, Date>()
@@ -286,7 +308,7 @@ fn as_made(
   var law = amended(copy earlier, leaps), steps = List<Amendment>(), latest = List<Amendment>()
   for leap in leaps {
     since = last_named.get(leap.place) else start
-    telling = telling_steps(asked, edit law, leap.place, since, end)
+    telling = telling_steps(asked, edit law, leap.place, since, law_day, today)
     latest.extend(telling.last_items(1))
     steps += telling
   }
@@ -294,21 +316,22 @@ fn as_made(
   if steps == leaps { return steps }
 
   // One paragraph may have only been needed to undo a step of another, which has now been left out.
-  needed = Set.of(blame(asked, earlier, latest, end, actual).map(each => each.place))
+  needed = Set.of(blame(asked, earlier, latest, today, actual).map(each => each.place))
   steps.filter(step => needed.has(step.place))
 }
 
-// Of the amendments to a blamed paragraph after `since`, those that alter the result on `end`. It
-// leaves `law` with the last of those, so that other paragraphs are judged by what gets named.
+// Of a blamed paragraph's amendments after `since` and by `until`, those that alter today's result.
+// It leaves `law` with the last of those, so that other paragraphs are judged by what gets named.
 fn telling_steps(
   asked: Question,
   edit law: Edition,
   place: Place,
   since: Date,
-  end: Date,
+  until: Date,
+  today: Date,
 ) -> List<Amendment> {
   paragraph = asked.book.definitions[place.definition].paragraphs[place.paragraph]
-  steps = turning_days(paragraph).filter(day => since < day <= end).map(day => {
+  steps = turning_days(paragraph).filter(day => since < day <= until).map(day => {
     Amendment {
       place,
       before: paragraph.version_on(day_before(day)),
@@ -321,9 +344,9 @@ fn telling_steps(
   law[place.definition][place.paragraph] = steps[0].before
 
   // `outcomes` has the result before each telling step, and after the last.
-  var telling = List<Amendment>(), outcomes: List<Outcome> = [asked.outcome(law, end)]
+  var telling = List<Amendment>(), outcomes: List<Outcome> = [asked.outcome(law, today)]
   for step in steps {
-    after = asked.outcome_with(law, [step], end)
+    after = asked.outcome_with(law, [step], today)
     if outcomes.find(after) is some(count) {
       // It's back to an earlier result, so any steps since then have come to nothing.
       telling.truncate(count)
@@ -410,22 +433,23 @@ fn pinpoint(asked: Question, edition: Edition, change: Change) -> Change {
   Change { ..change, since, day }
 }
 
-// The amendments since `earlier` that are to blame for how the day was `settled`.
+// The amendments since `earlier` that are to blame for how the `later` law `settled` the day.
 fn culprits(
   asked: Question,
   earlier: Edition,
+  later: Edition,
   settled: [Settlement],
   day: Date,
 ) -> List<Amendment> {
   proved require is_edition_of(earlier, asked.book)
-  spec law = evaluate.edition_on(asked.book, day)
-  proved require asked.settle(law, day) returns _ and identical(settled, asked.settle(law, day)[..])
-  claim are_to_blame(result, asked, earlier, day)
+  proved require asked.settle(later, day) returns _
+  proved require identical(settled, asked.settle(later, day)[..])
+  claim are_to_blame(result, asked, earlier, later, day)
 
   actual = evaluate.final_outcome(settled)
-  suspicions = Suspicions.new(asked.book, asked.case, earlier, settled, day)
+  suspicions = Suspicions.new(asked.book, asked.case, earlier, later, settled, day)
   all = suspects(asked.book, earlier, settled, suspicions)
-  proof suspects_are_enough(asked, earlier, law, all, day)
+  proof suspects_are_enough(asked, earlier, later, all, day)
 
   // The others are only looked at if the likelier ones aren't enough.
   for least in [Level.decisive, Level.source, Level.cited] {

@@ -176,33 +176,31 @@ fn day_made(asked: Question, amendment: Amendment) -> Date {
   panic("no such amendment was made")
 }
 
-// Expects that bringing these labels up to date gives today's result, and that each is needed.
-fn expect_to_blame(unamended: World, labels: [Text]) {
-  today = unamended.today
-  actual = unamended.on(today).described()
-  expect unamended.amended(labels, today).described() == actual
+// Expects that bringing these labels up to `law_day` gives that law's result, and each is needed.
+fn expect_to_blame(unamended: World, labels: [Text], law_day: Int) {
+  actual = World { ..unamended.on(law_day), today: unamended.today }.described()
+  expect unamended.amended(labels, law_day).described() == actual
   for label in labels {
-    expect unamended.amended(labels.filter(other => other != label), today).described() != actual
+    expect unamended.amended(labels.filter(other => other != label), law_day).described() != actual
   }
 
-  expect_no_scapegoat(unamended, labels)
+  expect_no_scapegoat(unamended, labels, law_day)
 }
 
 // Others may give the same result by chance. So they're only blamed if it takes more than the
-// amendments that today's law can't do without, then the result's sources, and then all that's
+// amendments that the new law can't do without, then the result's sources, and then all that's
 // cited.
-fn expect_no_scapegoat(unamended: World, labels: [Text]) {
-  today = unamended.today
-  now = unamended.on(today)
+fn expect_no_scapegoat(unamended: World, labels: [Text], law_day: Int) {
+  now = World { ..unamended.on(law_day), today: unamended.today }
   all = model.Name.all.flat_map(name => now.labels(name))
   decisive = all.filter(label => {
-    unamended.amended(all.filter(other => other != label), today).described() != now.described()
+    unamended.amended(all.filter(other => other != label), law_day).described() != now.described()
   })
 
   sources = now.sources().map(rule => copy rule.label)
   cited = now.relied_on().flat_map(name => now.standing(name)).map(rule => copy rule.label)
   for likely in [decisive, decisive + sources, decisive + cited] {
-    if unamended.amended(likely, today).described() == now.described() {
+    if unamended.amended(likely, law_day).described() == now.described() {
       expect labels.all(label => likely.has(label))
     }
   }
@@ -229,7 +227,7 @@ fn expect_right_changes(world: World, start: Int, end: Int) {
     expect change.since == january(number - 1) and change.day == january(number)
     expect describe(change.before) == before and describe(change.after) == after
     expect change.amendments.all(each => day_made(asked, each) == change.day)
-    expect_to_blame(unamended, blamed(asked, change.amendments))
+    expect_to_blame(unamended, blamed(asked, change.amendments), number)
   }
 
   expect found.is_empty()
@@ -330,24 +328,29 @@ fn expect_all_explained(seed: u64) {
   world = model.random_world(edit rng)
   asked = question_about(world)
   (start, end) = (january(2), january(model.last_day))
-  var named = world.on(2)
+  var named = world.on(2), time_reached: Int? = none
   for event in events(asked, start, end) {
     if event is :delayed(late) {
       named.today = late.day.day
-      actual = world.on(named.today).described()
+
+      // A change through time comes before its day's amendments.
+      law_day = if time_reached == named.today { named.today - 1 } else { named.today }
+      actual = World { ..world.on(law_day), today: named.today }.described()
       expect named.described() == describe(late.without) and not late.amendments.is_empty()
-      expect_to_blame(named, blamed(asked, late.amendments))
+      expect_to_blame(named, blamed(asked, late.amendments), law_day)
 
       // The steps are what's printed, so they too have to be enough, with no paragraph to spare.
       expect with_steps(named, asked, late.steps).described() == actual
       for step in late.steps {
-        expect start < day_made(asked, step) <= late.day
+        expect start < day_made(asked, step) <= january(law_day)
         others = late.steps.filter(other => other.place != step.place)
         expect with_steps(named, asked, others).described() != actual
       }
     }
 
     named = with_steps(named, asked, event.named())
+    time_reached = none
+    if event is :change(change) and change.amendments.is_empty() { time_reached = change.day.day }
   }
 
   named.today = model.last_day

@@ -87,9 +87,9 @@ pub fn timeline(book: Rulebook, target: Size, events: [Event]) -> Text {
 
   kind = book.definitions[target].kind
   var text = ""
-  for event in events {
+  for at, event in events {
     text.add(match event {
-      :change(change) => change_heading(change, kind)
+      :change(change) => change_heading(change, events[at + 1..], kind)
       :delayed(late) => delayed_heading(late, kind)
     })
 
@@ -99,11 +99,19 @@ pub fn timeline(book: Rulebook, target: Size, events: [Event]) -> Text {
   text
 }
 
-fn change_heading(change: Change, kind: Kind) -> Text {
+fn change_heading(change: Change, later: [Event], kind: Kind) -> Text {
   is_one_day = time.days_between(change.since, change.day) == 1
   when = if is_one_day { "On {change.day}" } else { "Between {change.since} and {change.day}" }
   text = "\n{when}: {outcome_text(change.before, kind)} -> {outcome_text(change.after, kind)}\n"
-  if change.amendments.is_empty() { "{text}  through the passing of time\n" } else { text }
+  if not change.amendments.is_empty() { return text }
+
+  // Only amendments can make a second change on one day.
+  if later.first_where(event => event is :change(_)) is some(:change(next))
+      and next.day == change.day {
+    "{text}  through the passing of time, before the amendments of {change.day}\n"
+  } else {
+    "{text}  through the passing of time\n"
+  }
 }
 
 fn delayed_heading(late: Delayed, kind: Kind) -> Text {

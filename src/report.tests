@@ -248,13 +248,16 @@ test "the timeline quotes each blamed paragraph as the model has it, before and 
   expect printed.size == max(found.size, 1)
   for at, change in found {
     (heading, cause) = printed[at].cut('\n')
+    number = change.day.day
+    unamended = World { ..world.on(number - 1), today: number }
     if change.amendments.is_empty() {
-      expect cause == "  through the passing of time"
+      is_payable = unamended.described() == world.on(number).described()
+      warning: Text = if is_payable { "" } else { ", before the amendments of {change.day}" }
+      expect (cause else "") == "  through the passing of time{warning}"
       continue
     }
 
-    number = change.day.day
-    before = expected_outcome(World { ..world.on(number - 1), today: number }, :fee)
+    before = expected_outcome(unamended, :fee)
     expect heading == "On {change.day}: {before} -> {expected_outcome(world.on(number), :fee)}"
     quoted = change.amendments.map(each => {
       paragraph = asked.book.definitions[each.place.definition].paragraphs[each.place.paragraph]

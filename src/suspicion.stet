@@ -15,16 +15,17 @@ pub type Suspicions { levels: Map<Place, Level> }
 
 pub fn Suspicions.level(self, place: Place) -> Level { @levels.get(place) else :slight }
 
-// Judges the paragraphs that differ between the `earlier` edition and the day's settlements.
+// Judges the paragraphs that differ between two editions, given the `later` one's settlements.
 pub fn Suspicions.new(
   book: Rulebook,
   case: Facts,
   earlier: Edition,
+  later: Edition,
   settlements: [Settlement],
   day: Date,
 ) -> Suspicions {
   target = settlements[settlements.size - 1]
-  var law = evaluate.edition_on(book, day), known = copy case, levels = Map<Place, Level>()
+  var law = copy later, known = copy case, levels = Map<Place, Level>()
   for each in settlements {
     known[book.definitions[each.definition].name] = each.ruling.outcome
   }
