@@ -66,6 +66,56 @@ test "a conflict cites both sides, and gives no answer" with scenarios {
   })
 }
 
+test "a citation keeps wording that wraps just before a #, and leaves out comments" with scenarios {
+  with_tool(() => {
+    write_file(
+      "berths",
+      """
+        value fee: money
+        provision reg 1
+          says "The fee for berths other than
+            #3 and #4
+            is £100."
+          from 2024-01-01
+          then fee = 100
+        """,
+    )
+    write_file(
+      "comments",
+      """
+        value fee: money
+        provision reg 1
+          says "The fee is £100
+        # Check the 6" sign.
+          # Check the berth.
+            for berth
+            #7."
+            # Agreed in May.
+          from 2024-01-01
+          then fee = 60
+            # The levy.
+            + 40
+        """,
+    )
+    for (rules, wording) in [
+      ("berths", "The fee for berths other than #3 and #4 is £100."),
+      ("comments", "The fee is £100 for berth #7."),
+    ] {
+      expect run_command("eval {rules} empty --on 2024-06-01") == CommandResult {
+        stdout: """
+          fee on 2024-06-01: 100.00
+
+          fee: 100.00
+            reg 1 prevails
+              "{wording}"
+              in force from 2024-01-01
+
+          """,
+      }
+    }
+  })
+}
+
 test "input that can't be used is refused" with scenarios {
   with_tool(() => {
     write_file("two", "value a: money\nvalue b: money")
