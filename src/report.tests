@@ -120,6 +120,42 @@ test "an exception that names a provision twice is cited once" {
     == ["  A applies, but is outranked by an exception to B", "  D applies, but is overridden by C"]
 }
 
+// A space, or a break in a clause that's indented by 2, with comments indented by up to `deepest`.
+fn random_gap(edit rng: random.Rng, deepest: Int) -> Text {
+  if rng.below(2) == 0 { return " " }
+  var text = "\n"
+  for _ in 0..rng.below(3) {
+    comment = ["", "#", "# Check this.", `#6" wide`, `# says "so`][rng.below(5)]
+    text.add("{" ".repeat(rng.below(deepest + 1))}{comment}\n")
+  }
+
+  text + ["   ", "      ", "\t"][rng.below(3)]
+}
+
+test "a citation has all the wording and no comment, however the lines are wrapped" (seed: u64) {
+  var rng = random.new(seed)
+  vocabulary = ["berth", "#3", "#", "##", "a#b", "says", "from", "provision", "//", "£1.", "“so”"]
+  var wording: Text = vocabulary[rng.below(vocabulary.size)]
+  var says = "says{random_gap(edit rng, 6)}\"{wording}"
+  for _ in 0..rng.below(8) {
+    word = vocabulary[rng.below(vocabulary.size)]
+    wording.add(" {word}")
+    says.add("{random_gap(edit rng, 2)}{word}")
+  }
+
+  // Anywhere else, even in other quotations, a comment can be indented by any amount.
+  var clauses: List<Text> = ["{says}\""]
+  for clause in [`from 2020-01-01 by "Act that says so"`, `when "a b" is "a b"`, "then fee = 1"] {
+    words = clause.words().list()
+    clauses.push(words[0] + words[1..].map(word => "{random_gap(edit rng, 6)}{word}").join(""))
+  }
+
+  rng.shuffle(edit clauses)
+  rules = clauses.map(clause => "  {clause}{random_gap(edit rng, 6)}\n").join("")
+  expect sections(report_for(["value fee: money", "provision A", rules]))[1]
+    == "fee: 1.00\n  A prevails\n    \"{wording}\"\n    in force from 2020-01-01 (Act that says so)"
+}
+
 fn expected_outcome(world: World, name: Name) -> Text {
   if world.answer(name) is :lacking(why) {
     "no answer, because {why}"
