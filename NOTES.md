@@ -16,8 +16,6 @@
 6. **Should `compare` show what comes and goes between two amendments?** It doesn't. If a new summer
    waiver has its dates in `when`, a comparison of January with December says that no amendment
    changed the result. One that uses `from` and `through` is shown. We could try every day instead.
-8. **Is a line that begins with `#` a comment even inside a `says` quotation?** We say yes, so wording
-   that wraps just before "#3" is cited without that line. We could keep the line, or refuse it.
 
 ## Rules that must always hold
 1. An exception that applies always defeats the provision that it names, wherever either is in the
@@ -30,6 +28,7 @@
 6. A comparison blames only amendments that changed my result, and those explain the whole change.
 7. In a comparison, each change's new result follows from the first day's law and the amendments
    named for that change or before it.
+8. A citation gives all of a provision's wording.
 
 ## Other rules that a user would notice
 - A provision whose condition needs a missing fact, or a value with no answer, blocks the answer

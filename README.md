@@ -75,7 +75,7 @@ A case has a line for each fact that's known, such as `age = 17`.
 | `then VALUE = FORMULA` | What it defines. |
 
 Only `from` and `then` are required. To continue a line, indent the next one further. A comment is a
-line that begins with `#`.
+line that begins with `#`, unless it continues an open `says` quotation, where it's wording.
 
 **To amend a provision,** give it a `through` date, and write the new version under the same label.
 Exceptions that name the label carry over to the new version. To repeal one, just give it the date.

@@ -34,9 +34,13 @@ pub fn blocks(source: Str) -> List<Block> {
       if char.is_unsafe_to_print() { fail clause.mistake("this line has a control character") }
     }
 
-    if clause.text.is_empty() or clause.text.starts_with("#") { continue }
+    if clause.text.is_empty() { continue }
 
     indent = spaced.size - spaced.trim_start().size
+    if clause.text.starts_with("#") and not (indent > clause_indent and ends_in_wording(found)) {
+      continue
+    }
+
     if indent == 0 {
       found.push(Block { heading: clause })
       continue
@@ -52,4 +56,11 @@ pub fn blocks(source: Str) -> List<Block> {
   }
 
   found
+}
+
+// Whether the last clause is a `says` whose quotation is still open.
+fn ends_in_wording(found: [Block]) -> Bool {
+  clause = found.last()?.clauses.last() else return false
+  (keyword, rest) = clause.split_keyword()
+  keyword == "says" and rest.strip_prefix("\"") is some(wording) and not wording.has('"')
 }
