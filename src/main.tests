@@ -365,6 +365,94 @@ test "a span of time says so if amendments change the result on its last day" wi
   })
 }
 
+// In 2024 gross is worked out from net, and from 2025 net is worked out from gross.
+const prices: Text = helpers.source([
+  "value net: money\nvalue gross: money",
+  "provision reg 2; from 2024-01-01; through 2024-12-31; then net = 100",
+  "provision reg 3; from 2024-01-01; through 2024-12-31; then gross = net * 120%",
+  `provision reg 2; from 2025-01-01 by "Pricing Order"; then net = gross / 120%`,
+  `provision reg 3; from 2025-01-01 by "Pricing Order"; then gross = 150`,
+])
+
+const taxes: Text = helpers.source([
+  "value tax: money\nprovision reg 1; from 2024-01-01; then tax = gross - net",
+  prices,
+])
+
+test "next year's amendment may reverse which value is worked out from which" with scenarios {
+  with_tool(() => {
+    write_file("taxes", taxes)
+    expect run_command("eval taxes empty --on 2024-06-01") == CommandResult {
+      stdout: """
+        tax on 2024-06-01: 20.00
+
+        tax: 20.00
+          reg 1 prevails
+            in force from 2024-01-01
+
+        gross: 120.00
+          reg 3 prevails
+            in force from 2024-01-01 through 2024-12-31
+
+        net: 100.00
+          reg 2 prevails
+            in force from 2024-01-01 through 2024-12-31
+
+        """,
+    }
+  })
+}
+
+test "amendments that only work together are blamed together" with scenarios {
+  with_tool(() => {
+    write_file("taxes", taxes)
+    expect run_command("compare taxes empty --from 2024-06-01 --to 2025-06-01") == CommandResult {
+      stdout: """
+        tax on 2024-06-01: 20.00
+          citing reg 1, reg 3, reg 2
+        tax on 2025-06-01: 25.00
+          citing reg 1, reg 2, reg 3
+
+        On 2025-01-01: 20.00 -> 25.00
+          reg 2 was replaced on 2025-01-01 (Pricing Order)
+            was:
+              then net = 100
+            now:
+              then net = gross / 120%
+          reg 3 was replaced on 2025-01-01 (Pricing Order)
+            was:
+              then gross = net * 120%
+            now:
+              then gross = 150
+
+        """,
+    }
+  })
+}
+
+test "a circle that lasts one day is refused, whichever day is asked about" with scenarios {
+  with_tool(() => {
+    write_file(
+      "late",
+      taxes
+        .replace("2024-12-31\n  then gross", "2025-01-01\n  then gross")
+        .replace("reg 3\n  from 2025-01-01", "reg 3\n  from 2025-01-02"),
+    )
+    expect run_command("eval late empty --on 2024-06-01")
+      == refused("late:6: on 2025-01-01, a value depends on itself: gross uses net uses gross")
+  })
+}
+
+test "if every value is used in some version, one has to be chosen" with scenarios {
+  with_tool(() => {
+    write_file("prices", prices)
+    expect run_command("eval prices empty --on 2024-06-01")
+      == refused("every value is used by another, so choose one with --value: net, gross")
+    expect summary("eval prices empty --on 2024-06-01 --value net") == "0 net on 2024-06-01: 100.00"
+    expect summary("eval prices empty --on 2025-06-01 --value net") == "0 net on 2025-06-01: 125.00"
+  })
+}
+
 // The last of the model's days that the text mentions.
 fn day_in(text: Str) -> Int {
   (text.words().filter_map(word => Date.parse(word)).last() else panic("it has a date")).day
