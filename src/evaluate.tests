@@ -75,8 +75,11 @@ test "outside its dates, a provision can't even block an answer" {
   ]) == "100.00"
 }
 
-test "the answer and its citations match the model's, in any order of the file" (seed: u64) {
-  var rng = random.new(seed), world = model.random_world(edit rng)
+test "the answer and its citations match the model's, in any order of the file" (
+  seed: u64,
+  may_reverse: Bool,
+) {
+  var rng = random.new(seed), world = model.random_world(edit rng, may_reverse)
   for name in [model.Name.fee, :fee, :rate, :base] {
     rng.shuffle(edit world.file)
     asked = question_about(world, name)

@@ -206,9 +206,9 @@ fn expect_no_scapegoat(unamended: World, labels: [Text], law_day: Int) {
   }
 }
 
-fn expect_changes_explained(seed: u64) {
+fn expect_changes_explained(seed: u64, may_reverse: Bool) {
   var rng = random.new(seed)
-  world = model.random_world(edit rng)
+  world = model.random_world(edit rng, may_reverse)
   start = 1 + rng.below(3)
   expect_right_changes(world, start, model.last_day - rng.below(6))
 }
@@ -233,14 +233,18 @@ fn expect_right_changes(world: World, start: Int, end: Int) {
   expect found.is_empty()
 }
 
-test "every change is found, and what's blamed is enough, with none to spare" (seed: u64) {
-  expect_changes_explained(seed)
+test "every change is found, and what's blamed is enough, with none to spare" (
+  seed: u64,
+  may_reverse: Bool,
+) {
+  expect_changes_explained(seed, may_reverse)
 }
 
 // Few worlds have an amendment that gives the day's result by chance.
 test "the right amendments are blamed in each of the first 1,000 worlds" {
   set_time_limit(120s)
-  for seed in 0..1000 { expect_changes_explained(u64(seed)) }
+  may_reverse = each(false, true)
+  for seed in 0..1000 { expect_changes_explained(u64(seed), may_reverse) }
 }
 
 test "the right amendments are blamed when a concession's limits move as waivers begin" {
@@ -278,9 +282,9 @@ test "the right amendments are blamed when a concession's limits move as waivers
   expect_right_changes(World { file, case: model.Case { member: none, boats: none } }, 1, 2)
 }
 
-test "time is blamed for just what it did, and the changes join up" (seed: u64) {
+test "time is blamed for just what it did, and the changes join up" (seed: u64, may_reverse: Bool) {
   var rng = random.new(seed)
-  world = model.random_world(edit rng)
+  world = model.random_world(edit rng, may_reverse)
   start = 1 + rng.below(3)
   end = model.last_day - rng.below(3)
   var reached = start, is_amended = true, outcome = world.on(start).described()
@@ -323,9 +327,9 @@ fn with_steps(take world: World, asked: Question, steps: [Amendment]) -> World {
   world
 }
 
-fn expect_all_explained(seed: u64) {
+fn expect_all_explained(seed: u64, may_reverse: Bool) {
   var rng = random.new(seed)
-  world = model.random_world(edit rng)
+  world = model.random_world(edit rng, may_reverse)
   asked = question_about(world)
   (start, end) = (january(2), january(model.last_day))
   var named = world.on(2), time_reached: Int? = none
@@ -357,11 +361,16 @@ fn expect_all_explained(seed: u64) {
   expect named.described() == world.on(model.last_day).described()
 }
 
-test "all the amendments that are named turn the first day's result into the last's" (seed: u64) {
-  expect_all_explained(seed)
+test "all the amendments that are named turn the first day's result into the last's" (
+  seed: u64,
+  may_reverse: Bool,
+) {
+  expect_all_explained(seed, may_reverse)
 }
 
 // Few worlds have a paragraph that's amended twice and only tells later. Number 48 is one.
 test "that holds in each of the first 2,000 worlds" {
-  for seed in 0..2000 { expect_all_explained(u64(seed)) }
+  set_time_limit(120s)
+  may_reverse = each(false, true)
+  for seed in 0..2000 { expect_all_explained(u64(seed), may_reverse) }
 }

@@ -476,9 +476,9 @@ fn amendments_in(entry: Str) -> List<(Text, Int)> {
 }
 
 // Reads a comparison from the top, and makes each amendment that it names to the first day's law.
-fn expect_reader_can_follow(seed: u64) {
+fn expect_reader_can_follow(seed: u64, may_reverse: Bool) {
   var rng = random.new(seed)
-  world = model.random_world(edit rng)
+  world = model.random_world(edit rng, may_reverse)
   entries = sections(compare(question_about(world), january(2), january(model.last_day)).text)[1..]
   var followed = world.on(2), shown = ""
   for at, entry in entries {
@@ -514,15 +514,19 @@ fn expect_reader_can_follow(seed: u64) {
   }
 }
 
-test "each result that compare shows follows from the amendments that it has named" (seed: u64) {
-  expect_reader_can_follow(seed)
+test "each result that compare shows follows from the amendments that it has named" (
+  seed: u64,
+  may_reverse: Bool,
+) {
+  expect_reader_can_follow(seed, may_reverse)
 }
 
 test "a reader can follow the comparison in each of the first 1,000 worlds" {
   set_time_limit(120s)
-  for seed in 0..1000 { expect_reader_can_follow(u64(seed)) }
+  may_reverse = each(false, true)
+  for seed in 0..1000 { expect_reader_can_follow(u64(seed), may_reverse) }
 }
 
 test "a reader can follow one with delayed amendments after its last change, and at its end" {
-  expect_reader_can_follow(18048319356877062534)
+  expect_reader_can_follow(18048319356877062534, false)
 }

@@ -4,7 +4,7 @@ import random
 
 pub const last_day = 8
 
-// Each is a whole number, and only uses those after it.
+// Each is a whole number, and only uses those after it, unless an Era has another order.
 pub type Name = fee | rate | base
 
 pub type Test = holds | not_holds | member | before(Int) | since(Int) | above(Name, Int)
@@ -31,15 +31,28 @@ pub data World { file: List<Rule>, case: Case, law: List<Rule> = [], today: Int 
 pub type Answer = amount(Int) | lacking(why: Text)
 pub type Verdict = met | not_met | unsure(why: Text)
 
+// Days on which each value only uses those that come after it in `order`.
+data Era { first: Int, last: Int, order: List<Name> }
+
 pub fn date_text(day: Int) -> Text { "2026-01-{day.zero_pad(2)}" }
 
 // A third of the worlds are plain: one value, fixed amounts and no `today`. Their rules agree more
-// often, so more turns on rank.
-pub fn random_world(edit rng: random.Rng) -> World {
-  is_plain = rng.below(3) == 0
-  var file = random_rules(edit rng, :fee, 6, is_plain)
+// often, so more turns on rank. With `may_reverse`, none is, and the values change their order.
+pub fn random_world(edit rng: random.Rng, may_reverse: Bool = false) -> World {
+  is_plain = not may_reverse and rng.below(3) == 0
+  var eras: List<Era> = [Era { first: 1, last: 31, order: [:fee, :rate, :base] }]
+  if may_reverse {
+    for first in [3 + rng.below(3), 6 + rng.below(3)] {
+      var order = copy eras[0].order
+      rng.shuffle(edit order)
+      eras[eras.size - 1].last = first - 1
+      eras.push(Era { first, last: 31, order })
+    }
+  }
+
+  var file = random_rules(edit rng, :fee, 6, is_plain, eras)
   if not is_plain {
-    for name in [Name.rate, Name.base] { file += random_rules(edit rng, name, 3, false) }
+    for name in [Name.rate, Name.base] { file += random_rules(edit rng, name, 3, false, eras) }
   }
 
   rng.shuffle(edit file)
@@ -54,13 +67,19 @@ fn random_rules(
   defines: Name,
   max_labels: Int,
   is_plain: Bool,
+  eras: [Era],
 ) -> List<Rule> {
-  usable = Name.all.filter(name => Int(name) > Int(defines))
   var rules = List<Rule>()
   for number in 0..1 + rng.below(max_labels) {
     var first = 1 + rng.below(2)
     while first <= last_day {
-      last = first + rng.below(if is_plain { 5 } else { 8 })
+      var last = first + rng.below(if is_plain { 5 } else { 8 })
+      for era in eras {
+        if first <= era.last < last and rng.below(5) > 0 { last = era.last }
+      }
+
+      spanned = eras.filter(era => era.first <= last and first <= era.last)
+      usable = Name.all.filter(name => spanned.all(era => era.allows(defines, name)))
       var names = List<Text>()
       for lower in 0..number {
         if rng.below(if is_plain { 2 } else { 5 }) > 0 { names.push("{defines.name}{lower}") }
@@ -85,6 +104,10 @@ fn random_rules(
   }
 
   rules
+}
+
+fn Era.allows(self, user: Name, used: Name) -> Bool {
+  @order.filter(name => name == user or name == used) == [user, used]
 }
 
 fn random_condition(edit rng: random.Rng, usable: [Name], is_plain: Bool) -> Condition {
@@ -276,6 +299,8 @@ fn World.is_sure_to_stand(self, rule: Rule) -> Bool {
 }
 
 pub fn World.answer(self, name: Name) -> Answer {
+  if @depends_on_itself(name) { return :lacking("{name.name} depends on itself") }
+
   var certain = Set<Int>()
   for rule in @rules_for(name) {
     if @is_sure_to_stand(rule) and @gives(rule) is :amount(amount) { certain.add(amount) }
@@ -323,44 +348,55 @@ fn Amount.mentions(self, name: Name) -> Bool {
   }
 }
 
-// The fee, and the values that it could use on some day.
-pub fn World.mentioned(self) -> List<Name> {
-  var found: List<Name> = [:fee]
-  for name in [Name.rate, Name.base] {
-    users = @file.filter(rule => rule.condition.mentions(name) or rule.amount.mentions(name))
-    if users.any(rule => found.has(rule.defines)) { found.push(name) }
+fn Rule.mentions(self, name: Name) -> Bool { @condition.mentions(name) or @amount.mentions(name) }
+
+// The values that `start` leads to, by one link or more.
+fn reached_from(start: Name, links: fn(Name, Name) -> Bool) -> List<Name> {
+  var found = Name.all.filter(name => links(start, name)), done = 0
+  while done < found.size {
+    found += Name.all.filter(name => not found.has(name) and links(found[done], name))
+    done += 1
   }
 
   found
+}
+
+// The values that the law works this one out from, whatever the conditions come to.
+pub fn World.inputs(self, name: Name) -> List<Name> {
+  reached_from(name, (user, used) => @law.any(rule => rule.defines == user and rule.mentions(used)))
+}
+
+pub fn World.depends_on_itself(self, name: Name) -> Bool { @inputs(name).has(name) }
+
+// The fee, and the values that it could use on some day, less any that today come from it.
+pub fn World.mentioned(self) -> List<Name> {
+  usable = reached_from(:fee, (user, used) => {
+    @file.any(rule => rule.defines == user and rule.mentions(used))
+  })
+
+  [Name.fee] + usable.filter(name => name != :fee and not @inputs(name).has(:fee))
+}
+
+fn World.needs(self, rule: Rule, name: Name) -> Bool {
+  rule.condition.mentions(name) or (rule.amount.mentions(name) and @verdict(rule) is :met)
 }
 
 // The fee, and the values that decided whether an undefeated rule applies, or what it gives.
 pub fn World.relied_on(self) -> List<Name> {
-  var found: List<Name> = [:fee]
-  for name in [Name.rate, Name.base] {
-    if @answer(:fee) is :amount(_) and @answer(name) is :lacking(_) { continue }
-    users = @law.filter(rule => {
-      rule.condition.mentions(name) or (rule.amount.mentions(name) and @verdict(rule) is :met)
-    })
-
-    if users.any(rule => found.has(rule.defines) and not @is_outranked(rule)) { found.push(name) }
-  }
-
-  found
+  [Name.fee] + reached_from(:fee, (user, used) => {
+    @rules_for(user).any(rule => @needs(rule, used) and not @is_outranked(rule))
+      and not (@answer(:fee) is :amount(_) and @answer(used) is :lacking(_))
+  })
 }
 
 // The rules left standing for the fee, and for each value that one of them uses.
 pub fn World.sources(self) -> List<Rule> {
-  var found = @standing(:fee)
-  for name in @relied_on()[1..] {
-    is_used = found.any(rule => {
-      rule.condition.mentions(name) or (rule.amount.mentions(name) and @verdict(rule) is :met)
-    })
+  relied_on = @relied_on()
+  others = reached_from(:fee, (user, used) => {
+    relied_on.has(used) and @standing(user).any(rule => @needs(rule, used))
+  })
 
-    if is_used { found += @standing(name) }
-  }
-
-  found
+  @standing(:fee) + others.flat_map(name => @standing(name))
 }
 
 // The tests that use the model would pass on regulations that seldom have an answer.
@@ -386,4 +422,18 @@ test "the random regulations reach every kind of result" {
   for words in ["give member", "give boats", "over fee", "over base", "for rate", "would be -1"] {
     expect seen.any(result => result.contains(words))
   }
+}
+
+test "the regulations that may reverse often do, and never have a circle on one day" {
+  var rng = random.new(1), circular_mixes = 0
+  for _ in 0..200 {
+    world = random_world(edit rng, true)
+    for day in 2..=last_day {
+      expect not Name.all.any(name => world.on(day).depends_on_itself(name))
+      mix = world.on(day - 1).amended(world.labels(:rate), day)
+      if mix.depends_on_itself(:rate) { circular_mixes += 1 }
+    }
+  }
+
+  expect circular_mixes > 30
 }

@@ -120,6 +120,18 @@ test "an exception that names a provision twice is cited once" {
     == ["  A applies, but is outranked by an exception to B", "  D applies, but is overridden by C"]
 }
 
+test "values are listed in one order on every day, if no amendment reverses it" {
+  text = report_for([
+    "value fee: money\nvalue a: money\nvalue b: money",
+    "provision F; from 2020-01-01; then fee = a + b",
+    "provision A; from 2020-01-01; through 2020-12-31; then a = b",
+    "provision A; from 2021-01-01; then a = 1",
+    "provision B; from 2020-01-01; then b = 2",
+  ])
+  expect text.lines().filter(line => line.ends_with("prevails"))
+    == ["  F prevails", "  A prevails", "  B prevails"]
+}
+
 // A space, or a break in a clause that's indented by 2, with comments indented by up to `deepest`.
 fn random_gap(edit rng: random.Rng, deepest: Int) -> Text {
   if rng.below(2) == 0 { return " " }
@@ -199,20 +211,28 @@ fn expected_citation(world: World, rule: Rule) -> Text {
     + "\n    in force from {model.date_text(rule.first)} through {model.date_text(rule.last)}"
 }
 
-// Expects the fee's section first, and the others in any order.
-fn expect_sections(printed: [Text], expected: [Text]) {
+// Expects the fee's section first, and each value's ahead of those that it uses that day.
+fn expect_sections(world: World, printed: [Text], expected: [Text]) {
   expect printed[0] == expected[0]
   expect printed.sorted() == expected.sorted()
+
+  names = printed.map(section => Name.from_name(section.cut(':').0) else panic("it has a heading"))
+  for at, name in names {
+    expect not world.inputs(name).any(used => names[..at].has(used))
+  }
 }
 
-test "eval and compare cite just the provisions that the model relies on" (seed: u64) {
+test "eval and compare cite just the provisions that the model relies on" (
+  seed: u64,
+  may_reverse: Bool,
+) {
   var rng = random.new(seed)
-  world = model.random_world(edit rng).on(1 + rng.below(model.last_day))
+  world = model.random_world(edit rng, may_reverse).on(1 + rng.below(model.last_day))
   asked = question_about(world)
   on = january(world.today)
   printed = sections(citations(asked.book, asked.on_day(on), on))
   expect printed[0] == expected_headline(world)
-  expect_sections(printed[1..], world.relied_on().map(name => {
+  expect_sections(world, printed[1..], world.relied_on().map(name => {
     var text = "{name.name}: {expected_outcome(world, name)}"
     for rule in world.standing(name) { text.add(expected_citation(world, rule)) }
     for rule in world.rules_for(name) {
@@ -234,15 +254,15 @@ test "eval and compare cite just the provisions that the model relies on" (seed:
       .sorted()
 }
 
-test "explain says of each paragraph what the model does" (seed: u64) {
+test "explain says of each paragraph what the model does" (seed: u64, may_reverse: Bool) {
   var rng = random.new(seed)
-  world = model.random_world(edit rng).on(1 + rng.below(model.last_day))
+  world = model.random_world(edit rng, may_reverse).on(1 + rng.below(model.last_day))
   asked = question_about(world)
   on = january(world.today)
   report = explanation(asked.book, asked.case, asked.on_day(on), on)
   printed = sections(report.lines().filter(line => not line.contains("(the version at")).join("\n"))
   expect printed[0] == expected_headline(world)
-  expect_sections(printed[2..], world.mentioned().map(name => {
+  expect_sections(world, printed[2..], world.mentioned().map(name => {
     var text = "{name.name}: {expected_outcome(world, name)}"
     for label in world.labels(name) {
       if world.version(label) is some(rule) {
@@ -275,9 +295,12 @@ fn expected_amendment(world: World, label: Str, number: Int) -> Text {
   text
 }
 
-test "the timeline quotes each blamed paragraph as the model has it, before and after" (seed: u64) {
+test "the timeline quotes each blamed paragraph as the model has it, before and after" (
+  seed: u64,
+  may_reverse: Bool,
+) {
   var rng = random.new(seed)
-  world = model.random_world(edit rng)
+  world = model.random_world(edit rng, may_reverse)
   asked = question_about(world)
   found = history.changes(asked, january(1), january(model.last_day))
   printed = sections(timeline(asked.book, asked.target, found.map(change => Event.change(change))))

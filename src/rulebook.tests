@@ -105,3 +105,33 @@ test "a file is refused just if it has a stray label, an overlap or a circle" (s
 
   if is_sound { expect parse(text) succeeds } else { expect parse(text) fails Mistake { .. } }
 }
+
+// Here a sketch's label is the value that it defines, and it names a value that it uses.
+test "values are only circular if they are on one day, and the earliest is named" (seed: u64) {
+  var rng = random.new(seed), sketches = List<Sketch>(), text = ""
+  count = 2 + rng.below(4)
+  for number in 0..count { text.add("value v{number}: number\n") }
+  for at in 0..2 + rng.below(7) {
+    (label, first) = (rng.below(count), 1 + rng.below(7))
+    last = min(first + rng.below(4), 9)
+    named = if rng.below(30) == 0 { label } else { (label + 1 + rng.below(count - 1)) % count }
+    sketches.push(Sketch { label, first, last, named })
+    text.add("provision {at}\n from 2026-01-0{first}\n")
+    if last < 9 { text.add(" through 2026-01-0{last}\n") }
+    text.add(match rng.below(3) {
+      0 => " then v{label} = v{named}\n"
+      1 => " when no\n then v{label} = v{named}\n"
+      else => " when no and v{named} > 0\n then v{label} = 1\n"
+    })
+  }
+
+  for today in 1..=9 {
+    law = sketches.filter(one => one.first <= today <= one.last)
+    if law.any(one => goes_round(law, one, 0)) {
+      expect complaint([text]).contains(": on 2026-01-0{today}, a value depends on itself: ")
+      return
+    }
+  }
+
+  expect complaint([text]) == "accepted"
+}
