@@ -10,9 +10,6 @@
    Defeating an exception doesn't bring the general case back.
 4. **Do provisions conflict if a third has defeated one or both?** No. Only those left standing can
    conflict, or no exception could ever settle a disagreement.
-5. **May an amendment reverse which of two values is worked out from the other?** Say that gross came
-   from net, and now net comes from gross. We refuse the file, though no one day has a circle. "No
-   effect outside its dates" could mean that it should be accepted, with the order found for each day.
 6. **Should `compare` show what comes and goes between two amendments?** It doesn't. If a new summer
    waiver has its dates in `when`, a comparison of January with December says that no amendment
    changed the result. One that uses `from` and `through` is shown. We could try every day instead.
@@ -22,7 +19,8 @@
    file, and nothing is defeated unless a provision that applies ranks above it.
 2. If two provisions apply and disagree, and neither is outranked, I get no answer. I'm told that
    it's a conflict, unless a provision that may yet apply ranks above one of them.
-3. A provision has no effect before its first day or after its last.
+3. A provision has no effect before its first day or after its last, so provisions that are never in
+   force together can't make a circle.
 4. Every answer cites the provisions that prevailed, and each of those gives that very answer.
 5. The calculator never guesses: it doesn't assume a missing fact, or round unless a provision says to.
 6. A comparison blames only amendments that changed my result, and those explain the whole change.
@@ -41,9 +39,13 @@
 - `round` takes a half away from zero. `round_up` and `round_down` go toward plus and minus infinity.
 - A number with no exact decimal is printed as a fraction, such as 100/3.
 - Someone born on 29 February turns a year older on 1 March, in years without that day.
-- A file is refused if two versions of a label share a day or define different values, if overrides
-  form a circle on any one day, or if a value depends on itself. Only one mistake is reported, which
-  needn't be the first in the file.
+- A file is refused if two versions of a label share a day or define different values, or if
+  overrides form a circle on any one day. Only one mistake is reported, which needn't be the first in
+  the file.
+- A value is listed ahead of those that it uses on that day. If no amendment reverses which comes
+  from which, the order is the same on every day.
+- `explain` covers each value that the result uses in any version, apart from those that are worked
+  out from the result on that day.
 - Names are ASCII letters, digits and underscores. Names, labels and choices are case-sensitive.
 - In a label, any run of spaces counts as one, even no-break spaces. Invisible characters are dropped,
   and it doesn't matter how an accent was typed. Letters and dashes that only look alike still differ.
@@ -54,6 +56,8 @@
   without which the day's result would be different. If they aren't enough, it adds the provisions
   that supply the result, then the others that are cited, and then the rest. If either of two would
   do equally well, it names one.
+- Where `compare` tries a mix of old and new law, a value that depends on itself in that mix has no
+  answer, whatever the conditions come to. So amendments that only work together are blamed together.
 - `compare` lists an amendment apart if it made no difference on its own day but does by the day of
   a later change, or by the last day, such as a new age limit that the applicant has since reached.
   It comes straight after the change in which it tells, even if another follows that day. If its

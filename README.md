@@ -39,9 +39,10 @@ If time and amendments both change the result on one day, those are two changes,
 amount between them was never payable, so the first reads "through the passing of time, before the
 amendments of DATE".
 
-The result is the one value that no other uses, or the one that you name with `--value NAME`. The
-exit code is 0 for an answer (on both dates, for `compare`), 1 for no answer, 2 for a mistake in a
-file or the command line, and 3 if the output couldn't be written.
+The result is the one value that no other uses in any version, or the one that you name with
+`--value NAME`, as you must if there are several or none. The exit code is 0 for an answer (on both
+dates, for `compare`), 1 for no answer, 2 for a mistake in a file or the command line, and 3 if the
+output couldn't be written.
 
 ## Writing rules
 
@@ -79,6 +80,10 @@ line that begins with `#`, unless it continues an open `says` quotation, where i
 
 **To amend a provision,** give it a `through` date, and write the new version under the same label.
 Exceptions that name the label carry over to the new version. To repeal one, just give it the date.
+
+An amendment may reverse which value is worked out from which. But if the provisions in force on any
+one day make a value depend on itself, whatever their conditions come to, the whole file is refused,
+and the message gives the earliest such day.
 
 **Kinds** are `number`, `whole number` (0 or more), `money` (0 or more, in whole pennies), `date`,
 `yes or no` and `one of "post", "online"`.
@@ -142,11 +147,13 @@ result.
 **Only tested**
 - Reading the files, refusing circles, checking formulas, and choosing the default result.
 - Rounding, date arithmetic, and that equal numbers count as equal however they were reached.
-- That values are worked out after those that they use.
+- That values are worked out and listed in the right order, and which of them depend on themselves in
+  a mix of old and new law.
 - The wording of the reports, which provisions they print, and the exit codes.
 
 Answers, the printed citations, `explain` and `compare` are also compared with a plain model, on
-shuffled random regulations with values that use each other, missing facts and `today`.
+shuffled random regulations with missing facts, `today`, and values that use each other in an order
+that amendments may reverse.
 
 `eval` takes under a second on 50,000 provisions. It takes several if a fact has 20,000 choices, or if
 a ranking that an amendment reversed runs through 20,000 dates. Numbers have no size limit, so a value

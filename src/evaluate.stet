@@ -2,6 +2,7 @@
 part promises, proofs/missing_facts
 
 import time { Date }
+import ./agenda { Agenda }
 import ./calculate
 import ./draft { Provision }
 import ./facts { Facts }
@@ -47,7 +48,8 @@ pub fn on_day(book: Rulebook, case: Facts, target: Size, day: Date) -> List<Sett
       and fits(each.ruling.outcome, book.definitions[each.definition].kind)
   }
 
-  claim is_run(result, book, edition_on(book, day), case, target, day)
+  spec law = edition_on(book, day)
+  claim is_run(result, book, law, case, Agenda(book, law, target).order, day)
 
   // These three are about labels, dates and formulas, as the provisions were written.
   claim every each in result {
@@ -74,7 +76,7 @@ pub fn on_day(book: Rulebook, case: Facts, target: Size, day: Date) -> List<Sett
   settlements
 }
 
-// Like `on_day`, but the day only sets what `today` means.
+// Like `on_day`, but under any one day's law, so that the day only sets what `today` means.
 pub fn under(
   book: Rulebook,
   edition: Edition,
@@ -91,13 +93,56 @@ pub fn under(
       and fits(each.ruling.outcome, book.definitions[each.definition].kind)
   }
 
-  claim is_run(result, book, edition, case, target, today)
+  claim is_run(result, book, edition, case, Agenda(book, edition, target).order, today)
+
+  planned = Agenda(book, edition, target)
+  if not planned.circular.is_empty() { panic("a rulebook has no circle on any one day") }
+  settle_in_order(book, edition, case, planned.order, today)
+}
+
+// The target's outcome under any edition, even a mix in which some value depends on itself.
+pub fn outcome_under(
+  book: Rulebook,
+  edition: Edition,
+  case: Facts,
+  target: Size,
+  today: Date,
+) -> Outcome {
+  planned = Agenda(book, edition, target)
+  if planned.circular.has(target) { return :unknown(:circular(book.definitions[target].name)) }
+  known = with_circular(copy case, book, planned.circular)
+  final_outcome(settle_in_order(book, edition, known, planned.order, today))
+}
+
+// Like a missing fact, a circular value only blocks the answers that need it.
+fn with_circular(take known: Facts, book: Rulebook, circular: [Size]) -> Facts {
+  claim if circular.is_empty() { identical(result, old known) }
+
+  for at in circular {
+    name = book.definitions[at].name
+    known[name] = :unknown(:circular(name))
+  }
+
+  known
+}
+
+fn settle_in_order(
+  book: Rulebook,
+  edition: Edition,
+  case: Facts,
+  order: [Size],
+  today: Date,
+) -> List<Settlement> {
+  claim is_run(result, book, edition, case, order, today)
+  claim every each in result {
+    each.definition < book.definitions.size
+      and fits(each.ruling.outcome, book.definitions[each.definition].kind)
+  }
 
   var known = copy case, settlements = List<Settlement>()
-  needed = book.needed_for(target)
-  for done, at in needed {
+  for done, at in order {
     invariant settlements.size == done
-      and every index, each in settlements { each.definition == needed[index] }
+      and every index, each in settlements { each.definition == order[index] }
     invariant every each in settlements { is_settled(each, book, edition, today) }
     invariant every index, each in settlements {
       is_known_at(each.known, index, settlements, book, case)

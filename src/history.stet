@@ -53,13 +53,19 @@ fn Question.settle(self, edition: Edition, today: Date) -> List<Settlement> {
   evaluate.under(@book, edition, @case, @target, today)
 }
 
+// The edition has to be one day's law.
 fn Question.outcome(self, edition: Edition, today: Date) -> Outcome {
   evaluate.final_outcome(@settle(edition, today))
 }
 
+// The edition can be a mix of old and new law.
+fn Question.mixed_outcome(self, edition: Edition, today: Date) -> Outcome {
+  evaluate.outcome_under(@book, edition, @case, @target, today)
+}
+
 // The result if, since the `earlier` edition, only these amendments had been made.
 fn Question.outcome_with(self, earlier: Edition, amendments: [Amendment], today: Date) -> Outcome {
-  @outcome(amended(copy earlier, amendments), today)
+  @mixed_outcome(amended(copy earlier, amendments), today)
 }
 
 pub spec fn Question.result_on(self, day: Date) -> Outcome { evaluate.final_outcome(@on_day(day)) }
@@ -123,8 +129,8 @@ pub spec fn is_explained(change: Change, asked: Question, earlier: Date) -> Bool
   edition = evaluate.edition_on(asked.book, earlier)
   later = evaluate.edition_on(asked.book, change.day)
   change.before == asked.outcome(edition, change.day)
-    and change.after == asked.outcome(later, change.day)
     and change.after == asked.result_on(change.day)
+    and change.after == asked.outcome(later, change.day)
     and change.law_day == change.day
     and are_to_blame(change.amendments, asked, edition, later, change.day)
 }
@@ -157,11 +163,12 @@ pub fn changes(asked: Question, start: Date, end: Date) -> List<Change> {
 
   var found = List<Change>(), since = start, edition = evaluate.edition_on(asked.book, start)
   var before = asked.outcome(edition, start)
+  prove asked.on_day(start) returns _
   days = days_to_try(asked, start, end)
   for done, day in days {
     invariant since == if done == 0 { start } else { days[done - 1] }
     invariant edition == evaluate.edition_on(asked.book, since)
-    invariant before == asked.result_on(since)
+    invariant asked.on_day(since) returns _ and before == asked.result_on(since)
     invariant joins_up(found, asked.result_on(start), before)
     invariant every change in found { has_true_cause(change, asked, start) }
 
@@ -207,14 +214,14 @@ pub fn changes(asked: Question, start: Date, end: Date) -> List<Change> {
 
 // Whether the amendments that the events name give the day's result, with no others.
 pub spec fn account_for(told: [Event], asked: Question, start: Date, day: Date) -> Bool {
-  asked.outcome(as_named(asked, start, told), day) == asked.result_on(day)
+  asked.mixed_outcome(as_named(asked, start, told), day) == asked.result_on(day)
 }
 
 // Whether the late amendments are what it takes to make up for those that haven't been told.
 pub spec fn fills_gap(late: Delayed, told: [Event], asked: Question, start: Date) -> Bool {
   named = as_named(asked, start, told)
   law = evaluate.edition_on(asked.book, late.law_day)
-  late.without == asked.outcome(named, late.day)
+  late.without == asked.mixed_outcome(named, late.day)
     and late.without != asked.outcome(law, late.day)
     and are_to_blame(late.amendments, asked, named, law, late.day)
 }
@@ -230,7 +237,7 @@ pub spec fn settle_day(told: [Event], asked: Question, start: Date, day: Date) -
 pub spec fn follows_from_named(told: [Event], at: Int, asked: Question, start: Date) -> Bool {
   some(:change(change)) = told.get(at) else return true
   named = as_named(asked, start, told[..at + 1])
-  asked.outcome(named, change.day) == change.after
+  asked.mixed_outcome(named, change.day) == change.after
     or (told.get(at + 1) is some(:delayed(late))
       and late.day == change.day
       and if asked.outcome_with(named, late.amendments, change.day) returns outcome {
@@ -253,8 +260,16 @@ pub fn events(asked: Question, start: Date, end: Date) -> List<Event> {
     if event is :delayed(late) { fills_gap(late, result[..at], asked, start) }
   }
 
+  found = changes(asked, start, end)
   var told = List<Event>()
-  for change in changes(asked, start, end) {
+  for done, change in found {
+    invariant changes_in(told) == found[..done]
+    invariant every at in 0..told.size { follows_from_named(told, at, asked, start) }
+    invariant every at, event in told {
+      if event is :delayed(late) { fills_gap(late, told[..at], asked, start) }
+    }
+
+    prove change.after == asked.result_under(change.law_day, change.day)
     told.push(:change(change))
     add_delayed(edit told, asked, start, change.law_day, change.day)
   }
@@ -266,7 +281,7 @@ pub fn events(asked: Question, start: Date, end: Date) -> List<Event> {
 // Adds what `changes` can't see, such as a new age limit that the applicant reaches later, or a
 // rise in the fee during a waiver.
 fn add_delayed(edit told: List<Event>, asked: Question, start: Date, law_day: Date, day: Date) {
-  claim if asked.outcome(as_named(asked, start, old told), day)
+  claim if asked.mixed_outcome(as_named(asked, start, old told), day)
       == asked.result_under(law_day, day) {
     told == old told
   } else {
@@ -281,7 +296,8 @@ fn add_delayed(edit told: List<Event>, asked: Question, start: Date, law_day: Da
   law = evaluate.edition_on(asked.book, law_day)
   settled = asked.settle(law, day)
   actual = evaluate.final_outcome(settled)
-  without = if named == law { copy actual } else { asked.outcome(named, day) }
+  proof evaluate.outcome_matches_run(asked.book, law, asked.case, asked.target, day)
+  without = if named == law { copy actual } else { asked.mixed_outcome(named, day) }
   if without == actual { return }
 
   amendments = culprits(asked, named, law, settled, day)
@@ -344,7 +360,7 @@ fn telling_steps(
   law[place.definition][place.paragraph] = steps[0].before
 
   // `outcomes` has the result before each telling step, and after the last.
-  var telling = List<Amendment>(), outcomes: List<Outcome> = [asked.outcome(law, today)]
+  var telling = List<Amendment>(), outcomes: List<Outcome> = [asked.mixed_outcome(law, today)]
   for step in steps {
     after = asked.outcome_with(law, [step], today)
     if outcomes.find(after) is some(count) {
@@ -441,14 +457,14 @@ fn culprits(
   settled: [Settlement],
   day: Date,
 ) -> List<Amendment> {
-  proved require is_edition_of(earlier, asked.book)
+  proved require is_edition_of(earlier, asked.book) and is_edition_of(later, asked.book)
   proved require asked.settle(later, day) returns _
   proved require identical(settled, asked.settle(later, day)[..])
   claim are_to_blame(result, asked, earlier, later, day)
 
   actual = evaluate.final_outcome(settled)
   suspicions = Suspicions.new(asked.book, asked.case, earlier, later, settled, day)
-  all = suspects(asked.book, earlier, settled, suspicions)
+  all = suspects(asked, earlier, later, settled, suspicions)
   proof suspects_are_enough(asked, earlier, later, all, day)
 
   // The others are only looked at if the likelier ones aren't enough.
@@ -465,37 +481,45 @@ fn culprits(
 // The amendments since `earlier` to paragraphs that the target depends on. `blame` clears the
 // earlier ones first, so the likeliest come last, and labels break ties whatever the file's order.
 fn suspects(
-  book: Rulebook,
+  asked: Question,
   earlier: Edition,
+  later: Edition,
   settlements: [Settlement],
   suspicions: Suspicions,
 ) -> List<Amendment> {
-  claim are_all_differences(result, earlier, settlements)
+  claim are_all_differences(result, earlier, later, asked.book.needed_for(asked.target))
 
+  standing = standing_places(settlements)
+  needed = asked.book.needed_for(asked.target)
   var ranked = List<((Int, Bool), Text, Amendment)>()
   spec var listed = List<Amendment>()
-  for done, settled in settlements {
+  for done, definition in needed {
     invariant listed == ranked.map(each => each.2)
-    invariant only_differences(listed, earlier, settlements)
-    invariant every each in settlements[..done] {
-      covers(listed, earlier, each, each.versions.size)
+    invariant every each in listed { is_between(each, earlier, later) }
+    invariant every each in needed[..done] {
+      each < later.size and covers(listed, earlier, each, later[each])
     }
 
-    standing = Set.of(settled.ruling.standing)
-    for paragraph, after in settled.versions {
+    for paragraph, after in later[definition] {
       invariant listed == ranked.map(each => each.2)
 
-      before = earlier[settled.definition][paragraph]
+      before = earlier[definition][paragraph]
       if before == after { continue }
-      place = Place { definition: settled.definition, paragraph }
-      label = book.definitions[settled.definition].paragraphs[paragraph].label
+      place = Place { definition, paragraph }
+      label = asked.book.definitions[definition].paragraphs[paragraph].label
       spec listed += [Amendment { place, before, after }]
-      likelihood = (Int(suspicions.level(place)), standing.has(paragraph))
+      likelihood = (Int(suspicions.level(place)), standing.has(place))
       ranked.push((likelihood, label, Amendment { place, before, after }))
     }
   }
 
   ranked.sorted_by(each => (each.0, each.1[..])).map(each => each.2)
+}
+
+fn standing_places(settlements: [Settlement]) -> Set<Place> {
+  Set.of(settlements.flat_map(settled => {
+    settled.ruling.standing.map(paragraph => Place { definition: settled.definition, paragraph })
+  }))
 }
 
 // Returns amendments that bring about the `wanted` outcome by themselves, and of which none can be

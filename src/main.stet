@@ -59,8 +59,13 @@ fn choose_target(book: Rulebook, name: Text?) -> Size {
       else fail Refusal { message: "the rules have no value called {wanted}" }
   }
 
+  if book.definitions.is_empty() { fail Refusal { message: "the rules declare no values" } }
   results = book.results()
-  if results.is_empty() { fail Refusal { message: "the rules declare no values" } }
+  if results.is_empty() {
+    all = book.definitions.map(each => copy each.name).join(", ")
+    fail Refusal { message: "every value is used by another, so choose one with --value: {all}" }
+  }
+
   if results.size == 1 { return results[0] }
   names = results.map(at => copy book.definitions[at].name)
   fail Refusal {

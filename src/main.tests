@@ -430,6 +430,24 @@ test "amendments that only work together are blamed together" with scenarios {
   })
 }
 
+test "a reversal that changed nothing is named once a later amendment needs it" with scenarios {
+  with_tool(() => {
+    write_file("neutral", helpers.source([
+      taxes.replace("= 150", "= 120").replace("/ 120%", "/ 120%; through 2025-05-31"),
+      "provision reg 2; from 2025-06-01; then net = gross / 125%",
+    ]))
+    printed = run_command("compare neutral empty --from 2024-06-01 --to 2025-12-31").stdout
+    expect printed.lines().filter(line => not line.starts_with("    "))[5..] == [
+      "On 2025-06-01: 20.00 -> 24.00",
+      "  reg 2 was replaced on 2025-06-01",
+      "",
+      "These amendments made no difference at first, but do by 2025-06-01.",
+      "Without them: no answer, because gross depends on itself",
+      "  reg 3 was replaced on 2025-01-01 (Pricing Order)",
+    ]
+  })
+}
+
 test "a circle that lasts one day is refused, whichever day is asked about" with scenarios {
   with_tool(() => {
     write_file(

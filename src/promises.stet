@@ -116,18 +116,17 @@ pub spec fn is_known_at(
     }
 }
 
-// Whether each value that the target needs was settled in turn, from the case and those before it.
+// Whether each of these values was settled in turn, from the case and those before it.
 pub spec fn is_run(
   settlements: [Settlement],
   book: Rulebook,
   edition: Edition,
   case: Facts,
-  target: Size,
+  order: [Size],
   today: Date,
 ) -> Bool {
-  needed = book.needed_for(target)
-  settlements.size == needed.size and every at, each in settlements {
-    each.definition == needed[at]
+  settlements.size == order.size and every at, each in settlements {
+    each.definition == order[at]
       and is_settled(each, book, edition, today)
       and is_known_at(each.known, at, settlements, book, case)
   }
@@ -231,7 +230,28 @@ pub proof fn no_fact_is_assumed(
   )
 
   (less, more) = (on_day(book, partial, target, day), on_day(book, fuller, target, day))
-  runs_agree(book, edition_on(book, day), partial, fuller, target, day, less, more, less.size - 1)
+  law = edition_on(book, day)
+  order = Agenda(book, law, target).order
+  runs_agree(book, law, partial, fuller, order, day, less, more, less.size - 1)
+}
+
+// On one day's law, `outcome_under` gives the result of a full run.
+pub proof fn outcome_matches_run(
+  book: Rulebook,
+  law: Edition,
+  case: Facts,
+  target: Size,
+  today: Date,
+) {
+  require under(book, law, case, target, today) returns _
+  claim outcome_under(book, law, case, target, today) returns _
+    and outcome_under(book, law, case, target, today)
+      == final_outcome(under(book, law, case, target, today))
+
+  circular = Agenda(book, law, target).circular
+  prove circular.is_empty()
+  prove with_circular.given(case, book, circular).reaches(0)
+  prove with_circular(case, book, circular) returns _
 }
 
 // Two editions give the same result if they agree on each value that the target needs.
@@ -243,32 +263,53 @@ pub proof fn only_needed_values_matter(
   target: Size,
   today: Date,
 ) {
-  require under(book, one, case, target, today) returns _
+  require outcome_under(book, one, case, target, today) returns _
   require under(book, other, case, target, today) returns _
-  require every each in under(book, other, case, target, today) {
-    one.get(each.definition) == other.get(each.definition)
-  }
-
-  claim final_outcome(under(book, one, case, target, today))
+  require every at in book.needed_for(target) { one.get(at) == other.get(at) }
+  claim outcome_under(book, one, case, target, today)
     == final_outcome(under(book, other, case, target, today))
 
-  prove every at, needed in book.needed_for(target) { one[needed] == other[needed] } by {
-    prove under(book, other, case, target, today)[at].definition == needed
+  agenda.agendas_agree(book, one, other, target)
+
+  only_listed_values_matter(book, one, other, case, Agenda(book, other, target).order, today)
+}
+
+proof fn only_listed_values_matter(
+  book: Rulebook,
+  one: Edition,
+  other: Edition,
+  case: Facts,
+  order: [Size],
+  today: Date,
+) {
+  require settle_in_order(book, one, case, order, today) returns _
+  require settle_in_order(book, other, case, order, today) returns _
+  require every at in order { one.get(at) == other.get(at) }
+  claim identical(
+    settle_in_order(book, one, case, order, today),
+    settle_in_order(book, other, case, order, today),
+  )
+
+  prove every at, listed in order {
+    listed < one.size and listed < other.size and one[listed] == other[listed]
+  } by {
+    prove settle_in_order(book, other, case, order, today)[at].definition == listed
+    prove settle_in_order(book, one, case, order, today)[at].definition == listed
   }
 
-  prove every done in 0..book.needed_for(target).size + 1 {
-    under.given(book, one, case, target, today).reaches(done)
-      and under.given(book, other, case, target, today).reaches(done)
+  prove every done in 0..order.size + 1 {
+    settle_in_order.given(book, one, case, order, today).reaches(done)
+      and settle_in_order.given(book, other, case, order, today).reaches(done)
   }
 
-  prove every done in 0..book.needed_for(target).size + 1 {
+  prove every done in 0..order.size + 1 {
     identical(
-      under.given(book, one, case, target, today).after(done).known,
-      under.given(book, other, case, target, today).after(done).known,
+      settle_in_order.given(book, one, case, order, today).after(done).known,
+      settle_in_order.given(book, other, case, order, today).after(done).known,
     )
       and identical(
-        under.given(book, one, case, target, today).after(done).settlements,
-        under.given(book, other, case, target, today).after(done).settlements,
+        settle_in_order.given(book, one, case, order, today).after(done).settlements,
+        settle_in_order.given(book, other, case, order, today).after(done).settlements,
       )
   }
 }

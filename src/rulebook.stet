@@ -1,15 +1,17 @@
-// A rules file whose names all resolve, whose formulas are sound, and that has no circles.
+// A rules file whose names all resolve, whose formulas are sound, and in which no day has a circle.
 part proofs/rulebook
 
 import graph { Graph }
 import time { Date }
+import ./circles { Use }
 import ./draft { Declaration, Draft, Provision }
 import ./kinds
 import ./tokens { Mistake }
 import ./value { Kind }
 
-// `overrides` holds positions among the paragraphs of the same value.
-pub data Version { provision: Provision, overrides: List<Size> }
+// `overrides` holds positions among the paragraphs of the same value, and `inputs` the positions of
+// the definitions that its formulas mention.
+pub data Version { provision: Provision, overrides: List<Size>, inputs: List<Size> }
 
 // All the provisions that share a label, earliest first. No two are in force on the same day, and
 // an exception that names the label overrides whichever is.
@@ -21,7 +23,8 @@ pub type Rulebook {
   pub readonly facts: List<Declaration>,
   pub readonly definitions: List<Definition>,
   positions: Map<Text, Size>,
-  dependencies: Graph,  // From each definition to those that its formulas mention.
+  dependencies: Graph,  // From each definition to those that its formulas mention, in any version.
+  cycles: List<Int?>,   // Definitions share a number here if `dependencies` leads both ways.
 }
   claim every name, at in @positions { at < @definitions.size and @definitions[at].name == name }
   // A label in `overrides` leads to the one paragraph that has the provisions with that label.
@@ -98,19 +101,24 @@ pub fn Rulebook.position_of(self, name: Str) -> Size? {
   @positions.get(name)
 }
 
-// The definition and all that it depends on, each after those that it uses.
+// The definition and all that it depends on, in any version. Unless some of them use each other,
+// each comes after those that it uses.
 pub fn Rulebook.needed_for(self, target: Size) -> List<Size> {
   claim result.size > 0 and result[result.size - 1] == target
 
-  used = @dependencies.successors(target).map(node => Int(node))
-
-  // allow(slow-guard): the search visits each of these anyway.
-  var needed = @dependencies.postorder(used).map(node => Size(node))
+  // allow(slow-guard): there's only one start to test.
+  var needed = @dependencies.postorder([target]).map(node => Size(node))
+  needed.retain(at => at != target)
   needed.push(target)
   needed
 }
 
-// The definitions that no other uses, which are the rulebook's end results.
+// Whether each of two values depends on the other, if all their versions are taken together.
+pub fn Rulebook.use_each_other(self, one: Size, other: Size) -> Bool {
+  @cycles[one] is not none and @cycles[one] == @cycles[other]
+}
+
+// The definitions that no other uses in any version, which are the rulebook's end results.
 pub fn Rulebook.results(self) -> List<Size> {
   var is_used = List.filled(@definitions.size, false), found = List<Size>()
   for node in @dependencies.targets { is_used[node] = true }
@@ -157,19 +165,28 @@ pub fn parse(source: Str) -> Rulebook {
   }
 
   places = place_labels(written.provisions, positions, edit definitions)
-  edges = add_versions(written.provisions, places, positions, declared, edit definitions)
+  all_uses = add_versions(written.provisions, places, positions, declared, edit definitions)
   for edit definition in definitions { check_dates(edit definition) }
 
-  dependencies = Graph.from_edges(definitions.size, edges) else panic("each edge joins two values")
-  _ = dependencies.reverse_toposort() catch cycle {
-    names = cycle.nodes.map(node => copy definitions[node].name)
+  dependencies = circles.graph_of(definitions.size, all_uses)
+  cycles = dependencies.cycles()
+  if cycles.any(each => each is not none) { refuse_circular_values(written.values, all_uses) }
+
+  Rulebook { facts: written.facts, definitions, positions, dependencies, cycles }
+}
+
+// An amendment may reverse which value comes from which, so a circle only counts if all of it is in
+// force at once.
+fn refuse_circular_values(values: [Declaration], all_uses: [Use]) {
+  day = circles.first_day(all_uses) else return
+  in_force = circles.graph_of(values.size, all_uses.filter(each => each.overlaps(day, day)))
+  _ = in_force.reverse_toposort() catch cycle {
+    names = cycle.nodes.map(node => copy values[node].name)
     fail Mistake {
-      line: written.values[cycle.nodes[0]].line,
-      message: "a value depends on itself: {names.join(" uses ")} uses {names[0]}",
+      line: values[cycle.nodes[0]].line,
+      message: "on {day}, a value depends on itself: {names.join(" uses ")} uses {names[0]}",
     }
   }
-
-  Rulebook { facts: written.facts, definitions, positions, dependencies }
 }
 
 fn declared_kinds(declarations: [Declaration]) -> Map<Text, Kind> {
@@ -232,14 +249,14 @@ fn place_labels(
   places
 }
 
-// Checks each provision and files it. Returns an edge from each value to each one that it uses.
+// Checks each provision and files it. Returns each use that one of them makes of a value.
 fn add_versions(
   provisions: [Provision],
   places: Map<Text, Place>,
   positions: Map<Text, Size>,
   declared: Map<Text, Kind>,
   edit definitions: List<Definition>,
-) -> List<(Int, Int)> {
+) -> List<Use> {
   proved require leads_to_labels(places, definitions)
   proved require every provision in provisions { is_placed(provision, places, definitions) }
   proved require every definition in definitions { is_outline(definition) }
@@ -251,7 +268,7 @@ fn add_versions(
 
   claim if succeeds { holds_just(definitions, provisions) }
 
-  var edges = List<(Int, Int)>()
+  var found = List<Use>()
   for provision in provisions {
     invariant leads_to_labels(places, definitions)
     invariant every definition in definitions {
@@ -263,13 +280,15 @@ fn add_versions(
     if provision.condition is some(condition) { kinds.check(condition, :yes_or_no, declared) }
 
     overrides = resolve(provision, place, places)
-    definitions[place.definition].add_version(place.paragraph, Version { provision, overrides })
-    for name in provision.formula.names() + (provision.condition?.names() else []) {
-      if positions.get(name) is some(used) { edges.push((place.definition, used)) }
-    }
+    names = provision.formula.names() + (provision.condition?.names() else [])
+    inputs = names.filter_map(name => positions.get(name))
+    (first, last) = (provision.first.day, provision.last?.day)
+    found += inputs.map(used => Use { user: place.definition, used, first, last })
+    version = Version { provision, overrides, inputs }
+    definitions[place.definition].add_version(place.paragraph, version)
   }
 
-  edges
+  found
 }
 
 fn Definition.add_version(edit self, at: Size, take version: Version) {

@@ -73,7 +73,7 @@ test "a value can't depend on itself" {
   expect complaint([
     "provision 1; from 2020-01-01; then fee = base",
     "provision 2; from 2020-01-01; when fee > 0; then base = 1",
-  ]) == "1: a value depends on itself: fee uses base uses fee"
+  ]) == "1: on 2020-01-01, a value depends on itself: fee uses base uses fee"
 }
 
 data Sketch { label: Int, first: Int, last: Int, named: Int? }

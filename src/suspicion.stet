@@ -31,30 +31,36 @@ pub fn Suspicions.new(
   }
 
   sources = source_values(book, settlements)
-  for settled in evaluate.relied_on(book, settlements) {
+  relied_on = Set.of(evaluate.relied_on(book, settlements).map(each => each.definition))
+  for settled in settlements {
     definition = book.definitions[settled.definition]
+    is_relied_on = relied_on.has(settled.definition)
     named = Set.of(settled.candidates.flat_map(each => copy each.overrides))
     for at, after in settled.versions {
       before = earlier[settled.definition][at]
       if before == after { continue }
 
+      versions = definition.paragraphs[at].versions
+      could_close_circle = before is some(was)
+        and versions[was].inputs.any(used => book.use_each_other(settled.definition, used))
+      if not could_close_circle and not is_relied_on { continue }
+
       // This spares a run for each one that neither applies nor passes on rank, before or after.
-      could_matter = named.has(at) or [before, after].any(version => {
+      could_matter = could_close_circle or named.has(at) or [before, after].any(version => {
         version is some(chosen)
-          and evaluate.finding(definition.paragraphs[at].versions[chosen], definition, known, day)
-            is not :not_met
+          and evaluate.finding(versions[chosen], definition, known, day) is not :not_met
       })
 
       if not could_matter { continue }
 
       law[settled.definition][at] = before
-      without = evaluate.final_outcome(evaluate.under(book, law, case, target.definition, day))
+      without = evaluate.outcome_under(book, law, case, target.definition, day)
       law[settled.definition][at] = after
 
       place = Place { definition: settled.definition, paragraph: at }
       if without != target.ruling.outcome {
         levels[place] = :decisive
-      } else if settled.ruling.standing.has(at) {
+      } else if is_relied_on and settled.ruling.standing.has(at) {
         levels[place] = if sources.has(definition.name) { :source } else { :cited }
       }
     }

@@ -13,6 +13,7 @@ pub type Problem =
   | missing_fact(name: Text)
   | conflict(name: Text)
   | no_provision(name: Text)
+  | circular(name: Text)  // Only in a mix of two days' law.
   | misfit(name: Text, Value, Kind)
   | division_by_zero
   | bad_rounding_step
@@ -74,6 +75,7 @@ pub fn Problem.description(self) -> Text {
     :missing_fact(name) => "the case doesn't give {name}"
     :conflict(name) => "provisions conflict over {name}"
     :no_provision(name) => "no provision for {name} applies"
+    :circular(name) => "{name} depends on itself"
     :misfit(name, value, kind) =>
       "{name} would be {value.written(kind)}, which isn't {kind.description()}"
     :division_by_zero => "a formula divides by zero"

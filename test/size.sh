@@ -69,3 +69,28 @@ awk 'BEGIN {
 }' > rates
 expect_line '  r777 was replaced on 2026-01-01' compare rates case --from 2025-01-01 --to 2027-01-01
 [ "$(grep -c 'was replaced' out)" = 1 ]
+
+# A chain of 20,000 values, each link of which is reversed on a different day.
+awk 'BEGIN {
+  print "value v0: number\nprovision 0\n from 2000-01-01\n through 2000-01-27\n then v0 = 0"
+  for (n = 1; n <= 20000; n++) {
+    month = sprintf("%d-%02d", 2000 + n / 12, 1 + n % 12)
+    printf "value v%d: number\nprovision up%d\n from 2000-01-01\n through %s-27\n", n, n, month
+    printf " then v%d = v%d + 1\n", n, n - 1
+    printf "provision down%d\n from %s-28\n then v%d = v%d - 1\n", n, month, n - 1, n
+  }
+}' > reversals
+expect_line 'v20000 on 2000-01-01: 20000' eval reversals case --on 2000-01-01 --value v20000
+
+# A chain of 500 values that's all reversed on one day.
+awk 'BEGIN {
+  old = " from 2020-01-01\n through 2025-12-31\n"
+  printf "value v0: number\nprovision first\n%s then v0 = 0\n", old
+  print "provision last\n from 2026-01-01\n then v500 = 507"
+  for (n = 1; n <= 500; n++) {
+    printf "value v%d: number\nprovision up%d\n%s then v%d = v%d + 1\n", n, n, old, n, n - 1
+    printf "provision down%d\n from 2026-01-01\n then v%d = v%d - 1\n", n, n - 1, n
+  }
+}' > about_turn
+expect_line 'On 2026-01-01: 0 -> 7' \
+  compare about_turn case --from 2025-01-01 --to 2027-01-01 --value v0

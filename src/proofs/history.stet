@@ -10,40 +10,28 @@ spec fn is_at(amendment: Amendment, definition: Int, paragraph: Int) -> Bool {
   amendment.place.definition == definition and amendment.place.paragraph == paragraph
 }
 
-spec fn is_difference(amendment: Amendment, earlier: Edition, settled: Settlement) -> Bool {
-  amendment.place.definition == settled.definition
-    and amendment.place.paragraph < settled.versions.size
-    and amendment.after == settled.versions[amendment.place.paragraph]
-    and amendment.before != amendment.after
-    and has_version(earlier, amendment.place, amendment.before)
-}
-
-// Whether these are just the ways in which the settlements' versions differ from `earlier`.
+// Whether these are real differences between the editions, with all those in the `needed` values.
 spec fn are_all_differences(
   amendments: [Amendment],
   earlier: Edition,
-  settlements: [Settlement],
+  later: Edition,
+  needed: [Size],
 ) -> Bool {
-  only_differences(amendments, earlier, settlements)
-    and every settled in settlements { covers(amendments, earlier, settled, settled.versions.size) }
-}
-
-spec fn only_differences(
-  amendments: [Amendment],
-  earlier: Edition,
-  settlements: [Settlement],
-) -> Bool {
-  every each in amendments {
-    any settled in settlements { is_difference(each, earlier, settled) }
+  every each in amendments { is_between(each, earlier, later) } and every at in needed {
+    at < later.size and covers(amendments, earlier, at, later[at])
   }
 }
 
-// Whether there's an amendment for each of the first `count` paragraphs that differs.
-spec fn covers(amendments: [Amendment], earlier: Edition, settled: Settlement, count: Int) -> Bool {
-  every paragraph, version in settled.versions {
-    paragraph >= count
-      or is_unchanged(earlier, settled.definition, paragraph, version)
-      or any each in amendments { is_at(each, settled.definition, paragraph) }
+// Whether there's an amendment for each of the definition's paragraphs that differs.
+spec fn covers(
+  amendments: [Amendment],
+  earlier: Edition,
+  definition: Int,
+  versions: [Size?],
+) -> Bool {
+  every paragraph, version in versions {
+    is_unchanged(earlier, definition, paragraph, version)
+      or any each in amendments { is_at(each, definition, paragraph) }
   }
 }
 
@@ -60,24 +48,17 @@ proof fn suspects_are_enough(
   all: [Amendment],
   day: Date,
 ) {
-  require is_edition_of(earlier, asked.book)
+  require is_edition_of(earlier, asked.book), is_edition_of(later, asked.book)
   require asked.settle(later, day) returns _
-  require are_all_differences(all, earlier, asked.settle(later, day))
-  claim every each in all { is_between(each, earlier, later) }
+  require are_all_differences(all, earlier, later, asked.book.needed_for(asked.target))
   claim if asked.outcome_with(earlier, all, day) returns outcome {
     outcome == asked.outcome(later, day)
   }
 
-  prove every each in all { is_between(each, earlier, later) }
-
   if asked.outcome_with(earlier, all, day) returns _ {
     mixed = amended(earlier, all)
-    prove every settled in asked.settle(later, day) {
-      mixed[settled.definition] == later[settled.definition]
-    } by {
-      prove every paragraph, version in settled.versions {
-        mixed[settled.definition][paragraph] == version
-      }
+    prove every at in asked.book.needed_for(asked.target) { mixed[at] == later[at] } by {
+      prove every paragraph, version in later[at] { mixed[at][paragraph] == version }
     }
 
     evaluate.only_needed_values_matter(asked.book, mixed, later, asked.case, asked.target, day)
@@ -100,5 +81,6 @@ proof fn no_amendment_changes_nothing(
     prove amended.given(earlier, amendments).reaches(0)
     prove amended(earlier, amendments) returns _
     prove amended(earlier, amendments) == earlier
+    evaluate.outcome_matches_run(asked.book, earlier, asked.case, asked.target, day)
   }
 }

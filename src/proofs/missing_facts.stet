@@ -166,21 +166,21 @@ proof fn runs_agree(
   edition: Edition,
   partial: Facts,
   fuller: Facts,
-  target: Size,
+  order: [Size],
   today: Date,
   less: [Settlement],
   more: [Settlement],
   at: Int,
 ) {
   require adds_to(fuller, partial), 0 <= at < less.size
-  require is_run(less, book, edition, partial, target, today)
-  require is_run(more, book, edition, fuller, target, today)
+  require is_run(less, book, edition, partial, order, today)
+  require is_run(more, book, edition, fuller, order, today)
   claim adds_to(more[at].known, less[at].known)
   claim bears_out(more[at].ruling.outcome, less[at].ruling.outcome)
   decreases at
 
   if at > 0 {
-    runs_agree(book, edition, partial, fuller, target, today, less, more, at - 1)
+    runs_agree(book, edition, partial, fuller, order, today, less, more, at - 1)
   }
 
   settlements_agree(book, edition, today, less[at], more[at])
