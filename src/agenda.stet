@@ -12,8 +12,10 @@ pub fn Agenda.new(book: Rulebook, edition: Edition, target: Size) -> Agenda {
   claim every at in result.order { book.needed_for(target).has(at) }
 
   needed = book.needed_for(target)
+
+  // Without a reversal, the one order suits every edition.
   if not needed.any(at => book.use_each_other(at, at)) { return Agenda { order: needed } }
-  rearranged(book, needed, versions_of(needed, edition))
+  rearranged(book, needed, needed.map(at => copy edition[at]))
 }
 
 // Two editions have the same agenda if they agree on each value that the target needs.
@@ -21,15 +23,6 @@ pub proof fn agendas_agree(book: Rulebook, one: Edition, other: Edition, target:
   require Agenda(book, one, target) returns _, Agenda(book, other, target) returns _
   require every at in book.needed_for(target) { one.get(at) == other.get(at) }
   claim Agenda(book, one, target) == Agenda(book, other, target)
-
-  needed = book.needed_for(target)
-  if versions_of(needed, one) returns _ and versions_of(needed, other) returns _ {
-    prove versions_of(needed, one) == versions_of(needed, other)
-  }
-}
-
-fn versions_of(needed: [Size], edition: Edition) -> List<List<Size?>> {
-  needed.map(at => copy edition[at])
 }
 
 // Orders the `needed` values by what the `chosen` versions of each one use. The last is the target,

@@ -141,13 +141,6 @@ fn settle_in_order(
 
   var known = copy case, settlements = List<Settlement>()
   for done, at in order {
-    invariant settlements.size == done
-      and every index, each in settlements { each.definition == order[index] }
-    invariant every each in settlements { is_settled(each, book, edition, today) }
-    invariant every index, each in settlements {
-      is_known_at(each.known, index, settlements, book, case)
-    }
-
     invariant is_known_at(known, done, settlements, book, case)
 
     settlement = settle(at, book.definitions[at], edition[at], known, today)

@@ -501,8 +501,6 @@ fn suspects(
     }
 
     for paragraph, after in later[definition] {
-      invariant listed == ranked.map(each => each.2)
-
       before = earlier[definition][paragraph]
       if before == after { continue }
       place = Place { definition, paragraph }

@@ -57,6 +57,8 @@ proof fn suspects_are_enough(
 
   if asked.outcome_with(earlier, all, day) returns _ {
     mixed = amended(earlier, all)
+
+    // With all of them made, the mix is the later law wherever the target could look.
     prove every at in asked.book.needed_for(asked.target) { mixed[at] == later[at] } by {
       prove every paragraph, version in later[at] { mixed[at][paragraph] == version }
     }
