@@ -1,18 +1,10 @@
 # Notes
 
 ## Open questions about the spec
-1. **Does an exception to an exception outrank the general case when the middle one doesn't apply?**
-   Say that C overrides B, B overrides A, and the case meets A and C but not B. We say that C is
-   "ranked higher", and prevails. C doesn't inherit B's condition, so it has to repeat what it needs.
-2. **And when the middle one isn't in force?** Then it has "no effect", so it passes on no rank, and
-   A and C conflict if they disagree. A drafter who wants C to survive B's repeal names A too.
-3. **Does a defeated exception still defeat what it names?** Yes, since the spec says "always".
-   Defeating an exception doesn't bring the general case back.
-4. **Do provisions conflict if a third has defeated one or both?** No. Only those left standing can
-   conflict, or no exception could ever settle a disagreement.
-6. **Should `compare` show what comes and goes between two amendments?** It doesn't. If a new summer
-   waiver has its dates in `when`, a comparison of January with December says that no amendment
-   changed the result. One that uses `from` and `through` is shown. We could try every day instead.
+1. **Should `explain` show a value that's worked out from the one that was asked for?** Say that gross
+   comes from net in 2024, and net from gross in 2025. For net in 2024, gross would have to be listed
+   ahead of the result, and can't bear on it. So we leave it out. Every other value that the result
+   uses in any version is shown.
 
 ## Rules that must always hold
 1. An exception that applies always defeats the provision that it names, wherever either is in the
@@ -29,6 +21,12 @@
 8. A citation gives all of a provision's wording.
 
 ## Other rules that a user would notice
+- If C overrides B and B overrides A, then C outranks A even if the case doesn't meet B. C doesn't
+  inherit B's condition, so it has to repeat what it needs.
+- But B passes on no rank while it isn't in force, so A and C then conflict if they disagree. A
+  drafter who wants C to survive B's repeal names A too.
+- A defeated exception still defeats what it names, so the general case doesn't come back.
+- Only provisions that are left standing can conflict, so an exception can settle a disagreement.
 - A provision whose condition needs a missing fact, or a value with no answer, blocks the answer
   unless it's outranked. That's so even if it would give the same amount.
 - Either side can settle an `and` or an `or`, so `no and x` is no even if x is missing.
@@ -44,14 +42,14 @@
   the file.
 - A value is listed ahead of those that it uses on that day. If no amendment reverses which comes
   from which, the order is the same on every day.
-- `explain` covers each value that the result uses in any version, apart from those that are worked
-  out from the result on that day.
 - Names are ASCII letters, digits and underscores. Names, labels and choices are case-sensitive.
 - In a label, any run of spaces counts as one, even no-break spaces. Invisible characters are dropped,
   and it doesn't matter how an accent was typed. Letters and dashes that only look alike still differ.
 - Quoted text can't hold a straight double quotation mark, and no line can hold a control character.
 - Brackets can be nested about 200 deep.
-- `compare` lists changes to the result, and not those that only change its citations.
+- If an option is repeated, the last one counts.
+- `compare` lists changes to the result, and not those that only change its citations. It needn't
+  show what comes and goes between two amendments.
 - `compare` blames a set of amendments that's enough, with none to spare. It looks first among those
   without which the day's result would be different. If they aren't enough, it adds the provisions
   that supply the result, then the others that are cited, and then the rest. If either of two would

@@ -39,6 +39,10 @@ If time and amendments both change the result on one day, those are two changes,
 amount between them was never payable, so the first reads "through the passing of time, before the
 amendments of DATE".
 
+`compare` may not show what comes and goes between two amendments. If a summer waiver has its dates in
+`when`, a comparison of January with December can miss it. So give a seasonal waiver its dates with
+`from` and `through`, in a version for each season.
+
 The result is the one value that no other uses in any version, or the one that you name with
 `--value NAME`, as you must if there are several or none. The exit code is 0 for an answer (on both
 dates, for `compare`), 1 for no answer, 2 for a mistake in a file or the command line, and 3 if the
