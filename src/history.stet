@@ -217,11 +217,18 @@ pub spec fn account_for(told: [Event], asked: Question, start: Date, day: Date) 
   asked.mixed_outcome(as_named(asked, start, told), day) == asked.result_on(day)
 }
 
+// Whether this is the day's own law, or the one behind the change that has just been told.
+pub spec fn is_law_in_hand(law_day: Date, day: Date, told: [Event]) -> Bool {
+  law_day == day
+    or (told.last() is some(:change(change)) and change.day == day and change.law_day == law_day)
+}
+
 // Whether the late amendments are what it takes to make up for those that haven't been told.
 pub spec fn fills_gap(late: Delayed, told: [Event], asked: Question, start: Date) -> Bool {
   named = as_named(asked, start, told)
   law = evaluate.edition_on(asked.book, late.law_day)
-  late.without == asked.mixed_outcome(named, late.day)
+  is_law_in_hand(late.law_day, late.day, told)
+    and late.without == asked.mixed_outcome(named, late.day)
     and late.without != asked.outcome(law, late.day)
     and are_to_blame(late.amendments, asked, named, law, late.day)
 }
@@ -281,6 +288,7 @@ pub fn events(asked: Question, start: Date, end: Date) -> List<Event> {
 // Adds what `changes` can't see, such as a new age limit that the applicant reaches later, or a
 // rise in the fee during a waiver.
 fn add_delayed(edit told: List<Event>, asked: Question, start: Date, law_day: Date, day: Date) {
+  proved require is_law_in_hand(law_day, day, told)
   claim if asked.mixed_outcome(as_named(asked, start, old told), day)
       == asked.result_under(law_day, day) {
     told == old told
