@@ -1,10 +1,11 @@
 # Notes
 
 ## Open questions about the spec
-1. **Should `explain` show a value that's worked out from the one that was asked for?** Say that gross
-   comes from net in 2024, and net from gross in 2025. For net in 2024, gross would have to be listed
-   ahead of the result, and can't bear on it. So we leave it out. Every other value that the result
-   uses in any version is shown.
+1. **Should trials refuse a number that looks as if it has a thousands separator?** Commas part the
+   values, so `income = 16,000` tries 16 and 0, though a case file refuses it. We read it as a list,
+   since `100,200` may well be one.
+2. **Does a range's end have to be of the fact's kind?** We only ask that of the values that the range
+   gives. So for a whole number, `0 to 2.5` tries 0, 1 and 2, and `0 to 2 by 0.5` is refused.
 
 ## Rules that must always hold
 1. An exception that applies always defeats the provision that it names, wherever either is in the
@@ -19,6 +20,10 @@
 7. In a comparison, each change's new result follows from the first day's law and the amendments
    named for that change or before it.
 8. A citation gives all of a provision's wording.
+9. A report from `check` is free of problems exactly when `eval` would answer each of its cases on
+   every day of the period.
+10. Each example in that report, saved without its indent, shows that very problem in `eval` on that
+    day.
 
 ## Other rules that a user would notice
 - If C overrides B and B overrides A, then C outranks A even if the case doesn't meet B. C doesn't
@@ -42,6 +47,9 @@
   the file.
 - A value is listed ahead of those that it uses on that day. If no amendment reverses which comes
   from which, the order is the same on every day.
+- `explain` shows every value that the result uses in any version, but for one that's worked out from
+  the result on that day. If gross comes from net in 2024, and net from gross in 2025, then explaining
+  net in 2024 leaves out gross.
 - Names are ASCII letters, digits and underscores. Names, labels and choices are case-sensitive.
 - In a label, any run of spaces counts as one, even no-break spaces. Invisible characters are dropped,
   and it doesn't matter how an accent was typed. Letters and dashes that only look alike still differ.
@@ -61,3 +69,16 @@
   It comes straight after the change in which it tells, even if another follows that day. If its
   paragraph was amended several times, `compare` takes them in order, and lists each that alters
   that result, apart from any run that cancels out.
+- In trials, a value that's repeated counts once, where it first comes, even toward the limit on cases.
+  A fact can only have one line, as in a case.
+- A line for a fact that the result doesn't use is still refused if it has a mistake, but its values
+  don't count toward the limit. A fact that's only used outside the period is varied all the same.
+- `check` counts a case, on each day, under the place where the reason in `eval`'s first line began.
+  So a second problem that blocks the same case on the same day only shows once the first is mended.
+- If a formula both fails and uses a value with no answer, the problem began with whichever it meets
+  first, working from the left. A side of an `and` or an `or` that doesn't matter is passed over.
+- `check` has a heading for each pair that `eval` shows as disagreeing, even if a provision that may yet
+  apply ranks above one of them. Headings go by label, whatever the versions.
+- `check` orders its headings by first day, then by example, then by `eval`'s order of their labels.
+- A version has only prevailed if `eval` cites it for a result that has an answer. Settling a value that
+  nothing relied on doesn't count, and never prevailing doesn't affect the exit code.
