@@ -1,7 +1,7 @@
 // Reads an applicant's case, which has a line such as `age = 17` for each fact that's known.
 import ./draft { Declaration }
 import ./layout { Block }
-import ./tokens { Tokens }
+import ./tokens { Mistake, Tokens }
 import ./value { Kind, Outcome, Value, fits }
 
 // Has an outcome for every declared fact, which is unknown if the case left it out.
@@ -44,23 +44,38 @@ spec fn gives(line: Block, name: Text, outcome: Outcome, kinds: Map<Text, Kind>)
   read_fact(line, kinds) returns fact and fact.0 == name and outcome == :known(fact.1)
 }
 
-fn kinds_of(declared: [Declaration]) -> Map<Text, Kind> {
+pub fn kinds_of(declared: [Declaration]) -> Map<Text, Kind> {
   Map.of(declared, fact => (copy fact.name, copy fact.kind))
 }
 
 fn read_fact(block: Block, kinds: Map<Text, Kind>) -> (Text, Value) {
   clause = block.joined()
   var input = Tokens.new(clause.text, clause.line)
-  name = input.need_name()
-  kind = kinds.get(name) else fail input.mistake("the rules have no fact called {name}")
-  input.need("=")
-  given = read_value(edit input) else fail input.mistake("{name} has to be {kind.description()}")
-  if not kind.admits(given) { fail input.mistake("{name} has to be {kind.description()}") }
+  (name, kind) = read_subject(edit input, kinds)
+  given = need_value(edit input, name, kind)
   input.need_end()
   (name, given)
 }
 
-fn read_value(edit input: Tokens) -> Value? {
+// Reads the `age =` that a line begins with.
+pub fn read_subject(edit input: Tokens, kinds: Map<Text, Kind>) -> (Text, Kind) {
+  name = input.need_name()
+  kind = kinds.get(name) else fail input.mistake("the rules have no fact called {name}")
+  input.need("=")
+  (name, kind)
+}
+
+pub fn need_value(edit input: Tokens, name: Str, kind: Kind) -> Value {
+  given = read_value(edit input) else fail wrong_kind(input, name, kind)
+  if not kind.admits(given) { fail wrong_kind(input, name, kind) }
+  given
+}
+
+pub fn wrong_kind(input: Tokens, name: Str, kind: Kind) -> Mistake {
+  input.mistake("{name} has to be {kind.description()}")
+}
+
+pub fn read_value(edit input: Tokens) -> Value? {
   if not input.eat("-") { return input.eat_literal() }
   some(:number(amount)) = input.eat_literal() else return none
   :number(amount.negated())

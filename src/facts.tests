@@ -1,5 +1,4 @@
 import ./number
-import ./tokens { Mistake }
 
 fn read_case(text: Str) -> Facts {
   parse(

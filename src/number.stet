@@ -67,6 +67,11 @@ pub fn parse(text: Str) -> Number? {
   reduced(digits.to_integer(), power_of_ten(places.size))
 }
 
+// Returns none unless the number is whole, and fits in an Int.
+pub fn Number.to_int(self) -> Int? {
+  if @denominator.to_int() == 1 { @numerator.to_int() } else { none }
+}
+
 pub fn Number.negated(self) -> Number { Number { ..self, numerator: @numerator.neg() } }
 
 pub fn Number.plus(self, other: Number) -> Number {

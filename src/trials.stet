@@ -1,0 +1,121 @@
+// Reads a trials file, which is like a case but has lines such as `age = 0 to 17, 65`.
+import time
+import ./draft { Declaration }
+import ./facts
+import ./layout
+import ./number { Number }
+import ./tokens { Tokens }
+import ./value { Kind, Value }
+
+// A range gives `first`, and then a value after each of its steps. It's only spelled out on demand,
+// since it may be vast.
+type Item = single(Value) | range(first: Value, step: Number, steps: Number)
+
+pub type Trials { lines: Map<Text, List<Item>> }
+
+pub fn parse(source: Str, declared: [Declaration]) -> Trials {
+  kinds = facts.kinds_of(declared)
+  var lines = Map<Text, List<Item>>()
+  for block in layout.blocks(source) {
+    clause = block.joined()
+    var input = Tokens.new(clause.text, clause.line)
+    (name, kind) = facts.read_subject(edit input, kinds)
+    var items: List<Item> = [read_item(edit input, name, kind)]
+    while input.eat(",") { items.push(read_item(edit input, name, kind)) }
+    input.need_end()
+    if lines.has(name) { fail input.mistake("{name} is given twice") }
+    lines[name] = items
+  }
+
+  Trials { lines }
+}
+
+fn read_item(edit input: Tokens, name: Str, kind: Kind) -> Item {
+  first = facts.need_value(edit input, name, kind)
+  if not input.eat("to") { return :single(first) }
+  if first is :truth(_) | :choice(_) { fail input.mistake("only numbers and dates have ranges") }
+
+  end = facts.read_value(edit input) else fail facts.wrong_kind(input, name, kind)
+  length = distance(first, end) else fail facts.wrong_kind(input, name, kind)
+  if length.is_negative() { fail input.mistake("this range of {name} runs backward") }
+
+  step = if input.eat("by") { read_step(edit input, kind) } else { number.whole(1) }
+  reach = length.rounded(step, :floor) else fail input.mistake("a step has to be above zero")
+  steps = reach.divided_by(step) else panic("the step is above zero")
+
+  // If the first two values are whole numbers, or whole pennies, then so are the rest.
+  if steps != number.whole(0) and not kind.admits(advanced(first, step)) {
+    fail facts.wrong_kind(input, name, kind)
+  }
+
+  :range(first, step, steps)
+}
+
+fn read_step(edit input: Tokens, kind: Kind) -> Number {
+  some(:number(step)) =
+    facts.read_value(edit input) else fail input.mistake("a step has to be a number")
+  if kind is :date and not step.fits_places(0) {
+    fail input.mistake("a step between dates has to be in whole days")
+  }
+
+  step
+}
+
+// Returns none unless both are numbers, or both are dates.
+fn distance(start: Value, end: Value) -> Number? {
+  match (start, end) {
+    (:number(low), :number(high)) => high.minus(low)
+    (:date(earlier), :date(later)) => number.whole(time.days_between(earlier, later))
+    else => none
+  }
+}
+
+fn advanced(start: Value, step: Number) -> Value {
+  match start {
+    :number(amount) => :number(amount.plus(step))
+    :date(day) => {
+      days = step.to_int() else panic("a step that's taken is shorter than its range")
+      :date(day.plus_days(days) else panic("a range doesn't pass its end"))
+    }
+    :truth(_) | :choice(_) => panic("only numbers and dates have ranges")
+  }
+}
+
+// Whether the fact has a line, or is of a kind that needs none.
+pub fn Trials.covers(self, fact: Declaration) -> Bool {
+  @lines.has(fact.name) or fact.kind is :yes_or_no | :one_of(_)
+}
+
+// The values to try for the fact, in order and without repeats, or none if they're over the limit.
+pub fn Trials.values(self, fact: Declaration, limit: Size) -> List<Value>? {
+  require @covers(fact)
+
+  var found = Set<Value>()
+  for item in @lines.get(fact.name) else every_choice(fact.kind) {
+    match item {
+      :single(given) => found.add(given)
+      :range(first, step, steps) => {
+        count = try steps.to_int()
+        if count >= limit { return none }
+        var latest = copy first
+        found.add(latest)
+        for _ in 0..count {
+          latest = advanced(latest, step)
+          found.add(latest)
+        }
+      }
+    }
+
+    if found.size > limit { return none }
+  }
+
+  found.keys()
+}
+
+fn every_choice(kind: Kind) -> List<Item> {
+  match kind {
+    :yes_or_no => [:single(:truth(false)), :single(:truth(true))]
+    :one_of(choices) => choices.map(choice => Item.single(:choice(choice)))
+    :number | :whole_number | :money | :date => panic("only a line can give these")
+  }
+}
