@@ -23,6 +23,9 @@ pub data Provision {
   formula: Formula,
 }
 
+// The facts and values that the provision mentions.
+pub fn Provision.names(self) -> List<Text> { @formula.names() + (@condition?.names() else []) }
+
 pub data Draft {
   facts: List<Declaration> = [],
   values: List<Declaration> = [],

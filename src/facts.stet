@@ -28,15 +28,19 @@ pub fn parse(source: Str, declared: [Declaration]) -> Facts {
   }
 
   kinds = kinds_of(declared)
-  var facts = Facts()
-  for fact in declared { facts[fact.name] = :unknown(:missing_fact(fact.name)) }
-
+  var facts = none_given(declared)
   for block in layout.blocks(source) {
     (name, given) = read_fact(block, kinds)
     if facts.get(name) is some(:known(_)) { fail block.heading.mistake("{name} is given twice") }
     facts[name] = :known(given)
   }
 
+  facts
+}
+
+pub fn none_given(declared: [Declaration]) -> Facts {
+  var facts = Facts()
+  for fact in declared { facts[fact.name] = :unknown(:missing_fact(fact.name)) }
   facts
 }
 

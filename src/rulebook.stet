@@ -280,8 +280,7 @@ fn add_versions(
     if provision.condition is some(condition) { kinds.check(condition, :yes_or_no, declared) }
 
     overrides = resolve(provision, place, places)
-    names = provision.formula.names() + (provision.condition?.names() else [])
-    inputs = names.filter_map(name => positions.get(name))
+    inputs = provision.names().filter_map(name => positions.get(name))
     (first, last) = (provision.first.day, provision.last?.day)
     found += inputs.map(used => Use { user: place.definition, used, first, last })
     version = Version { provision, overrides, inputs }
