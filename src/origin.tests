@@ -1,0 +1,61 @@
+import ./helpers { day, source }
+
+// Where the fee's problem began. Each provision is in force, and is given without its `from` line.
+fn traced(provisions: [Str]) -> List<Text> {
+  var text = "value fee: money\nvalue share: number\nvalue levy: money\n"
+  for each in provisions { text.add(source(["provision {each}; from 2020-01-01\n"])) }
+  (book, on) = (rulebook.parse(text), day("2026-01-01"))
+  case = facts.none_given(book.facts)
+  origins(book, case, evaluate.on_day(book, case, 0, on), on)
+    .map(origin => match origin {
+      :conflict(definition, one, other) => {
+        paragraphs = book.definitions[definition].paragraphs
+        "{paragraphs[one].label} against {paragraphs[other].label}"
+      }
+      :gap(definition) => "gap in {book.definitions[definition].name}"
+      :failure(place) => copy book.definitions[place.definition].paragraphs[place.paragraph].label
+    })
+    .sorted()
+}
+
+test "a conflict is between each pair that's left standing and disagrees" {
+  expect traced([
+    "F; then fee = share",
+    "A; then share = 1",
+    "B; then share = 2",
+    "C; overrides D; then share = 1.0",
+    "D; then share = 3",
+    "E; then share = 1 / 0",
+  ]) == ["A against B", "B against C"]
+}
+
+test "a side of a conflict counts even if an undecided exception ranks above it" {
+  expect traced([
+    "A; then fee = 1",
+    "B; then fee = 2",
+    "C; then fee = 3",
+    "D; overrides C; when share > 0; then fee = 4",
+  ]) == ["A against B", "A against C", "B against C"]
+}
+
+test "a gap is in the value that has no provision, and not in those that need it" {
+  expect traced(["F; then fee = levy", "L; when share > 0; then levy = 1"]) == ["gap in share"]
+  expect traced(["F; when no; then fee = share"]) == ["gap in fee"]
+}
+
+test "a failure is in the provision whose own condition or formula fails" {
+  failing =
+    each("L; then levy = 1 / 0", "L; when round(1, 0) > 0; then levy = 1", "L; then levy = 1 / 3")
+  expect traced(["F; then fee = share", "S; when levy > 0; then share = 1", failing]) == ["L"]
+}
+
+test "of two failures that read the same, it's the one that reached the result" {
+  (share, levy) = ("S; then share = 1 / 0", "L; then levy = 1 / 0")
+  expect traced(["F; then fee = share + 1 / 0", share]) == ["S"]
+  expect traced(["F; then fee = 1 / 0 + share", share]) == ["F"]
+  expect traced(["F; then fee = levy + share", share, levy]) == ["L"]
+  expect traced(["F; when (share > 0 and no) or 1 / 0 > 0; then fee = 1", share]) == ["F"]
+  expect traced(["F; when share > 0 or yes; then fee = levy", share, levy]) == ["L"]
+  expect traced(["F; then fee = 1", "G; then fee = 1 / 0", "H; then fee = share", share]) == ["G"]
+  expect traced(["F; then fee = share", "G; overrides F; then fee = 1 / 0", share]) == ["G"]
+}
