@@ -26,6 +26,10 @@ pub data Provision {
 // The facts and values that the provision mentions.
 pub fn Provision.names(self) -> List<Text> { @formula.names() + (@condition?.names() else []) }
 
+pub fn Provision.uses_today(self) -> Bool {
+  @formula.steps.has(:today) or (@condition is some(condition) and condition.steps.has(:today))
+}
+
 pub data Draft {
   facts: List<Declaration> = [],
   values: List<Declaration> = [],
