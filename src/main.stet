@@ -2,18 +2,23 @@
 import cli
 import io
 import time { Date }
+import ./cases { Cases }
 import ./evaluate { Settlement }
 import ./facts
 import ./history { Question }
 import ./report
 import ./rulebook { Rulebook }
+import ./spans { Span }
+import ./survey
 import ./tokens { Mistake }
+import ./trials
 
 // Works out what regulations mean for an applicant, and cites the provisions that prevailed.
 type Command =
   | eval(rules: cli.File, case: cli.File, OneDay)      // print the result on a day, with citations
   | explain(rules: cli.File, case: cli.File, OneDay)   // show how every paragraph fared on a day
   | compare(rules: cli.File, case: cli.File, TwoDays)  // show which amendments changed the result
+  | check(rules: cli.File, trials: cli.File, TwoDays)  // try many cases for conflicts and gaps
 
 data OneDay {
   on: Date,      // the day, as YYYY-MM-DD
@@ -119,12 +124,30 @@ fn compare(asked: Question, start: Date, end: Date) -> Output {
   Output { text, has_answer: has_answer(earlier) and has_answer(later) }
 }
 
+fn check(rules: cli.File, trials_file: cli.File, days: TwoDays) -> Output {
+  book = read_file(rules, source => rulebook.parse(source))
+  given = read_file(trials_file, source => trials.parse(source, book.facts))
+  target = choose_target(book, days.value)
+  tried = Cases(book, target, given) catch e {
+    fail Refusal { message: "{trials_file.text()}: {e.description()}" }
+  }
+
+  try_cases(book, target, tried, Span { first: days.from, last: days.to })
+}
+
+fn try_cases(book: Rulebook, target: Size, tried: Cases, period: Span) -> Output {
+  found = survey.run(book, target, tried, period)
+  text = report.problems(book, target, tried, period, found)
+  Output { text, has_answer: found.unanswered == 0 }
+}
+
 fn run(command: Command) -> Output {
   match command {
     :eval(rules, case, day) => eval(read_question(rules, case, day.value), day.on)
     :explain(rules, case, day) => explain(read_question(rules, case, day.value), day.on)
     :compare(rules, case, days) =>
       compare(read_question(rules, case, days.value), days.from, days.to)
+    :check(rules, trials_file, days) => check(rules, trials_file, days)
   }
 }
 

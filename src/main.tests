@@ -548,3 +548,244 @@ test "a reader can follow the comparison in each of the first 1,000 worlds" {
 test "a reader can follow one with delayed amendments after its last change, and at its end" {
   expect_reader_can_follow(18048319356877062534, false)
 }
+
+fn expect_check(rules: [Str], tried: Str, options: Str, expected: CommandResult) {
+  with_tool(() => {
+    write_file("rules", helpers.source(rules))
+    write_file("trials", tried)
+    expect run_command("check rules trials {options}") == expected
+  })
+}
+
+test "check finds the young veterans, until the last of them turns 25" with scenarios {
+  rules: [Str] = [
+    "fact born: date",
+    "fact veteran: yes or no",
+    "fact lifeboat: yes or no",
+    "value fee: money",
+    "provision reg 1; from 2024-01-01; then fee = 120",
+    "provision reg 2; from 2024-01-01; overrides reg 1; when years_between(born, today) < 25; then fee = 60",
+    "provision reg 3; from 2026-10-01; overrides reg 1; when veteran; then fee = 40",
+    "provision reg 4; from 2024-01-01; overrides reg 2, reg 3; when lifeboat; then fee = 0",
+  ]
+  expected = CommandResult {
+    exit_code: 1,
+    stdout: """
+      fee from 2026-01-01 through 2026-12-31
+        cases tried: 12
+        with no answer on some day: 2
+
+      Conflict over fee: reg 2, reg 3
+        cases: 2, first on 2026-10-01, last on 2026-11-14
+        fee on 2026-10-01: no answer, because provisions conflict over fee
+          born = 2001-11-15
+          veteran = yes
+          lifeboat = no
+
+      """,
+  }
+
+  expect_check(
+    rules,
+    "born = 1970-05-05, 2001-11-15, 2001-10-10\n",
+    "--from 2026-01-01 --to 2026-12-31",
+    expected,
+  )
+}
+
+test "check finds a gap between two bands, and a day between two versions" with scenarios {
+  rules: [Str] = [
+    "fact length: number",
+    "value fee: money",
+    "value band: money",
+    "value handling: money",
+    "provision reg 1; from 2024-01-01; then fee = band + handling",
+    "provision reg 2(a); from 2024-01-01; when length < 10; then band = 50",
+    "provision reg 2(b); from 2024-01-01; when length > 10; then band = 80",
+    "provision reg 3; from 2024-01-01; through 2025-03-30; then handling = 5",
+    "provision reg 3; from 2025-04-01; then handling = 6",
+    "provision reg 4; from 2026-01-01; overrides reg 3; then handling = 9",
+  ]
+  expected = CommandResult {
+    exit_code: 1,
+    stdout: """
+      fee from 2025-01-01 through 2025-12-31
+        cases tried: 5
+        with no answer on some day: 5
+
+      Gap in band
+        cases: 1, first on 2025-01-01, last on 2025-12-31
+        fee on 2025-01-01: no answer, because no provision for band applies
+          length = 10
+
+      Gap in handling
+        cases: 4, first on 2025-03-31, last on 2025-03-31
+        fee on 2025-03-31: no answer, because no provision for handling applies
+          length = 9.5
+
+      """,
+  }
+
+  expect_check(
+    rules,
+    "length = 9.5 to 11.2 by 0.5, 10.0, 30\n",
+    "--from 2025-01-01 --to 2025-12-31",
+    expected,
+  )
+}
+
+test "check puts each failure under the provision where it began" with scenarios {
+  rules: [Str] = [
+    "fact owners: whole number",
+    "fact charity: yes or no",
+    "fact deposit: money",
+    "value fee: money",
+    "value share: number",
+    "provision reg 1; from 2024-01-01; then share = 100 / owners",
+    "provision reg 2; from 2024-01-01; then fee = share + deposit",
+    "provision reg 3; from 2024-01-01; overrides reg 2; when charity; then fee = 0",
+  ]
+  expected = CommandResult {
+    exit_code: 1,
+    stdout: """
+      fee from 2025-06-01 through 2025-06-01
+        cases tried: 14
+        with no answer on some day: 3
+
+      Failure in reg 1
+        cases: 1, first on 2025-06-01, last on 2025-06-01
+        fee on 2025-06-01: no answer, because a formula divides by zero
+          owners = 0
+          charity = no
+          deposit = 7.50
+
+      Failure in reg 2
+        cases: 2, first on 2025-06-01, last on 2025-06-01
+        fee on 2025-06-01: no answer, because fee would be 245/6, which isn't money (0 or more, with at most two decimal places)
+          owners = 3
+          charity = no
+          deposit = 7.50
+
+      """,
+  }
+
+  expect_check(
+    rules,
+    "deposit = 7.5\nowners = 0 to 6\n",
+    "--from 2025-06-01 --to 2025-06-01",
+    expected,
+  )
+}
+
+test "check has a heading for each pair that disagrees, and only varies the facts used"
+    with scenarios {
+  rules: [Str] = [
+    `fact route: one of "post", "online"`,
+    "fact student: yes or no",
+    "fact carer: yes or no",
+    "fact length: number",
+    "fact resident: yes or no",
+    "value fee: money",
+    "value levy: money",
+    "provision reg 1; from 2024-01-01; then fee = 100",
+    `provision reg 2; from 2024-01-01; overrides reg 1; when route is "online"; then fee = 90`,
+    "provision reg 3; from 2024-01-01; overrides reg 1; when student; then fee = 50",
+    "provision reg 4; from 2024-01-01; overrides reg 1; when carer; then fee = 50",
+    "provision reg 5; from 2024-01-01; when resident; then levy = length",
+  ]
+  expected = CommandResult {
+    exit_code: 1,
+    stdout: """
+      fee from 2025-01-01 through 2025-01-31
+        cases tried: 8
+        with no answer on some day: 3
+
+      Conflict over fee: reg 2, reg 3
+        cases: 2, first on 2025-01-01, last on 2025-01-31
+        fee on 2025-01-01: no answer, because provisions conflict over fee
+          route = "online"
+          student = yes
+          carer = yes
+
+      Conflict over fee: reg 2, reg 4
+        cases: 2, first on 2025-01-01, last on 2025-01-31
+        fee on 2025-01-01: no answer, because provisions conflict over fee
+          route = "online"
+          student = yes
+          carer = yes
+
+      """,
+  }
+
+  expect_check(
+    rules,
+    "resident = yes, no\nstudent = yes, no\ncarer = yes, no\n",
+    "--from 2025-01-01 --to 2025-01-31 --value fee",
+    expected,
+  )
+}
+
+const means_test: [Str] = [
+  "fact income: money",
+  "fact applied: date",
+  "value fee: money",
+  "provision reg 1; from 2024-01-01; through 2049-12-31; then fee = 100",
+  "provision reg 1; from 2050-01-01; then fee = 110",
+  "provision reg 2; from 2024-01-01; overrides reg 1; when income <= 16000; then fee = 0",
+  "provision reg 3; from 2030-01-01; through 2060-06-30; overrides reg 1; when (income >= 16000) and (applied >= 2024-02-29); then fee = 25",
+]
+
+test "check tries 15,003 cases over a century" with scenarios {
+  expected = CommandResult {
+    exit_code: 1,
+    stdout: """
+      fee from 2024-01-01 through 2123-12-31
+        cases tried: 15003
+        with no answer on some day: 2
+
+      Conflict over fee: reg 2, reg 3
+        cases: 2, first on 2030-01-01, last on 2060-06-30
+        fee on 2030-01-01: no answer, because provisions conflict over fee
+          income = 16000.00
+          applied = 2024-02-29
+
+      """,
+  }
+
+  expect_check(
+    means_test,
+    "income = 0 to 50000 by 10\napplied = 2024-02-28 to 2024-03-01\n",
+    "--from 2024-01-01 --to 2123-12-31",
+    expected,
+  )
+}
+
+test "check refuses trials that it can't use" with scenarios {
+  (tried, message) = each(
+    ("", "trials: the trials have to give income, applied"),
+    (
+      "income = 0 to 1000000000000 by 0.01\napplied = 2025-01-01\n",
+      "trials: too many cases: the most is 1,000,000",
+    ),
+    ("income = 1\napplied = 5", "trials:2: applied has to be a date"),
+  )
+  expect_check(means_test, tried, "--from 2025-01-01 --to 2025-12-31", refused(message))
+}
+
+test "check takes its days and its result as compare does" with scenarios {
+  with_tool(() => {
+    write_file("two", "value a: money\nvalue b: money")
+    for options in [
+      "--from 2026-01-01 --to 2026-01-01",
+      "--from 2026-01-01 --to 2026-01-01 --value c",
+      "--from 2026-01-02 --to 2026-01-01 --value a",
+    ] {
+      ran = run_command("check two empty {options}")
+      compared = run_command("compare two empty {options}")
+      expect ran.exit_code == 2 and ran.stderr == compared.stderr.replace("compare", "check")
+    }
+
+    expect summary("check permits ana --from 2025-01-01 --to 2025-01-02 --value age")
+      == "0 age from 2025-01-01 through 2025-01-02"
+  })
+}

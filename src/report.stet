@@ -1,10 +1,14 @@
 // Puts results into words.
 import time { Date }
-import ./draft { Boundary, Provision }
+import ./cases { Cases }
+import ./draft { Boundary, Declaration, Provision }
 import ./evaluate { Settlement, provision_at, relied_on }
 import ./facts { Facts }
 import ./history { Amendment, Change, Delayed, Event }
+import ./origin { Origin }
 import ./rulebook { Definition, Rulebook }
+import ./spans { Span }
+import ./survey { Survey }
 import ./value { Kind, Outcome }
 
 // The result, and then each value that it rests on, with the provisions that settled it.
@@ -36,13 +40,7 @@ pub fn explanation(book: Rulebook, case: Facts, settlements: [Settlement], day: 
 
   var text = headline(book, settlements, day)
   if not book.facts.is_empty() { text.add("\nThe case\n") }
-  for fact in book.facts {
-    if case.get(fact.name) is some(:known(given)) {
-      text.add("  {fact.name} = {given.written(fact.kind)}\n")
-    } else {
-      text.add("  {fact.name} isn't given\n")
-    }
-  }
+  for fact in book.facts { text.add("  {fact_line(fact, case)}") }
 
   for settled in reverse settlements {
     definition = book.definitions[settled.definition]
@@ -65,6 +63,41 @@ pub fn explanation(book: Rulebook, case: Facts, settlements: [Settlement], day: 
   }
 
   text
+}
+
+fn fact_line(fact: Declaration, case: Facts) -> Text {
+  some(:known(given)) = case.get(fact.name) else return "{fact.name} isn't given\n"
+  "{fact.name} = {given.written(fact.kind)}\n"
+}
+
+// How the cases fared over the period, and then each problem that they met, with an example.
+pub fn problems(book: Rulebook, target: Size, tried: Cases, period: Span, found: Survey) -> Text {
+  definition = book.definitions[target]
+  var text = "{definition.name} from {period.first} through {period.last}\n"
+  text.add("  cases tried: {tried.count}\n  with no answer on some day: {found.unanswered}\n")
+  for tally in found.tallies {
+    example = tally.example
+    text.add("\n{origin_heading(book, tally.origin)}\n")
+    text.add("  cases: {tally.cases}, first on {example.day}, last on {tally.last_day}\n")
+    text.add("  {result_line(definition, example.day, :unknown(example.problem))}")
+    case = tried.at(example.case)
+    for each in tried.varied { text.add("    {fact_line(each.fact, case)}") }
+  }
+
+  text
+}
+
+fn origin_heading(book: Rulebook, began: Origin) -> Text {
+  match began {
+    :conflict(at, one, other) => {
+      definition = book.definitions[at]
+      labels = "{definition.paragraphs[one].label}, {definition.paragraphs[other].label}"
+      "Conflict over {definition.name}: {labels}"
+    }
+    :gap(at) => "Gap in {book.definitions[at].name}"
+    :failure(place) =>
+      "Failure in {book.definitions[place.definition].paragraphs[place.paragraph].label}"
+  }
 }
 
 // The result on a day, with only the labels of the provisions that it rests on.
