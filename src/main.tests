@@ -789,3 +789,76 @@ test "check takes its days and its result as compare does" with scenarios {
       == "0 age from 2025-01-01 through 2025-01-02"
   })
 }
+
+test "check lists the provisions that never prevailed, and still exits with 0" with scenarios {
+  rules: [Str] = [
+    "fact born: date",
+    "fact veteran: yes or no",
+    "fact lifeboat: yes or no",
+    "value fee: money",
+    "provision reg 1; from 2024-01-01; then fee = 120",
+    "provision reg 2; from 2024-01-01; overrides reg 1; when years_between(born, today) < 25; then fee = 60",
+    "provision reg 3; from 2026-10-01; overrides reg 1, reg 2; when veteran; then fee = 40",
+    "provision reg 4; from 2024-01-01; overrides reg 2, reg 3; when lifeboat; then fee = 0",
+  ]
+  expected = CommandResult {
+    stdout: """
+      fee from 2026-01-01 through 2026-12-31
+        cases tried: 2
+        with no answer on some day: 0
+
+      Never prevailed
+        reg 2 from 2024-01-01
+        reg 4 from 2024-01-01
+
+      """,
+  }
+
+  expect_check(
+    rules,
+    "# An ordinary case will do.\nborn = 1970-05-05\nlifeboat = no\n",
+    "--from 2026-01-01 --to 2026-12-31",
+    expected,
+  )
+}
+
+test "a version has only prevailed if eval cites it for an answer" with scenarios {
+  rules: [Str] = [
+    "value fee: money",
+    "value old_rate: money",
+    "value limit: number",
+    "value other: number",
+    "provision R; from 2020-01-01; then old_rate = 9",  // Only a loser uses it.
+    "provision B; from 2026-01-31; overrides A; then fee = 1 / 0",
+    "provision A; from 2020-01-01; then fee = old_rate",
+    "provision B; from 2026-01-01; through 2026-01-30; overrides A; then fee = 5",
+    "provision B; from 2020-01-01; through 2025-12-31; overrides A; then fee = 4",
+    "provision C; from 2020-01-01; through 2026-01-01; when limit > 3; then fee = 0",
+    "provision L; from 2020-01-01; through 2026-01-30; then limit = 3",  // It rules out C.
+    "provision L; from 2026-01-31; then limit = 3",
+    "provision D; from 2026-02-01; then fee = 0",
+    "provision O; from 2020-01-01; then other = 1",
+  ]
+  expected = CommandResult {
+    exit_code: 1,
+    stdout: """
+      fee from 2026-01-01 through 2026-01-31
+        cases tried: 1
+        with no answer on some day: 1
+
+      Failure in B
+        cases: 1, first on 2026-01-31, last on 2026-01-31
+        fee on 2026-01-31: no answer, because a formula divides by zero
+
+      Never prevailed
+        R from 2020-01-01
+        B from 2026-01-31
+        A from 2020-01-01
+        C from 2020-01-01
+        L from 2026-01-31
+
+      """,
+  }
+
+  expect_check(rules, "", "--from 2026-01-01 --to 2026-01-31 --value fee", expected)
+}

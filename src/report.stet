@@ -70,7 +70,7 @@ fn fact_line(fact: Declaration, case: Facts) -> Text {
   "{fact.name} = {given.written(fact.kind)}\n"
 }
 
-// How the cases fared over the period, and then each problem that they met, with an example.
+// How the cases fared over the period, each problem that they met, and what went unused.
 pub fn problems(book: Rulebook, target: Size, tried: Cases, period: Span, found: Survey) -> Text {
   definition = book.definitions[target]
   var text = "{definition.name} from {period.first} through {period.last}\n"
@@ -84,6 +84,8 @@ pub fn problems(book: Rulebook, target: Size, tried: Cases, period: Span, found:
     for each in tried.varied { text.add("    {fact_line(each.fact, case)}") }
   }
 
+  if not found.never_prevailed.is_empty() { text.add("\nNever prevailed\n") }
+  for each in found.never_prevailed { text.add("  {each.label} from {each.first.day}\n") }
   text
 }
 
