@@ -399,6 +399,107 @@ pub fn World.sources(self) -> List<Rule> {
   @standing(:fee) + others.flat_map(name => @standing(name))
 }
 
+fn Condition.tests(self) -> List<Test> {
+  match self {
+    :always => []
+    :only(one) => [one]
+    :both(one, other) | :either(one, other) => [one, other]
+  }
+}
+
+// The rules for the fee, and for each value that it uses in any version.
+fn World.bearing_on_fee(self) -> List<Rule> {
+  usable = reached_from(:fee, (user, used) => {
+    @file.any(rule => rule.defines == user and rule.mentions(used))
+  })
+
+  @file.filter(rule => rule.defines == :fee or usable.has(rule.defines))
+}
+
+// Each case to try, with its lines as an example has them. `boats` has no repeats.
+fn World.trials(self, boats: [Int]) -> List<(Case, Text)> {
+  rules = @bearing_on_fee()
+  tests = rules.flat_map(rule => rule.condition.tests())
+  (uses_member, uses_boats) = (tests.has(:member), rules.any(rule => rule.amount is :boats))
+  var found = List<(Case, Text)>()
+  for member in [false, true] {
+    for count in boats {
+      if (member and not uses_member) or (count != boats[0] and not uses_boats) { continue }
+      var lines = ""
+      if tests.has(:holds) or tests.has(:not_holds) { lines.add("    holds = yes\n") }
+      if uses_member {
+        lines.add("    member = {if member { "yes" } else { "no" }}\n")
+      }
+
+      if uses_boats { lines.add("    boats = {count}\n") }
+      found.push((Case { member, boats: count }, lines))
+    }
+  }
+
+  found
+}
+
+// The headings that the case is counted under today, in order.
+fn World.headings(self) -> List<Text> {
+  :lacking(why) = @answer(:fee) else return []
+  var found = List<Text>()
+  for name in Name.all {
+    standing = @standing(name).filter(rule => @verdict(rule) is :met)
+    if why == "no provision for {name.name} applies" { found.push("Gap in {name.name}") }
+    if why.starts_with("{name.name} would be") {
+      failed = standing.filter(rule => @gives(rule) == :lacking(why))
+      found.push("Failure in {failed[0].label}")
+    }
+
+    if why != "provisions conflict over {name.name}" { continue }
+    for at, one in standing {
+      for other in standing[at + 1..] {
+        if @gives(one) is :amount(a) and @gives(other) is :amount(b) and a != b {
+          found.push("Conflict over {name.name}: {one.label}, {other.label}")
+        }
+      }
+    }
+  }
+
+  found
+}
+
+data Sighting { heading: Text, day: Int, case: Int, why: Text }
+
+// What `check` should print for the fee. It tries each day in turn, and each case on that day.
+pub fn World.checked(self, boats: [Int], first: Int, last: Int) -> Text {
+  trials = @trials(boats)
+  var seen = List<Sighting>(), prevailed = List<Rule>()
+  for day in first..=last {
+    for case, trial in trials {
+      world = World { ..self, case: trial.0 }.on(day)
+      seen += world.headings()
+        .map(heading => Sighting { heading, day, case, why: world.described() })
+      if world.answer(:fee) is :amount(_) {
+        prevailed += world.relied_on().flat_map(name => world.standing(name))
+      }
+    }
+  }
+
+  var text = "fee from {date_text(first)} through {date_text(last)}\n  cases tried: {trials.size}\n"
+  text.add("  with no answer on some day: {Set.of(seen.map(each => each.case)).size}\n")
+  for heading in Set.of(seen.map(each => copy each.heading)) {
+    met = seen.filter(each => each.heading == heading)
+    (start, end) = (date_text(met[0].day), date_text(met[met.size - 1].day))
+    count = Set.of(met.map(each => each.case)).size
+    text.add("\n{heading}\n  cases: {count}, first on {start}, last on {end}\n")
+    text.add("  fee on {start}: no answer, because {met[0].why}\n{trials[met[0].case].1}")
+  }
+
+  unused = @bearing_on_fee().filter(rule => {
+    rule.first <= last and first <= rule.last and not prevailed.has(rule)
+  })
+
+  if not unused.is_empty() { text.add("\nNever prevailed\n") }
+  for rule in unused { text.add("  {rule.label} from {date_text(rule.first)}\n") }
+  text
+}
+
 // The tests that use the model would pass on regulations that seldom have an answer.
 test "the random regulations reach every kind of result" {
   var rng = random.new(1), seen = List<Text>(), chained = 0, birthdays = 0

@@ -1,3 +1,4 @@
+import random
 import ./helpers { day, source }
 
 // Where the fee's problem began. Each provision is in force, and is given without its `from` line.
@@ -58,4 +59,47 @@ test "of two failures that read the same, it's the one that reached the result" 
   expect traced(["F; when share > 0 or yes; then fee = levy", share, levy]) == ["L"]
   expect traced(["F; then fee = 1", "G; then fee = 1 / 0", "H; then fee = share", share]) == ["G"]
   expect traced(["F; then fee = share", "G; overrides F; then fee = 1 / 0", share]) == ["G"]
+}
+
+// A condition, and what it comes to: "yes", "no", or the label of the provision that failed.
+fn random_condition(edit rng: random.Rng, depth: Int) -> (Text, Text) {
+  if depth == 0 {
+    leaves: [(Str, Str)] = [
+      ("yes", "yes"),
+      ("no", "no"),
+      ("1 / 0 > 0", "F"),
+      ("share > 0", "S"),
+      ("levy + share > 1 / 0", "L"),
+    ]
+    (text, comes_to) = leaves[rng.below(leaves.size)]
+    return (text, comes_to)
+  }
+
+  left = random_condition(edit rng, rng.below(depth))
+  right = random_condition(edit rng, rng.below(depth))
+  (joiner, decisive, neutral) = if rng.below(2) == 0 {
+    ("and", "no", "yes")
+  } else {
+    ("or", "yes", "no")
+  }
+
+  comes_to = if right.1 == decisive or left.1 == neutral { right.1 } else { left.1 }
+  ("({left.0}) {joiner} ({right.0})", comes_to)
+}
+
+test "a division by zero is traced through any condition" (seed: u64) {
+  var rng = random.new(seed)
+  (condition, comes_to) = random_condition(edit rng, 5)
+  expect traced([
+    "F; when {condition}; then fee = levy",
+    "S; then share = 1 / 0",
+    "L; then levy = 1 / 0",
+  ])
+    == [
+      match comes_to {
+        "yes" => "L"
+        "no" => "gap in fee"
+        else => comes_to
+      },
+    ]
 }
