@@ -94,3 +94,38 @@ awk 'BEGIN {
 }' > about_turn
 expect_line 'On 2026-01-01: 0 -> 7' \
   compare about_turn case --from 2025-01-01 --to 2027-01-01 --value v0
+
+# The most cases that check takes, over every day that there is.
+cat > means <<'END'
+fact income: money
+fact veteran: yes or no
+value fee: money
+provision 1
+  from 0000-01-01
+  then fee = 100
+provision 2
+  from 2030-01-01
+  overrides 1
+  when income <= 1000 or veteran
+  then fee = 0
+END
+echo 'income = 0.01 to 5000 by 0.01' > trials
+expect_line '  cases tried: 1000000' check means trials --from 0000-01-01 --to 9999-12-31
+
+# One case on each of those days, with a formula that uses today.
+printf 'value fee: money\nprovision 1\n from 0000-01-01\n then fee = days_between(0000-01-01, today)' > daily
+expect_line '  with no answer on some day: 0' check daily case --from 0000-01-01 --to 9999-12-31
+
+expect_line '  49999 from 2026-01-01' check exceptions case --from 2025-01-01 --to 2027-01-01
+expect_line '  cases tried: 1' check values case --from 2025-01-01 --to 2027-01-01
+expect_line '  cases tried: 1' check years case --from 2000-01-01 --to 9999-12-31
+
+# 50,000 provisions that agree, and one that doesn't.
+awk 'BEGIN {
+  print "value fee: money"
+  for (n = 0; n <= 50000; n++) printf "provision %d\n from 2020-01-01\n then fee = %d\n", n, n == 0
+}' > dissent
+code=0
+"$PROGRAM" check dissent case --from 2025-01-01 --to 2027-01-01 > out || code=$?
+[ "$code" = 1 ]
+[ "$(grep -c '^Conflict over fee: 0, ' out)" = 50000 ]
