@@ -1,5 +1,5 @@
 // Runs a case through a rulebook.
-part promises, proofs/missing_facts
+part promises, proofs/missing_facts, proofs/other_days
 
 import time { Date }
 import ./agenda { Agenda }

@@ -235,6 +235,53 @@ pub proof fn no_fact_is_assumed(
   runs_agree(book, law, partial, fuller, order, day, less, more, less.size - 1)
 }
 
+pub spec fn ignores_today(provision: Provision) -> Bool {
+  not provision.formula.steps.has(:today)
+    and not (provision.condition is some(condition) and condition.steps.has(:today))
+}
+
+// Whether the provision is in force on neither day, or on both without using `today`.
+pub spec fn says_the_same(provision: Provision, day: Date, other: Date) -> Bool {
+  if is_within_dates(provision, day) {
+    is_within_dates(provision, other) and ignores_today(provision)
+  } else {
+    not is_within_dates(provision, other)
+  }
+}
+
+pub spec fn is_alike_on(definition: Definition, day: Date, other: Date) -> Bool {
+  every paragraph in definition.paragraphs {
+    every version in paragraph.versions { says_the_same(version.provision, day, other) }
+  }
+}
+
+// A case has the same result on two days, if each value that the target needs is alike on them.
+pub proof fn day_makes_no_difference(
+  book: Rulebook,
+  case: Facts,
+  target: Size,
+  day: Date,
+  other: Date,
+) {
+  require on_day(book, case, target, day) returns _, on_day(book, case, target, other) returns _
+  require every at in book.needed_for(target) {
+    at < book.definitions.size and is_alike_on(book.definitions[at], day, other)
+  }
+
+  claim final_outcome(on_day(book, case, target, day))
+    == final_outcome(on_day(book, case, target, other))
+
+  (law, other_law) = (edition_on(book, day), edition_on(book, other))
+  prove every at in book.needed_for(target) { law.get(at) == other_law.get(at) } by {
+    versions_ignore_day(book.definitions[at], day, other, law[at], other_law[at])
+  }
+
+  agenda.agendas_agree(book, law, other_law, target)
+  (first, second) = (on_day(book, case, target, day), on_day(book, case, target, other))
+  order = Agenda(book, law, target).order
+  runs_ignore_day(book, case, order, day, other, law, other_law, first, second, first.size - 1)
+}
+
 // On one day's law, `outcome_under` gives the result of a full run.
 pub proof fn outcome_matches_run(
   book: Rulebook,
