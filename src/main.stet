@@ -136,6 +136,14 @@ fn check(rules: cli.File, trials_file: cli.File, days: TwoDays) -> Output {
 }
 
 fn try_cases(book: Rulebook, target: Size, tried: Cases, period: Span) -> Output {
+  claim if result.has_answer {
+    every number in 0..tried.count {
+      survey.answers_throughout(book, tried.at(number), target, period)
+    }
+  } else {
+    any example: survey.Example { example.is_true(book, target, tried, period) }
+  }
+
   found = survey.run(book, target, tried, period)
   text = report.problems(book, target, tried, period, found)
   Output { text, has_answer: found.unanswered == 0 }

@@ -14,6 +14,8 @@ pub type Origin =
 // The settlements have to be a run with no answer, on a case that has every fact that's used.
 // There's one origin, unless it's a conflict between several pairs.
 pub fn origins(book: Rulebook, case: Facts, settlements: [Settlement], day: Date) -> List<Origin> {
+  claim not result.is_empty()
+
   match evaluate.final_outcome(settlements) {
     :unknown(:conflict(name)) => disagreements(settlement_of(name, book, settlements))
     :unknown(:no_provision(name)) => [:gap(settlement_of(name, book, settlements).definition)]
@@ -46,6 +48,7 @@ fn disagreements(settled: Settlement) -> List<Origin> {
     earlier.get_or_insert(given, []).push(at)
   }
 
+  if found.is_empty() { panic("a conflict has two sides") }
   found
 }
 

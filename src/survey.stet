@@ -3,6 +3,7 @@ import time { Date }
 import ./cases { Cases }
 import ./draft { Provision }
 import ./evaluate { Settlement }
+import ./facts { Facts }
 import ./origin { Origin }
 import ./rulebook { Rulebook }
 import ./spans { Span }
@@ -22,24 +23,82 @@ pub data Tally {
 // `unanswered` counts the cases that have no answer on some day.
 pub data Survey { unanswered: Size, tallies: List<Tally>, never_prevailed: List<Provision> }
 
+// Whether `eval` answers the case on the day, if it finishes.
+pub spec fn answers(book: Rulebook, case: Facts, target: Size, day: Date) -> Bool {
+  if evaluate.on_day(book, case, target, day) returns settlements {
+    evaluate.final_outcome(settlements) is :known(_)
+  }
+}
+
+pub spec fn answers_throughout(book: Rulebook, case: Facts, target: Size, period: Span) -> Bool {
+  every day: Date {
+    if period.has(day) { answers(book, case, target, day) }
+  }
+}
+
+// Whether the example is one of the cases on one of the days, and `eval` gives that very reason.
+pub spec fn Example.is_true(
+  self,
+  book: Rulebook,
+  target: Size,
+  tried: Cases,
+  period: Span,
+) -> Bool {
+  @case < tried.count
+    and period.has(@day)
+    and tried.at(@case) returns _
+    and evaluate.on_day(book, tried.at(@case), target, @day) returns _
+    and evaluate.final_outcome(evaluate.on_day(book, tried.at(@case), target, @day))
+      == :unknown(@problem)
+}
+
 pub fn run(book: Rulebook, target: Size, tried: Cases, period: Span) -> Survey {
   require period.first <= period.last
+
+  // The harm: a clean report, when some case has no answer on some day.
+  claim if result.unanswered == 0 {
+    every number in 0..tried.count { answers_throughout(book, tried.at(number), target, period) }
+  }
+
+  // Any other report has a problem to show, and none that it shows is a false alarm.
+  claim result.tallies.is_empty() == (result.unanswered == 0)
+  claim every tally in result.tallies { tally.example.is_true(book, target, tried, period) }
 
   all_spans = spans.within(book, target, period)
   var unanswered: Size = 0, tallies = Map<Origin, Tally>(), cited_lines = Set<Int>()
   for number in 0..tried.count {
+    invariant if unanswered == 0 {
+      every done in 0..number {
+        tried.at(done) returns _ and answers_throughout(book, tried.at(done), target, period)
+      }
+    }
+
+    invariant tallies.is_empty() == (unanswered == 0)
+    invariant every _, tally in tallies { tally.example.is_true(book, target, tried, period) }
+
     case = tried.at(number)
     var is_answered = true
-    for span in all_spans {
+    for done, span in all_spans {
+      invariant if is_answered {
+        every each in all_spans[..done] { answers_throughout(book, case, target, each) }
+      }
+
+      invariant tallies.is_empty() == (unanswered == 0 and is_answered)
+      invariant every _, tally in tallies { tally.example.is_true(book, target, tried, period) }
+
       settlements = evaluate.on_day(book, case, target, span.first)
       :unknown(problem) = evaluate.final_outcome(settlements) else {
+        proof first_day_stands_for_span(book, case, target, span)
         add_citations(edit cited_lines, book, settlements)
         continue
       }
 
       is_answered = false
       met = Example { day: span.first, case: number, problem }
+      prove met.is_true(book, target, tried, period)
       for each in origin.origins(book, case, settlements, span.first) {
+        invariant every _, tally in tallies { tally.example.is_true(book, target, tried, period) }
+
         add_problem(edit tallies, each, met, span.last)
       }
     }
@@ -51,6 +110,20 @@ pub fn run(book: Rulebook, target: Size, tried: Cases, period: Span) -> Survey {
     unanswered,
     tallies: tallies.values().sorted_by(tally => tally.rank()),
     never_prevailed: in_force(book, target, period).filter(each => not cited_lines.has(each.line)),
+  }
+}
+
+proof fn first_day_stands_for_span(book: Rulebook, case: Facts, target: Size, span: Span) {
+  require evaluate.on_day(book, case, target, span.first) returns _
+  require answers(book, case, target, span.first), span.is_steady(book, book.needed_for(target))
+  claim answers_throughout(book, case, target, span)
+
+  prove every day: Date {
+    if span.first < day <= span.last and evaluate.on_day(book, case, target, day) returns _ {
+      answers(book, case, target, day)
+    }
+  } by {
+    evaluate.day_makes_no_difference(book, case, target, span.first, day)
   }
 }
 
