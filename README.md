@@ -2,17 +2,20 @@
 
 A language for regulations written as general cases, nested exceptions and dated amendments, and a
 command that runs an applicant's case through them. It prints the result with the provisions that
-prevailed, and shows which amendments changed it between two dates.
+prevailed, shows which amendments changed it between two dates, and tries many cases for conflicts and
+gaps.
 
 Build it with `stet release -o out/proviso`, and put out/ on your PATH.
 
     proviso eval    examples/permits.rules examples/ana.case --on 2025-06-01
     proviso explain examples/permits.rules examples/ben.case --on 2026-10-01
     proviso compare examples/permits.rules examples/ana.case --from 2025-06-01 --to 2027-01-01
+    proviso check   examples/permits.rules examples/permits.trials --from 2026-01-01 --to 2026-12-31
 
 - `eval` prints the result, and cites the provisions behind it and behind each value that it uses.
 - `explain` goes through every paragraph, with its wording beside its logic, and says how it fared.
   Ben's case shows a conflict.
+- `check` finds the cases that get no answer. See "Checking rules" below.
 - `compare` lists the changes to the result, and the cause of each:
 
 ```
@@ -45,8 +48,8 @@ amendments of DATE".
 
 The result is the one value that no other uses in any version, or the one that you name with
 `--value NAME`, as you must if there are several or none. The exit code is 0 for an answer (on both
-dates, for `compare`), 1 for no answer, 2 for a mistake in a file or the command line, and 3 if the
-output couldn't be written.
+dates for `compare`, and for every case on every day for `check`), 1 for no answer, 2 for a mistake in
+a file or the command line, and 3 if the output couldn't be written.
 
 ## Writing rules
 
@@ -106,6 +109,60 @@ all the applicable provisions that are left agree, that's the answer. There's no
 conflict, if there are none, if a fact that matters is missing, or if the result isn't of the
 declared kind, as with a third of a penny. NOTES.md has the finer points.
 
+## Checking rules
+
+`check` tries every combination of some facts on every day of a period, both ends included. Its trials
+are written like a case, but a fact may list several values. The sample's have one line:
+
+    born = 1970-05-05, 2001-11-15, 2003-02-10
+
+Over 2026, they show that the drafter forgot young veterans:
+
+```
+fee from 2026-01-01 through 2026-12-31
+  cases tried: 48
+  with no answer on some day: 8
+
+Conflict over permit_charge: reg 4(1), reg 4A
+  cases: 4, first on 2026-10-01, last on 2026-12-31
+  fee on 2026-10-01: no answer, because provisions conflict over permit_charge
+    born = 2001-11-15
+    route = "online"
+    commercial = no
+    lifeboat = no
+    veteran = yes
+
+Conflict over permit_charge: reg 4(2), reg 4A
+  cases: 4, first on 2026-10-01, last on 2026-12-31
+  fee on 2026-10-01: no answer, because provisions conflict over permit_charge
+    born = 2001-11-15
+    route = "online"
+    commercial = yes
+    lifeboat = no
+    veteran = yes
+```
+
+**Untried values aren't vouched for.** A clean report only covers the cases and days that were tried.
+If one band ends below 10 and the next begins above it, you'll only see the gap if you try 10. So try
+each threshold, and a value on either side of it.
+
+- An item of numbers or dates may be a range, such as `0 to 120`, `9.5 to 30 by 0.5` or
+  `2001-01-01 to 2001-12-31 by 7`. The step is 1 unless given, and in whole days for dates. A range
+  stops at the last value that isn't past its end.
+- Commas part the values, so write 16000 and not 16,000.
+- A `yes or no` that's left out takes `no` then `yes`, and a `one of` takes each of its choices. Any
+  other fact that the result uses, through any value and in any version, has to be given.
+- Facts that the result doesn't use aren't varied or printed. There can be up to 1,000,000 cases.
+
+Each heading is a place where a problem began: `Conflict over VALUE: LABEL, LABEL`, `Gap in VALUE` where
+no provision applies, or `Failure in LABEL` where a provision's own condition or formula fails or gives
+the wrong kind. Save an example's facts without their indent, and `eval` or `explain` shows the problem
+on that day. Trouble that doesn't block the result isn't reported, and one problem can hide another, so
+check again after each mend.
+
+A last block, `Never prevailed`, lists any versions that are in force during the period and could bear
+on the result, but that `eval` never showed as prevailing in an answer.
+
 ## What's proved, and what's tested
 
 The proofs start from the provisions and facts as they've been read from the files, and cover every
@@ -148,6 +205,18 @@ before's. So are choosing between sets of amendments that would each do, narrowi
 day, and choosing which of those last paragraphs' amendments to print, so that they still give the
 result.
 
+**Proved of `check`**
+- If it counts no case as unanswered, then `eval`'s calculation answers each case on every day of the
+  period, including the days that `check` had no need to run.
+- Otherwise it has a problem to list, and it lists none if the count is 0. That a conflict has a pair
+  to name is checked on every run.
+- Each example is one of the cases on a day of the period, and `eval`'s calculation gives that very
+  reason for it.
+
+Those start from the cases as they've been made. It's only tested that they're all the combinations in
+the trials, and that an example's facts are printed so as to read back. So are tracing a reason to its
+heading, the counts, dates and order of the headings, and `Never prevailed`.
+
 **Only tested**
 - Reading the files, refusing circles, checking formulas, and choosing the default result.
 - Rounding, date arithmetic, and that equal numbers count as equal however they were reached.
@@ -155,9 +224,9 @@ result.
   a mix of old and new law.
 - The wording of the reports, which provisions they print, and the exit codes.
 
-Answers, the printed citations, `explain` and `compare` are also compared with a plain model, on
-shuffled random regulations with missing facts, `today`, and values that use each other in an order
-that amendments may reverse.
+Answers, the printed citations, `explain`, `compare` and `check` are also compared with a plain model,
+on shuffled random regulations with missing facts, `today`, and values that use each other in an order
+that amendments may reverse. Each example that `check` prints for those is run through `eval`.
 
 `eval` takes under a second on 50,000 provisions. It takes several if a fact has 20,000 choices, or if
 a ranking that an amendment reversed runs through 20,000 dates. Numbers have no size limit, so a value
@@ -166,3 +235,8 @@ that's squared thirty times over won't finish.
 `compare` runs the case again for each day that has an amendment, and for each amendment that could
 have caused a change. So it takes about ten seconds on 5,000 provisions that each have a different
 date, and five if they begin together and all apply.
+
+`check` runs each case once between one amendment and the next, so a million cases take about five
+seconds on a few provisions with three amendments, however long the period. But while a provision that
+the result could use mentions `today`, it runs each case on every day. The sample's age does, so a year
+of it takes about 15 seconds for 10,000 cases.

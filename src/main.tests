@@ -863,6 +863,17 @@ test "a version has only prevailed if eval cites it for an answer" with scenario
   expect_check(rules, "", "--from 2026-01-01 --to 2026-01-31 --value fee", expected)
 }
 
+const permit_trials: [u8] = embed "../examples/permits.trials"
+const readme: [u8] = embed "../README.md"
+
+test "checking the sample prints what README.md shows" with scenarios {
+  with_tool(() => {
+    write_file("trials", permit_trials)
+    ran = run_command("check permits trials --from 2026-01-01 --to 2026-12-31")
+    expect ran.exit_code == 1 and readme.contains("```\n{ran.stdout}```")
+  })
+}
+
 const boats_tried: [Int] = [2, 0, 1]
 
 fn check_fee(world: World, first: Int, last: Int) -> Output {
