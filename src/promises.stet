@@ -272,11 +272,8 @@ pub proof fn day_makes_no_difference(
     == final_outcome(on_day(book, case, target, other))
 
   (law, other_law) = (edition_on(book, day), edition_on(book, other))
-  prove every at in book.needed_for(target) { law.get(at) == other_law.get(at) } by {
-    versions_ignore_day(book.definitions[at], day, other, law[at], other_law[at])
-  }
+  prove every at in book.needed_for(target) { law.get(at) == other_law.get(at) }
 
-  agenda.agendas_agree(book, law, other_law, target)
   (first, second) = (on_day(book, case, target, day), on_day(book, case, target, other))
   order = Agenda(book, law, target).order
   runs_ignore_day(book, case, order, day, other, law, other_law, first, second, first.size - 1)

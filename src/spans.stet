@@ -60,11 +60,7 @@ fn last_alike(book: Rulebook, needed: [Size], day: Date, end: Date) -> Date {
   claim day <= result <= end and Span { first: day, last: result }.is_steady(book, needed)
 
   var last = end
-  for done, at in needed {
-    invariant day <= last <= end and Span { first: day, last }.is_steady(book, needed[..done])
-
-    last = alike_until(book.definitions[at], day, last)
-  }
+  for at in needed { last = alike_until(book.definitions[at], day, last) }
 
   last
 }

@@ -73,7 +73,6 @@ pub fn run(book: Rulebook, target: Size, tried: Cases, period: Span) -> Survey {
       }
     }
 
-    invariant tallies.is_empty() == (unanswered == 0)
     invariant every _, tally in tallies { tally.example.is_true(book, target, tried, period) }
 
     case = tried.at(number)

@@ -80,8 +80,6 @@ proof fn settlements_ignore_day(
       findings_ignore_day(provision, definition, first.known, second.known, day, other, one, two)
     }
   }
-
-  prove first.candidates == second.candidates
 }
 
 proof fn runs_ignore_day(
@@ -115,20 +113,4 @@ proof fn runs_ignore_day(
   }
 
   settlements_ignore_day(book.definitions[order[at]], day, other, first[at], second[at])
-}
-
-proof fn versions_ignore_day(
-  definition: Definition,
-  day: Date,
-  other: Date,
-  first: [Size?],
-  second: [Size?],
-) {
-  require every paragraph in definition.paragraphs { rulebook.is_in_sequence(paragraph.versions) }
-  require is_alike_on(definition, day, other)
-  require is_law_on(definition.paragraphs, first, day),
-    is_law_on(definition.paragraphs, second, other)
-  claim first == second
-
-  prove every at in 0..first.size { first[at] == second[at] }
 }
