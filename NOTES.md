@@ -1,11 +1,10 @@
 # Notes
 
 ## Open questions about the spec
-1. **Should trials refuse a number that looks as if it has a thousands separator?** Commas part the
-   values, so `income = 16,000` tries 16 and 0, though a case file refuses it. We read it as a list,
-   since `100,200` may well be one.
-2. **Does a range's end have to be of the fact's kind?** We only ask that of the values that the range
-   gives. So for a whole number, `0 to 2.5` tries 0, 1 and 2, and `0 to 2 by 0.5` is refused.
+1. **Should a last resort only fill gaps?** It's to apply "whenever no other provision prevails", and
+   none prevails in a conflict, or while a fact is missing. An answer there would break rules 2 and 5,
+   so we keep those: it only applies once every other provision for its value is known not to. Nor
+   does it stand in for one that applies but whose formula fails, which isn't "any other case".
 
 ## Rules that must always hold
 1. An exception that applies always defeats the provision that it names, wherever either is in the
@@ -24,6 +23,8 @@
    every day of the period.
 10. Each example in that report, saved without its indent, shows that very problem in `eval` on that
     day.
+11. A last resort never changes an answer that a case had without it.
+12. Rules with no `otherwise` line give the same results and citations as they did before there was one.
 
 ## Other rules that a user would notice
 - If C overrides B and B overrides A, then C outranks A even if the case doesn't meet B. C doesn't
@@ -34,6 +35,13 @@
 - Only provisions that are left standing can conflict, so an exception can settle a disagreement.
 - A provision whose condition needs a missing fact, or a value with no answer, blocks the answer
   unless it's outranked. That's so even if it would give the same amount.
+- A last resort doesn't apply if another provision for its value does, even one that's in a conflict or
+  whose formula fails. If none does but one may, `explain` says that the last resort may apply too.
+  `eval` and `compare` don't cite it then, as it isn't what blocks the answer.
+- `otherwise` belongs to a version, so an amendment can add it to a label or take it away. It stands
+  alone on its line, and can still be the name of a fact or a value.
+- A last resort's formula counts like any other toward a value's depending on itself, and toward the
+  facts that trials have to give, whether or not it ever applies.
 - Either side can settle an `and` or an `or`, so `no and x` is no even if x is missing.
 - A conflict over a value is reported ahead of its missing facts and failed formulas, unless a
   provision that may yet apply ranks above one side. Of several missing facts and failed formulas,
@@ -64,11 +72,18 @@
   do equally well, it names one.
 - Where `compare` tries a mix of old and new law, a value that depends on itself in that mix has no
   answer, whatever the conditions come to. So amendments that only work together are blamed together.
+- If such a mix has two last resorts for a value, they apply together, and conflict if they disagree. So
+  where one label takes over from another with a new amount, the repeal is blamed too.
 - `compare` lists an amendment apart if it made no difference on its own day but does by the day of
   a later change, or by the last day, such as a new age limit that the applicant has since reached.
   It comes straight after the change in which it tells, even if another follows that day. If its
   paragraph was amended several times, `compare` takes them in order, and lists each that alters
   that result, apart from any run that cancels out.
+- Trials are refused if a comma has a digit straight before it and exactly three straight after, unless
+  it's in quotation marks or a comment. So `16,000` and `100,200` are refused, but `100, 200` and
+  `5,10,15` are lists.
+- A range's end needn't be of the fact's kind, but each value that the range gives has to be. So for a
+  whole number, `0 to 2.5` tries 0, 1 and 2, and `0 to 2 by 0.5` is refused.
 - In trials, a value that's repeated counts once, where it first comes, even toward the limit on cases.
   A fact can only have one line, as in a case.
 - A line for a fact that the result doesn't use is still refused if it has a mistake, but its values
