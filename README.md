@@ -149,7 +149,8 @@ each threshold, and a value on either side of it.
 - An item of numbers or dates may be a range, such as `0 to 120`, `9.5 to 30 by 0.5` or
   `2001-01-01 to 2001-12-31 by 7`. The step is 1 unless given, and in whole days for dates. A range
   stops at the last value that isn't past its end.
-- Commas part the values, so write 16000 and not 16,000.
+- Commas part the values, so write 16000. A comma between a digit and exactly three more is refused,
+  as in `16,000` or `100,200`. If you meant two values, write `100, 200`.
 - A `yes or no` that's left out takes `no` then `yes`, and a `one of` takes each of its choices. Any
   other fact that the result uses, through any value and in any version, has to be given.
 - Facts that the result doesn't use aren't varied or printed. There can be up to 1,000,000 cases.

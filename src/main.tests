@@ -767,6 +767,10 @@ test "check refuses trials that it can't use" with scenarios {
       "income = 0 to 1000000000000 by 0.01\napplied = 2025-01-01\n",
       "trials: too many cases: the most is 1,000,000",
     ),
+    (
+      "applied = 2025-01-01\nincome = 5, 1,000\n",
+      "trials:2: a comma seems to mark thousands: leave it out, or put a space after it if it parts two values",
+    ),
     ("income = 1\napplied = 5", "trials:2: applied has to be a date"),
   )
   expect_check(means_test, tried, "--from 2025-01-01 --to 2025-12-31", refused(message))

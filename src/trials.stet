@@ -13,11 +13,19 @@ type Item = single(Value) | range(first: Value, step: Number, steps: Number)
 
 pub type Trials { lines: Map<Text, List<Item>> }
 
+const digits = ascii_set("0123456789")
+
 pub fn parse(source: Str, declared: [Declaration]) -> Trials {
   kinds = facts.kinds_of(declared)
   var lines = Map<Text, List<Item>>()
   for block in layout.blocks(source) {
     clause = block.joined()
+    if has_thousands_comma(clause.text) {
+      fail clause.mistake(
+        "a comma seems to mark thousands: leave it out, or put a space after it if it parts two values"
+      )
+    }
+
     var input = Tokens.new(clause.text, clause.line)
     (name, kind) = facts.read_subject(edit input, kinds)
     var items: List<Item> = [read_item(edit input, name, kind)]
@@ -28,6 +36,20 @@ pub fn parse(source: Str, declared: [Declaration]) -> Trials {
   }
 
   Trials { lines }
+}
+
+// Whether a comma outside quotation marks has a digit straight before it and exactly three straight
+// after. Read as a list, 16,000 would try 16 and 0.
+fn has_thousands_comma(text: Str) -> Bool {
+  var is_quoted = false
+  for at, byte in text.bytes {
+    if byte == '"' { is_quoted = not is_quoted }
+    if is_quoted or byte != ',' { continue }
+    digits_after = text.skip(at + 1, digits) - (at + 1)
+    if at > 0 and digits.has(text[at - 1]) and digits_after == 3 { return true }
+  }
+
+  false
 }
 
 fn read_item(edit input: Tokens, name: Str, kind: Kind) -> Item {

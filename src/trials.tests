@@ -70,6 +70,23 @@ test "the lines are held to a case's rules" {
   expect tried("number", "x = 1 by 2") == "1: expected the end of the line, but found `by`"
 }
 
+test "a comma that seems to mark thousands is refused, ahead of the mistakes that it would cause" {
+  items =
+    each("16,000", "100,200", "5, 1,000", "1,000,000", "1,250.50", "-1,000", "5,10,150", "£1,000")
+  range = each("", "500 to ", "0 to 9 by ", "1,\n  ")
+  expect tried("money", "x = {range}{items}").starts_with("1: a comma seems to mark thousands")
+  expect tried(`one of "a"`, `x = "a", 1,000`).starts_with("1: a comma")
+}
+
+test "any other comma parts two values, or is just text" {
+  expect tried("number", each("x = 100, 200", "x = 100 ,200", "x = 100,\n  200")) == "100 200"
+  expect tried("number", "x = 5,10,15,2000,1.250,-100") == "5 10 15 2000 1.25 -100"
+  expect tried("number", "x = 50%,100") == "0.5 100"
+  expect tried("number", "# Up to 16,000.\nx = 1") == "1"
+  expect tried("date", "x = 2024-01-01,2024-01-02") == "2024-01-01 2024-01-02"
+  expect tried(`one of "a", "16,000"`, `x = "a","16,000"`) == `"a" "16,000"`
+}
+
 type Quarters = Int where -12 <= it <= 12
 type Stride = Int where 1 <= it <= 9
 
