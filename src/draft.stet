@@ -19,9 +19,10 @@ pub data Provision {
   last: Boundary?,
   overrides: List<Text>,
   condition: Formula?,
+  is_last_resort: Bool = false,  // It has the line `otherwise`.
   target: Text,
   formula: Formula,
-}
+} where not is_last_resort or (condition is none and overrides.is_empty())
 
 // The facts and values that the provision mentions.
 pub fn Provision.names(self) -> List<Text> { @formula.names() + (@condition?.names() else []) }
@@ -36,7 +37,9 @@ pub data Draft {
   provisions: List<Provision> = [],
 }
 
-const clause_keywords: List<Text> = ["says", "from", "through", "overrides", "when", "then"]
+const clause_keywords: List<Text> = [
+  "says", "from", "through", "overrides", "when", "otherwise", "then",
+]
 
 pub fn parse(source: Str) -> Draft {
   var draft = Draft {}
@@ -98,6 +101,7 @@ fn read_provision(block: Block) -> Provision {
   heading = block.heading
   label = read_label(heading.split_keyword().1, heading)
   clauses = by_keyword(block)
+  check_otherwise(clauses)
   from = clauses.get("from") else fail heading.mistake("{label} needs a `from` line")
   then = clauses.get("then") else fail heading.mistake("{label} needs a `then` line")
   (target, some(calculation)) =
@@ -118,8 +122,22 @@ fn read_provision(block: Block) -> Provision {
     overrides: clauses.get("overrides").map(clause => read_labels(clause)) else [],
     condition: clauses.get("when")
       .map(clause => formula.parse(clause.split_keyword().1, clause.line)),
+    is_last_resort: clauses.has("otherwise"),
     target: target.trim(),
     formula: formula.parse(calculation, then.line),
+  }
+}
+
+fn check_otherwise(clauses: Map<Text, Clause>) {
+  otherwise = clauses.get("otherwise") else return
+  if not otherwise.split_keyword().1.is_empty() {
+    fail otherwise.mistake("`otherwise` has to be alone on its line")
+  }
+
+  for keyword in ["when", "overrides"] {
+    if clauses.has(keyword) {
+      fail otherwise.mistake("a provision can't have both `otherwise` and `{keyword}`")
+    }
   }
 }
 

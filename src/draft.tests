@@ -98,7 +98,23 @@ test "a provision can last for one day, and no less" {
 test "a misspelled or misplaced clause is never ignored" {
   start = "provision 1\n from 2026-01-01\n then x = 1\n says \"Hello\"\n"
   expect complaint(start + " overides 2")
-    == "5: expected one of says, from, through, overrides, when, then, but found `overides`"
+    == "5: expected one of says, from, through, overrides, when, otherwise, then, but found `overides`"
   expect complaint(start + "   overrides 2")
     == "4: expected the end of the line, but found `overrides`"
+}
+
+test "a last resort has no condition, and is an exception to nothing" {
+  start = "provision 1\n from 2026-01-01\n then x = 1\n"
+  expect parse(start + " otherwise").provisions[0].is_last_resort
+  expect complaint(start + " otherwise\n when yes")
+    == "4: a provision can't have both `otherwise` and `when`"
+  expect complaint(start + " overrides 2\n otherwise")
+    == "5: a provision can't have both `otherwise` and `overrides`"
+  expect complaint(start + each(" otherwise x = 2", " otherwise\n   when yes"))
+    == "4: `otherwise` has to be alone on its line"
+}
+
+test "otherwise can still be a name" {
+  draft = parse("fact otherwise: yes or no\nprovision 1\n from 2026-01-01\n then x =\n  otherwise")
+  expect draft.provisions[0].names() == ["otherwise"] and not draft.provisions[0].is_last_resort
 }

@@ -172,6 +172,7 @@ fn settle(
         Candidate {
           finding: finding(version, definition, known, today),
           overrides: version.overrides,
+          is_last_resort: version.provision.is_last_resort,
         }
       } else {
         Candidate { finding: :not_in_force, overrides: [] }
@@ -179,6 +180,7 @@ fn settle(
     )
   }
 
+  ruling.hold_back_last_resorts(edit candidates)
   decided = ruling.decide(definition.name, candidates)
   Settlement {
     definition: position,
@@ -189,7 +191,8 @@ fn settle(
   }
 }
 
-// A formula that fails only matters if its provision turns out to stand.
+// What a version says by itself, which for a last resort is what it says if it's needed. A formula
+// that fails only matters if its provision turns out to stand.
 pub fn finding(version: Version, definition: Definition, known: Facts, today: Date) -> Finding {
   claim is_finding(result, version.provision, definition, known, today)
   claim if result is :applies(given) { fits(given, definition.kind) }

@@ -92,3 +92,55 @@ test "the answer and its citations match the model's, in any order of the file" 
     }
   }
 }
+
+const last_resort: Str = "provision L; from 2020-01-01; otherwise; then fee = 50"
+
+// The fee with the last resort, which has to be the same whether that comes first or last.
+fn fee_with_last_resort(others: [Str]) -> Text {
+  found = fee([last_resort, source(others)])
+  expect fee([source(others), last_resort]) == found
+  found
+}
+
+test "a last resort fills a gap" {
+  expect fee_with_last_resort([
+    each(
+      "",
+      "provision 1; from 2020-01-01; overrides L; when not child; then fee = 1",
+      "provision 1; from 2020-01-01; when not child and income > 0; then fee = 1",
+      "provision 1; from 2026-01-02; then fee = 1",
+    ),
+  ]) == "50.00"
+}
+
+test "a last resort gives way to any provision that applies, named or not" {
+  names = each("", "; overrides L")
+  expect fee_with_last_resort(["provision 1; from 2020-01-01{names}; then fee = 1"]) == "1.00"
+  expect fee_with_last_resort([
+    "provision 1; from 2020-01-01{names}; when income > 0; then fee = 1",
+    "provision 2; from 2020-01-01; overrides 1; then fee = 2",
+  ]) == "2.00"
+}
+
+test "a last resort doesn't cover up a conflict, a missing fact or a failure" {
+  first = "provision 1; from 2020-01-01"
+  expect fee_with_last_resort([
+    "{first}; then fee = 1",
+    "provision 2; from 2020-01-01; then fee = 2",
+  ]) == "provisions conflict over fee"
+  expect fee_with_last_resort([
+    first + each("; when income > 0; then fee = 50", "; then fee = income"),
+  ]) == "the case doesn't give income"
+  expect fee_with_last_resort([
+    first + each("; when 1 / 0 > 0; then fee = 1", "; then fee = 1 / 0"),
+  ]) == "a formula divides by zero"
+  expect fee_with_last_resort([general]) == "no provision for base applies"
+}
+
+test "a last resort's own formula only matters if it applies" {
+  failing = "provision L; from 2020-01-01; otherwise; then fee = 1 / 0"
+  expect fee([failing]) == "a formula divides by zero"
+  expect fee([failing, general, base]) == "100.00"
+  expect fee([failing, "provision 1; from 2020-01-01; when income > 0; then fee = 1"])
+    == "the case doesn't give income"
+}

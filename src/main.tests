@@ -956,3 +956,186 @@ test "check is right about the first 300 worlds, which have every kind of report
 
   expect reports.any(text => text.count("Conflict over fee") > 1)
 }
+
+const vessels: Str = "fact length: number\nvalue fee: money"
+const short_band: Str = `provision reg 1(a); says "A vessel under 10 metres pays £20."; from 2024-01-01; when length < 10; then fee = 20`
+const long_band: Str = `provision reg 1(b); says "A vessel over 20 metres pays £90."; from 2024-01-01; when length > 20; then fee = 90`
+const any_other: Str = `provision reg 1(c); says "In any other case, the fee is £50."; from 2024-01-01; otherwise; then fee = 50`
+
+// The command line calls the files `rules` and `case`.
+fn expect_run(rules: [Str], case: Str, command: Str, expected: CommandResult) {
+  with_tool(() => {
+    write_file("rules", helpers.source(rules))
+    write_file("case", case)
+    expect run_command(command) == expected
+  })
+}
+
+test "a last resort is cited as usual when it applies" with scenarios {
+  expected = CommandResult {
+    stdout: """
+      fee on 2024-06-01: 50.00
+
+      fee: 50.00
+        reg 1(c) prevails
+          "In any other case, the fee is £50."
+          in force from 2024-01-01
+
+      """,
+  }
+
+  rules: [Str] = [vessels, short_band, long_band, any_other]
+  expect_run(rules, "length = 10\n", "eval rules case --on 2024-06-01", expected)
+}
+
+test "a last resort goes unmentioned when another prevails, even if it comes first" with scenarios {
+  expected = CommandResult {
+    stdout: """
+      fee on 2024-06-01: 90.00
+
+      fee: 90.00
+        reg 1(b) prevails
+          "A vessel over 20 metres pays £90."
+          in force from 2024-01-01
+
+      """,
+  }
+
+  rules: [Str] = [vessels, any_other, short_band, long_band]
+  expect_run(rules, "length = 20.5\n", "eval rules case --on 2024-06-01", expected)
+}
+
+test "explain says that a last resort doesn't apply, even if an exception names it" with scenarios {
+  expected = CommandResult {
+    stdout: """
+      fee on 2024-06-01: 20.00
+
+      The case
+        length = 8
+
+      fee: 20.00
+        reg 1(a) prevails
+          "A vessel under 10 metres pays £20."
+          in force from 2024-01-01
+          overrides reg 1(c)
+          when length < 10
+          then fee = 20
+        reg 1(b) doesn't apply
+          "A vessel over 20 metres pays £90."
+          in force from 2024-01-01
+          when length > 20
+          then fee = 90
+        reg 1(c) doesn't apply
+          "In any other case, the fee is £50."
+          in force from 2024-01-01
+          otherwise
+          then fee = 50
+
+      """,
+  }
+
+  rules: [Str] = [vessels, "{short_band}; overrides reg 1(c)", long_band, any_other]
+  expect_run(rules, "length = 8\n", "explain rules case --on 2024-06-01", expected)
+}
+
+test "while a fact is missing, a last resort may apply, but isn't cited" with scenarios {
+  with_tool(() => {
+    write_file("with", helpers.source([vessels, any_other, short_band, long_band]))
+    write_file("without", helpers.source([vessels, short_band, long_band]))
+    expect run_command("eval with empty --on 2024-06-01")
+      == run_command("eval without empty --on 2024-06-01")
+    expect run_command("explain with empty --on 2024-06-01").stdout
+      .contains("\n  reg 1(c) may apply, but the case doesn't give length\n")
+  })
+}
+
+test "compare shows a last resort taking over, and being amended" with scenarios {
+  expected = CommandResult {
+    stdout: """
+      fee on 2024-01-01: 90.00
+        citing reg 1(b)
+      fee on 2025-06-01: 55.00
+        citing reg 1(c)
+
+      On 2024-07-01: 90.00 -> 50.00
+        reg 1(b) ceased to have effect after 2024-06-30
+          was: "A vessel over 20 metres pays £90."
+            when length > 20
+            then fee = 90
+
+      On 2025-01-01: 50.00 -> 55.00
+        reg 1(c) was replaced on 2025-01-01
+          was: "In any other case, the fee is £50."
+            otherwise
+            then fee = 50
+          now: "In any other case, the fee is £55."
+            otherwise
+            then fee = 55
+
+      """,
+  }
+
+  rules: [Str] = [
+    vessels,
+    short_band,
+    "{long_band}; through 2024-06-30",
+    "{any_other}; through 2024-12-31",
+    any_other.replace("50", "55").replace("2024", "2025"),
+  ]
+  expect_run(
+    rules,
+    "length = 25\n",
+    "compare rules case --from 2024-01-01 --to 2025-06-01",
+    expected,
+  )
+}
+
+test "check only reports a gap on the days before a last resort fills it" with scenarios {
+  expected = CommandResult {
+    exit_code: 1,
+    stdout: """
+      fee from 2024-01-01 through 2024-12-31
+        cases tried: 4
+        with no answer on some day: 3
+
+      Gap in fee
+        cases: 3, first on 2024-01-01, last on 2024-02-29
+        fee on 2024-01-01: no answer, because no provision for fee applies
+          length = 10
+
+      Never prevailed
+        reg 1(b) from 2024-01-01
+
+      """,
+  }
+
+  rules: [Str] = [vessels, short_band, long_band, any_other.replace("2024-01-01", "2024-03-01")]
+  expect_check(rules, "length = 5,10,15, 20\n", "--from 2024-01-01 --to 2024-12-31", expected)
+}
+
+test "check lists a last resort that was never needed" with scenarios {
+  expected = CommandResult {
+    stdout: """
+      fee from 2024-01-01 through 2024-12-31
+        cases tried: 2
+        with no answer on some day: 0
+
+      Never prevailed
+        reg 1(c) from 2024-01-01
+
+      """,
+  }
+
+  rules: [Str] = [vessels, short_band, long_band, any_other]
+  expect_check(rules, "length = 5, 25\n", "--from 2024-01-01 --to 2024-12-31", expected)
+}
+
+test "a last resort with a condition is refused" with scenarios {
+  conditional = "provision reg 1(c); from 2024-01-01; otherwise; when length > 0; then fee = 50"
+  expect_run(
+    [vessels, short_band, long_band, conditional],
+    "length = 10\n",
+    "eval rules case --on 2024-06-01",
+    refused("rules:15: a provision can't have both `otherwise` and `when`"),
+  )
+}

@@ -207,6 +207,10 @@ fn status(definition: Definition, settled: Settlement, at: Size, defeat: Text?) 
   match (settled.candidates[at].finding, defeat) {
     (:not_in_force, _) => "isn't in force"
     (:not_met, _) => "doesn't apply"
+    (:waiting, _) => {
+      :unknown(problem) = settled.ruling.outcome else panic("what it's waiting on is undecided")
+      "may apply, but {problem.description()}"
+    }
     (:applies(_), some(how)) => "applies, but is {how}"
     (:undecided(_), some(how)) => "may apply, but is {how}"
     (:applies(:known(_)), none) if settled.ruling.outcome is :known(_) => "prevails"
@@ -256,6 +260,7 @@ fn logic(provision: Provision) -> Text {
   }
 
   if provision.condition is some(condition) { text.add("    when {condition.text}\n") }
+  if provision.is_last_resort { text.add("    otherwise\n") }
   text.add("    then {provision.target} = {provision.formula.text}\n")
   text
 }

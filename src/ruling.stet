@@ -2,11 +2,16 @@
 import ./ranking { is_outranked, names }
 import ./value { Outcome, Problem }
 
-// What one provision says. `undecided` means that its condition couldn't be worked out.
-pub type Finding = not_in_force | not_met | undecided(Problem) | applies(Outcome)
+// What one provision says.
+pub type Finding =
+  | not_in_force
+  | not_met
+  | undecided(Problem)  // Its condition couldn't be worked out.
+  | waiting             // It's a last resort, and no other provision applies, but one is undecided.
+  | applies(Outcome)
 
 // `overrides` holds positions in the list that this candidate is part of.
-pub data Candidate { finding: Finding, overrides: List<Size> }
+pub data Candidate { finding: Finding, overrides: List<Size>, is_last_resort: Bool = false }
 
 // `standing` lists the candidates that apply, or might, and aren't outranked. Those are the ones
 // that prevailed if there's an answer, and the ones that disagree if there's a conflict.
@@ -16,7 +21,20 @@ table status(finding: Finding) -> ranking.Status {
   :not_in_force => :not_in_force
   :not_met      => :not_met
   :undecided(_) => :unknown
+  :waiting      => :unknown
   :applies(_)   => :applies
+}
+
+// A last resort only keeps its own finding if every other provision is known not to apply. So it
+// fills a gap, and never covers up a conflict, a missing fact or a failed formula.
+pub fn hold_back_last_resorts(edit candidates: List<Candidate>) {
+  has_rival = candidates.any(each => not each.is_last_resort and each.finding is :applies(_))
+  if not has_rival and not candidates.any(each => each.finding is :undecided(_)) { return }
+  for edit each in candidates {
+    if each.is_last_resort {
+      each.finding = if has_rival { :not_met } else { :waiting }
+    }
+  }
 }
 
 pub fn entries_of(candidates: [Candidate]) -> List<ranking.Entry> {

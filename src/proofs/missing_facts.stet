@@ -41,7 +41,7 @@ proof fn stacks_agree(worked: Formula, partial: Facts, fuller: Facts, today: Dat
 spec fn is_firmer(more: Finding, less: Finding) -> Bool {
   match less {
     :not_in_force | :not_met => more == less
-    :undecided(_) => more is not :not_in_force
+    :undecided(_) | :waiting => more is not :not_in_force
     :applies(outcome) => more is :applies(fuller) and bears_out(fuller, outcome)
   }
 }
