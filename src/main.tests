@@ -1139,3 +1139,13 @@ test "a last resort with a condition is refused" with scenarios {
     refused("rules:15: a provision can't have both `otherwise` and `when`"),
   )
 }
+
+test "two last resorts are refused if they share a day, whichever is asked about" with scenarios {
+  rival = "provision reg 2; from 2024-12-31; otherwise; then fee = 50"
+  expect_run(
+    [vessels, short_band, long_band, "{any_other}; through 2024-12-31", rival],
+    "length = 10\n",
+    "eval rules case --on 2024-06-01",
+    refused("rules:19: on 2024-12-31, fee already has an `otherwise`, in reg 1(c) at line 13"),
+  )
+}

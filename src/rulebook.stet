@@ -166,6 +166,7 @@ pub fn parse(source: Str) -> Rulebook {
 
   places = place_labels(written.provisions, positions, edit definitions)
   all_uses = add_versions(written.provisions, places, positions, declared, edit definitions)
+  refuse_rival_last_resorts(written.provisions)
   for edit definition in definitions { check_dates(edit definition) }
 
   dependencies = circles.graph_of(definitions.size, all_uses)
@@ -325,6 +326,24 @@ fn resolve(exception: Provision, own_place: Place, places: Map<Text, Place>) -> 
   }
 
   found
+}
+
+// This has to come before `check_dates`, so that the message is about `otherwise` even if the two
+// share a label.
+fn refuse_rival_last_resorts(provisions: [Provision]) {
+  in_order = provisions
+    .filter(each => each.is_last_resort)
+    .sorted_by(each => (each.target[..], each.first.day))
+  for at in 1..in_order.size {
+    earlier = in_order[at - 1]
+    later = in_order[at]
+    has_ended = earlier.last is some(last) and last.day < later.first.day
+    if earlier.target != later.target or has_ended { continue }
+    fail Mistake {
+      line: later.line,
+      message: "on {later.first.day}, {later.target} already has an `otherwise`, in {earlier.label} at line {earlier.line}",
+    }
+  }
 }
 
 // Puts each label's versions in order, and refuses any that overlap or form a circle.

@@ -60,6 +60,36 @@ test "two versions can't share a day" {
   ]) == "4: the version of 1 at line 7 is still in force on 2021-01-01"
 }
 
+test "a value's last resorts can't share a day, whatever their labels" {
+  label = each("1", "2")
+  later = "provision {label}; from 2021-01-01; otherwise; then fee = 2"
+  earlier = "provision 1; from 2020-01-01; otherwise; then fee = 1"
+  expect complaint([later, earlier + each("", "; through 2021-01-01")])
+    == "4: on 2021-01-01, fee already has an `otherwise`, in 1 at line 8"
+  expect complaint([later, earlier + "; through 2020-12-31"]) == "accepted"
+  expect complaint([later, "provision 3; from 2020-01-01; otherwise; then base = 1"]) == "accepted"
+}
+
+test "last resorts are refused just if two for one value share a day" (seed: u64) {
+  var rng = random.new(seed), taken = Set<(Text, Int)>(), is_shared = false, text = ""
+  for label in 0..2 + rng.below(4) {
+    (name, first) = (["fee", "base"][rng.below(2)], 1 + rng.below(8))
+    last = min(first + rng.below(4), 9)
+    text.add("provision {label}\n from 2026-01-0{first}\n then {name} = 1\n")
+    if last < 9 { text.add(" through 2026-01-0{last}\n") }
+    if rng.below(4) == 0 { continue }
+
+    text.add(" otherwise\n")
+    for today in first..=last {
+      if taken.has((name, today)) { is_shared = true }
+      taken.add((name, today))
+    }
+  }
+
+  found = complaint([text])
+  expect if is_shared { found.contains("`otherwise`") } else { found == "accepted" }
+}
+
 test "overrides can't form a circle on any one day" {
   first = "provision 1; from 2020-01-01; through 2020-12-31; overrides 2; then fee = 1"
   expect complaint([first, "provision 2; from 2020-12-31; overrides 1; then fee = 2"])
