@@ -78,8 +78,9 @@ test "outside its dates, a provision can't even block an answer" {
 test "the answer and its citations match the model's, in any order of the file" (
   seed: u64,
   may_reverse: Bool,
+  has_last_resorts: Bool,
 ) {
-  var rng = random.new(seed), world = model.random_world(edit rng, may_reverse)
+  var rng = random.new(seed), world = model.random_world(edit rng, may_reverse, has_last_resorts)
   for name in [model.Name.fee, :fee, :rate, :base] {
     rng.shuffle(edit world.file)
     asked = question_about(world, name)
@@ -89,6 +90,29 @@ test "the answer and its citations match the model's, in any order of the file" 
       cited = settled[settled.size - 1].ruling.standing.map(at => copy paragraphs[at].label)
       expect describe(final_outcome(settled)) == world.on(number).described(name)
       expect cited == world.on(number).standing(name).map(rule => copy rule.label)
+    }
+  }
+}
+
+test "a last resort changes no answer, and gives one only in place of a gap" (
+  seed: u64,
+  may_reverse: Bool,
+) {
+  var rng = random.new(seed)
+  world = model.random_world(edit rng, may_reverse, true)
+  var file = world.file.filter(rule => rule.condition is not :otherwise or rng.below(3) == 0)
+  labels = file.map(rule => copy rule.label)
+  for edit rule in file { rule.names.retain(label => labels.has(label)) }
+
+  name = each(model.Name.all)
+  (asked, bare) = (question_about(world, name), question_about(model.World { ..world, file }, name))
+  for number in 1..=model.last_day {
+    without = bare.on_day(january(number))
+    has_gap = without.any(settled => settled.ruling.outcome is :unknown(:no_provision(_)))
+    outcome = final_outcome(asked.on_day(january(number)))
+    if final_outcome(without) is :known(_) { expect outcome == final_outcome(without) }
+    if not has_gap {
+      expect (outcome is :known(_)) == (final_outcome(without) is :known(_))
     }
   }
 }

@@ -53,6 +53,13 @@ test "of two that would each do, the one that prevails is blamed" {
   ]) == ["2026-03-31..2026-04-01: 100 to 0 [{upper}]"]
 }
 
+test "where one last resort takes over from another, the repeal is blamed too" {
+  expect story([
+    "provision A; from 2020-01-01; through 2026-03-31; otherwise; then fee = 50",
+    "provision B; from 2026-04-01; otherwise; then fee = 55",
+  ]) == ["2026-03-31..2026-04-01: 50 to 55 [A B]"]
+}
+
 test "an amendment isn't blamed for what it would have done without the day's others" {
   second_waiver = each("", "provision 1A; from 2026-04-01; overrides 4; then fee = 0")
   asked = question(
@@ -206,9 +213,9 @@ fn expect_no_scapegoat(unamended: World, labels: [Text], law_day: Int) {
   }
 }
 
-fn expect_changes_explained(seed: u64, may_reverse: Bool) {
+fn expect_changes_explained(seed: u64, may_reverse: Bool, has_last_resorts: Bool) {
   var rng = random.new(seed)
-  world = model.random_world(edit rng, may_reverse)
+  world = model.random_world(edit rng, may_reverse, has_last_resorts)
   start = 1 + rng.below(3)
   expect_right_changes(world, start, model.last_day - rng.below(6))
 }
@@ -236,15 +243,19 @@ fn expect_right_changes(world: World, start: Int, end: Int) {
 test "every change is found, and what's blamed is enough, with none to spare" (
   seed: u64,
   may_reverse: Bool,
+  has_last_resorts: Bool,
 ) {
-  expect_changes_explained(seed, may_reverse)
+  expect_changes_explained(seed, may_reverse, has_last_resorts)
 }
 
 // Few worlds have an amendment that gives the day's result by chance.
 test "the right amendments are blamed in each of the first 1,000 worlds" {
   set_time_limit(120s)
   may_reverse = each(false, true)
-  for seed in 0..1000 { expect_changes_explained(u64(seed), may_reverse) }
+  has_last_resorts = each(false, true)
+  for seed in 0..1000 {
+    expect_changes_explained(u64(seed), may_reverse, has_last_resorts)
+  }
 }
 
 test "the right amendments are blamed when a concession's limits move as waivers begin" {
@@ -282,9 +293,13 @@ test "the right amendments are blamed when a concession's limits move as waivers
   expect_right_changes(World { file, case: model.Case { member: none, boats: none } }, 1, 2)
 }
 
-test "time is blamed for just what it did, and the changes join up" (seed: u64, may_reverse: Bool) {
+test "time is blamed for just what it did, and the changes join up" (
+  seed: u64,
+  may_reverse: Bool,
+  has_last_resorts: Bool,
+) {
   var rng = random.new(seed)
-  world = model.random_world(edit rng, may_reverse)
+  world = model.random_world(edit rng, may_reverse, has_last_resorts)
   start = 1 + rng.below(3)
   end = model.last_day - rng.below(3)
   var reached = start, is_amended = true, outcome = world.on(start).described()
@@ -327,9 +342,9 @@ fn with_steps(take world: World, asked: Question, steps: [Amendment]) -> World {
   world
 }
 
-fn expect_all_explained(seed: u64, may_reverse: Bool) {
+fn expect_all_explained(seed: u64, may_reverse: Bool, has_last_resorts: Bool) {
   var rng = random.new(seed)
-  world = model.random_world(edit rng, may_reverse)
+  world = model.random_world(edit rng, may_reverse, has_last_resorts)
   asked = question_about(world)
   (start, end) = (january(2), january(model.last_day))
   var named = world.on(2), time_reached: Int? = none
@@ -364,13 +379,17 @@ fn expect_all_explained(seed: u64, may_reverse: Bool) {
 test "all the amendments that are named turn the first day's result into the last's" (
   seed: u64,
   may_reverse: Bool,
+  has_last_resorts: Bool,
 ) {
-  expect_all_explained(seed, may_reverse)
+  expect_all_explained(seed, may_reverse, has_last_resorts)
 }
 
 // Few worlds have a paragraph that's amended twice and only tells later. Number 48 is one.
 test "that holds in each of the first 2,000 worlds" {
   set_time_limit(120s)
   may_reverse = each(false, true)
-  for seed in 0..2000 { expect_all_explained(u64(seed), may_reverse) }
+  has_last_resorts = each(false, true)
+  for seed in 0..2000 {
+    expect_all_explained(u64(seed), may_reverse, has_last_resorts)
+  }
 }

@@ -494,9 +494,9 @@ fn amendments_in(entry: Str) -> List<(Text, Int)> {
 }
 
 // Reads a comparison from the top, and makes each amendment that it names to the first day's law.
-fn expect_reader_can_follow(seed: u64, may_reverse: Bool) {
+fn expect_reader_can_follow(seed: u64, may_reverse: Bool, has_last_resorts: Bool) {
   var rng = random.new(seed)
-  world = model.random_world(edit rng, may_reverse)
+  world = model.random_world(edit rng, may_reverse, has_last_resorts)
   entries = sections(compare(question_about(world), january(2), january(model.last_day)).text)[1..]
   var followed = world.on(2), shown = ""
   for at, entry in entries {
@@ -535,18 +535,22 @@ fn expect_reader_can_follow(seed: u64, may_reverse: Bool) {
 test "each result that compare shows follows from the amendments that it has named" (
   seed: u64,
   may_reverse: Bool,
+  has_last_resorts: Bool,
 ) {
-  expect_reader_can_follow(seed, may_reverse)
+  expect_reader_can_follow(seed, may_reverse, has_last_resorts)
 }
 
 test "a reader can follow the comparison in each of the first 1,000 worlds" {
   set_time_limit(120s)
   may_reverse = each(false, true)
-  for seed in 0..1000 { expect_reader_can_follow(u64(seed), may_reverse) }
+  has_last_resorts = each(false, true)
+  for seed in 0..1000 {
+    expect_reader_can_follow(u64(seed), may_reverse, has_last_resorts)
+  }
 }
 
 test "a reader can follow one with delayed amendments after its last change, and at its end" {
-  expect_reader_can_follow(18048319356877062534, false)
+  expect_reader_can_follow(18048319356877062534, false, false)
 }
 
 fn expect_check(rules: [Str], tried: Str, options: Str, expected: CommandResult) {
@@ -916,8 +920,8 @@ fn expect_eval_shows(world: World, block: Str) {
 }
 
 // Returns the report.
-fn expect_true_check(seed: u64, may_reverse: Bool) -> Text {
-  var rng = random.new(seed), world = model.random_world(edit rng, may_reverse)
+fn expect_true_check(seed: u64, may_reverse: Bool, has_last_resorts: Bool) -> Text {
+  var rng = random.new(seed), world = model.random_world(edit rng, may_reverse, has_last_resorts)
   first = 1 + rng.below(4)
   last = first + rng.below(model.last_day)
   output = check_fee(world, first, last)
@@ -940,14 +944,19 @@ fn expect_true_check(seed: u64, may_reverse: Bool) -> Text {
   output.text
 }
 
-test "check prints what the model does, and eval bears it out" (seed: u64, may_reverse: Bool) {
-  _ = expect_true_check(seed, may_reverse)
+test "check prints what the model does, and eval bears it out" (
+  seed: u64,
+  may_reverse: Bool,
+  has_last_resorts: Bool,
+) {
+  _ = expect_true_check(seed, may_reverse, has_last_resorts)
 }
 
 test "check is right about the first 300 worlds, which have every kind of report" {
   set_time_limit(120s)
   may_reverse = each(false, true)
-  reports = List.filled_by(300, seed => expect_true_check(u64(seed), may_reverse))
+  has_last_resorts = each(false, true)
+  reports = List.filled_by(300, seed => expect_true_check(u64(seed), may_reverse, has_last_resorts))
   for words in [
     "some day: 0", "Conflict over fee", "Conflict over base", "Gap in rate", "Failure",
   ] {

@@ -8,7 +8,7 @@ pub const last_day = 8
 pub type Name = fee | rate | base
 
 pub type Test = holds | not_holds | member | before(Int) | since(Int) | above(Name, Int)
-pub type Condition = always | only(Test) | both(Test, Test) | either(Test, Test)
+pub type Condition = always | otherwise | only(Test) | both(Test, Test) | either(Test, Test)
 pub type Amount = fixed(Int) | boats | days | less(Name, Int) | sum(Name, Name)
 
 // A rule only names lower labels, so there are no circles.
@@ -38,7 +38,11 @@ pub fn date_text(day: Int) -> Text { "2026-01-{day.zero_pad(2)}" }
 
 // A third of the worlds are plain: one value, fixed amounts and no `today`. Their rules agree more
 // often, so more turns on rank. With `may_reverse`, none is, and the values change their order.
-pub fn random_world(edit rng: random.Rng, may_reverse: Bool = false) -> World {
+pub fn random_world(
+  edit rng: random.Rng,
+  may_reverse: Bool = false,
+  has_last_resorts: Bool = false,
+) -> World {
   is_plain = not may_reverse and rng.below(3) == 0
   var eras: List<Era> = [Era { first: 1, last: 31, order: [:fee, :rate, :base] }]
   if may_reverse {
@@ -56,9 +60,31 @@ pub fn random_world(edit rng: random.Rng, may_reverse: Bool = false) -> World {
   }
 
   rng.shuffle(edit file)
+  if has_last_resorts { make_last_resorts(edit rng, edit file) }
   member = if rng.below(2) == 0 { none } else { some(rng.below(2) == 0) }
   boats = if rng.below(2) == 0 { none } else { some(rng.below(3)) }
   World { file, case: Case { member, boats } }
+}
+
+// Turns some rules into last resorts, mostly those that would have left no gap. Others may still
+// name them, and one label may take over from another. The rules beside them often turn on
+// `member`, which may be missing.
+fn make_last_resorts(edit rng: random.Rng, edit file: List<Rule>) {
+  for at in 0..file.size {
+    rule = file[at]
+    has_rival = file.any(other => {
+      other.condition is :otherwise
+        and other.defines == rule.defines
+        and other.first <= rule.last
+        and rule.first <= other.last
+    })
+
+    if not has_rival and rng.below(4) < (if rule.condition is :always { 3 } else { 1 }) {
+      file[at] = Rule { ..rule, names: [], condition: :otherwise }
+    } else if has_rival and rng.below(2) == 0 {
+      file[at].condition = :only(:member)
+    }
+  }
 }
 
 // Each label has one version or more, which may have gaps between them.
@@ -163,12 +189,13 @@ fn Amount.written(self) -> Text {
   }
 }
 
-// The rule's `overrides`, `when` and `then` lines.
+// The rule's `overrides`, `when`, `otherwise` and `then` lines.
 pub fn Rule.logic(self) -> List<Text> {
   var lines = List<Text>()
   if not @names.is_empty() { lines.push("overrides {@names.join(", ")}") }
   match @condition {
     :always => {}
+    :otherwise => lines.push("otherwise")
     :only(one) => lines.push("when {one.written()}")
     :both(one, other) => lines.push("when {one.written()} and {other.written()}")
     :either(one, other) => lines.push("when {one.written()} or {other.written()}")
@@ -246,6 +273,7 @@ fn World.passes(self, tried: Test) -> Verdict {
 pub fn World.verdict(self, rule: Rule) -> Verdict {
   match rule.condition {
     :always => :met
+    :otherwise => @is_any_other_case(rule.defines)
     :only(one) => @passes(one)
     :both(one, other) => match (@passes(one), @passes(other)) {
       (:not_met, _) | (_, :not_met) => :not_met
@@ -258,6 +286,18 @@ pub fn World.verdict(self, rule: Rule) -> Verdict {
       else => :not_met
     }
   }
+}
+
+// Whether no rule but a last resort is left that prevails, or that keeps the value from an answer.
+fn World.is_any_other_case(self, name: Name) -> Verdict {
+  others = World {
+    ..self,
+    law: @law.filter(rule => rule.defines != name or rule.condition is not :otherwise),
+  }
+
+  if others.rules_for(name).any(rule => @verdict(rule) is :met) { return :not_met }
+  blocking = others.standing(name).first() else return :met
+  @verdict(blocking)
 }
 
 // What the rule gives if it applies.
@@ -289,7 +329,13 @@ pub fn World.is_outranked(self, rule: Rule) -> Bool {
 }
 
 pub fn World.standing(self, name: Name) -> List<Rule> {
-  @rules_for(name).filter(rule => not @is_outranked(rule) and @verdict(rule) is not :not_met)
+  @rules_for(name).filter(rule => {
+    not @is_outranked(rule) and match @verdict(rule) {
+      :met => true
+      :unsure(_) => rule.condition is not :otherwise
+      :not_met => false
+    }
+  })
 }
 
 // Whether the rule applies, and nothing that ranks above it could.
@@ -333,7 +379,7 @@ pub fn World.described(self, name: Name = :fee) -> Text {
 
 fn Condition.mentions(self, name: Name) -> Bool {
   match self {
-    :always => false
+    :always | :otherwise => false
     :only(one) => one is :above(used, _) and used == name
     :both(one, other) | :either(one, other) =>
       Condition.only(one).mentions(name) or Condition.only(other).mentions(name)
@@ -401,7 +447,7 @@ pub fn World.sources(self) -> List<Rule> {
 
 fn Condition.tests(self) -> List<Test> {
   match self {
-    :always => []
+    :always | :otherwise => []
     :only(one) => [one]
     :both(one, other) | :either(one, other) => [one, other]
   }
@@ -537,4 +583,24 @@ test "the regulations that may reverse often do, and never have a circle on one 
   }
 
   expect circular_mixes > 30
+}
+
+test "the random last resorts often apply, give way and wait on a missing fact" {
+  var rng = random.new(1), verdicts = List<Verdict>(), handovers = 0
+  for _ in 0..200 {
+    world = random_world(edit rng, has_last_resorts: true)
+    for day in 2..=last_day {
+      rule = world.on(day).rules_for(:fee).first_where(each => each.condition is :otherwise)
+        else continue
+      verdicts.push(world.on(day).verdict(rule))
+      before = world.on(day - 1).rules_for(:fee)
+      if before.any(each => each.condition is :otherwise and each.label != rule.label) {
+        handovers += 1
+      }
+    }
+  }
+
+  expect verdicts.count(each => each is :met) > 100
+    and verdicts.count(each => each is :not_met) > 100
+  expect verdicts.count(each => each is :unsure(_)) > 30 and handovers > 30
 }

@@ -225,9 +225,11 @@ fn expect_sections(world: World, printed: [Text], expected: [Text]) {
 test "eval and compare cite just the provisions that the model relies on" (
   seed: u64,
   may_reverse: Bool,
+  has_last_resorts: Bool,
 ) {
   var rng = random.new(seed)
-  world = model.random_world(edit rng, may_reverse).on(1 + rng.below(model.last_day))
+  world =
+    model.random_world(edit rng, may_reverse, has_last_resorts).on(1 + rng.below(model.last_day))
   asked = question_about(world)
   on = january(world.today)
   printed = sections(citations(asked.book, asked.on_day(on), on))
@@ -254,9 +256,14 @@ test "eval and compare cite just the provisions that the model relies on" (
       .sorted()
 }
 
-test "explain says of each paragraph what the model does" (seed: u64, may_reverse: Bool) {
+test "explain says of each paragraph what the model does" (
+  seed: u64,
+  may_reverse: Bool,
+  has_last_resorts: Bool,
+) {
   var rng = random.new(seed)
-  world = model.random_world(edit rng, may_reverse).on(1 + rng.below(model.last_day))
+  world =
+    model.random_world(edit rng, may_reverse, has_last_resorts).on(1 + rng.below(model.last_day))
   asked = question_about(world)
   on = january(world.today)
   report = explanation(asked.book, asked.case, asked.on_day(on), on)
@@ -298,9 +305,10 @@ fn expected_amendment(world: World, label: Str, number: Int) -> Text {
 test "the timeline quotes each blamed paragraph as the model has it, before and after" (
   seed: u64,
   may_reverse: Bool,
+  has_last_resorts: Bool,
 ) {
   var rng = random.new(seed)
-  world = model.random_world(edit rng, may_reverse)
+  world = model.random_world(edit rng, may_reverse, has_last_resorts)
   asked = question_about(world)
   found = history.changes(asked, january(1), january(model.last_day))
   printed = sections(timeline(asked.book, asked.target, found.map(change => Event.change(change))))
