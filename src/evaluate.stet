@@ -9,7 +9,7 @@ import ./facts { Facts }
 import ./formula { Formula }
 import ./ranking { Entry, Links, has_chain, is_outranked }
 import ./rulebook { Definition, Paragraph, Rulebook, Version, is_within_dates }
-import ./ruling { Candidate, Finding, Ruling }
+import ./ruling { Candidate, Finding, Ruling, is_in_doubt, is_provided_for }
 import ./value { Outcome, fits }
 
 // Which version of each paragraph counts, by definition and then by paragraph. A comparison mixes

@@ -25,6 +25,8 @@ pub spec fn follows_versions(definition: Definition, settled: Settlement) -> Boo
         chosen < definition.paragraphs[at].versions.size
           and settled.candidates[at].overrides
             == definition.paragraphs[at].versions[chosen].overrides
+          and settled.candidates[at].is_last_resort
+            == definition.paragraphs[at].versions[chosen].provision.is_last_resort
           and (settled.candidates[at].finding is not :applies(_)
             or every named in settled.candidates[at].overrides {
               not settled.ruling.standing.has(named)
@@ -32,6 +34,7 @@ pub spec fn follows_versions(definition: Definition, settled: Settlement) -> Boo
       } else {
         settled.candidates[at].finding is :not_in_force
           and settled.candidates[at].overrides.is_empty()
+          and not settled.candidates[at].is_last_resort
           and not settled.ruling.standing.has(at)
       }
     }
@@ -42,7 +45,7 @@ pub spec fn verdict_on(provision: Provision, known: Facts, today: Date) -> Outco
   calculate.outcome_of(condition, known, today)
 }
 
-// Whether this is what a provision that's in force says about the case.
+// Whether this is what a provision that's in force says about the case, by itself.
 pub spec fn is_finding(
   found: Finding,
   provision: Provision,
@@ -70,19 +73,26 @@ pub spec fn is_finding(
   }
 }
 
-// Whether each chosen version's candidate has that version's finding.
+// Whether each chosen version's candidate has that version's finding, but for a last resort that
+// gives way to another provision, or waits on one.
 pub spec fn has_true_findings(definition: Definition, settled: Settlement, today: Date) -> Bool {
   every at, paragraph in definition.paragraphs {
     if at < settled.versions.size and settled.versions[at] is some(chosen) {
       chosen < paragraph.versions.size
         and at < settled.candidates.size
-        and is_finding(
-          settled.candidates[at].finding,
-          paragraph.versions[chosen].provision,
-          definition,
-          settled.known,
-          today,
-        )
+        and if settled.candidates[at].is_last_resort and is_provided_for(settled.candidates) {
+          settled.candidates[at].finding is :not_met
+        } else if settled.candidates[at].is_last_resort and is_in_doubt(settled.candidates) {
+          settled.candidates[at].finding is :waiting
+        } else {
+          is_finding(
+            settled.candidates[at].finding,
+            paragraph.versions[chosen].provision,
+            definition,
+            settled.known,
+            today,
+          )
+        }
     }
   }
 }
@@ -136,6 +146,15 @@ pub spec fn is_in_force(provision: Provision, definition: Definition, day: Date)
   definition.holds(provision) and is_within_dates(provision, day)
 }
 
+// Whether each provision in force is a last resort, or has a condition that's known not to hold.
+pub spec fn is_any_other_case(definition: Definition, settled: Settlement, day: Date) -> Bool {
+  every other: Provision {
+    if is_in_force(other, definition, day) and not other.is_last_resort {
+      verdict_on(other, settled.known, day) is :known(is_met) and is_met != :truth(true)
+    }
+  }
+}
+
 pub spec fn applies(
   provision: Provision,
   definition: Definition,
@@ -144,6 +163,7 @@ pub spec fn applies(
 ) -> Bool {
   is_in_force(provision, definition, day)
     and verdict_on(provision, settled.known, day) is :known(:truth(true))
+    and (not provision.is_last_resort or is_any_other_case(definition, settled, day))
 }
 
 pub spec fn stands(label: Text, definition: Definition, settled: Settlement) -> Bool {
@@ -194,10 +214,32 @@ proof fn positions_stand_for_labels(definition: Definition, settled: Settlement,
   claim cites_its_source(definition, settled, day)
   claim overlooks_nothing(definition, settled, day)
 
+  gaps_stand_for_conditions(definition, settled, day)
+
   // No two versions share a day, so any that's in force is the one that was chosen.
   prove every at, paragraph in definition.paragraphs {
     every position, version in paragraph.versions {
       if is_within_dates(version.provision, day) { settled.versions[at] == position }
+    }
+  }
+}
+
+proof fn gaps_stand_for_conditions(definition: Definition, settled: Settlement, day: Date) {
+  require every paragraph in definition.paragraphs { rulebook.is_in_sequence(paragraph.versions) }
+  require is_law_on(definition.paragraphs, settled.versions, day)
+  require follows_versions(definition, settled), has_true_findings(definition, settled, day)
+  claim is_any_other_case(definition, settled, day)
+    == not (is_provided_for(settled.candidates) or is_in_doubt(settled.candidates))
+
+  prove every at, paragraph in definition.paragraphs {
+    every position, version in paragraph.versions {
+      if is_within_dates(version.provision, day) { settled.versions[at] == position }
+    }
+  }
+
+  prove every at, paragraph in definition.paragraphs {
+    if settled.versions[at] is some(chosen) {
+      is_in_force(paragraph.versions[chosen].provision, definition, day)
     }
   }
 }

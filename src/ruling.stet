@@ -25,11 +25,35 @@ table status(finding: Finding) -> ranking.Status {
   :applies(_)   => :applies
 }
 
+// Whether a provision applies that isn't a last resort.
+pub spec fn is_provided_for(candidates: [Candidate]) -> Bool {
+  any each in candidates { not each.is_last_resort and each.finding is :applies(_) }
+}
+
+pub spec fn is_in_doubt(candidates: [Candidate]) -> Bool {
+  any each in candidates { not each.is_last_resort and each.finding is :undecided(_) }
+}
+
 // A last resort only keeps its own finding if every other provision is known not to apply. So it
 // fills a gap, and never covers up a conflict, a missing fact or a failed formula.
 pub fn hold_back_last_resorts(edit candidates: List<Candidate>) {
+  claim candidates.size == old candidates.size
+  claim is_provided_for(candidates) == is_provided_for(old candidates)
+  claim is_in_doubt(candidates) == is_in_doubt(old candidates)
+  claim every at, each in old candidates {
+    candidates[at]
+      == if each.is_last_resort and is_provided_for(old candidates) {
+        Candidate { ..each, finding: :not_met }
+      } else if each.is_last_resort and is_in_doubt(old candidates) {
+        Candidate { ..each, finding: :waiting }
+      } else {
+        each
+      }
+  }
+
   has_rival = candidates.any(each => not each.is_last_resort and each.finding is :applies(_))
-  if not has_rival and not candidates.any(each => each.finding is :undecided(_)) { return }
+  has_doubt = candidates.any(each => not each.is_last_resort and each.finding is :undecided(_))
+  if not has_rival and not has_doubt { return }
   for edit each in candidates {
     if each.is_last_resort {
       each.finding = if has_rival { :not_met } else { :waiting }

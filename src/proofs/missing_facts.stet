@@ -123,6 +123,7 @@ proof fn ranks_agree(less: [Entry], more: [Entry], at: Int) {
 // defeat is outranked too.
 proof fn rulings_agree(name: Str, less: [Candidate], more: [Candidate]) {
   require all_firmer(more, less)
+  require every each in less { each.finding is not :waiting }
   require ruling.decide(name, less) returns _, ruling.decide(name, more) returns _
   claim bears_out(ruling.decide(name, more).outcome, ruling.decide(name, less).outcome)
 
@@ -148,17 +149,38 @@ proof fn settlements_agree(
   claim bears_out(more.ruling.outcome, less.ruling.outcome)
 
   definition = book.definitions[less.definition]
-  prove every at, paragraph in definition.paragraphs {
-    is_firmer(more.candidates[at].finding, less.candidates[at].finding)
-  } by {
-    if less.versions[at] is some(chosen) {
-      (one, other) = (less.candidates[at].finding, more.candidates[at].finding)
-      provision = paragraph.versions[chosen].provision
-      findings_agree(provision, definition, less.known, more.known, today, one, other)
+  if less.ruling.outcome is :known(_) {
+    prove every at, paragraph in definition.paragraphs {
+      if not less.candidates[at].is_last_resort {
+        is_firmer(more.candidates[at].finding, less.candidates[at].finding)
+      }
+    } by {
+      if less.versions[at] is some(chosen) {
+        (one, other) = (less.candidates[at].finding, more.candidates[at].finding)
+        provision = paragraph.versions[chosen].provision
+        findings_agree(provision, definition, less.known, more.known, today, one, other)
+      }
     }
-  }
 
-  rulings_agree(definition.name, less.candidates, more.candidates)
+    // An answer comes from a provision that applies, so no last resort was left waiting.
+    prove less.candidates[less.ruling.standing[0]].finding is :applies(_)
+    prove is_provided_for(less.candidates) or not is_in_doubt(less.candidates)
+    prove is_provided_for(more.candidates) == is_provided_for(less.candidates)
+    prove is_provided_for(more.candidates) or not is_in_doubt(more.candidates)
+    prove every at, paragraph in definition.paragraphs {
+      if less.candidates[at].is_last_resort {
+        is_firmer(more.candidates[at].finding, less.candidates[at].finding)
+      }
+    } by {
+      if less.versions[at] is some(chosen) and not is_provided_for(less.candidates) {
+        (one, other) = (less.candidates[at].finding, more.candidates[at].finding)
+        provision = paragraph.versions[chosen].provision
+        findings_agree(provision, definition, less.known, more.known, today, one, other)
+      }
+    }
+
+    rulings_agree(definition.name, less.candidates, more.candidates)
+  }
 }
 
 proof fn runs_agree(

@@ -72,9 +72,25 @@ proof fn settlements_ignore_day(
   claim first.ruling == second.ruling
 
   prove every at, paragraph in definition.paragraphs {
+    first.candidates[at].is_last_resort or first.candidates[at] == second.candidates[at]
+  } by {
+    if first.versions[at] is some(chosen) and not first.candidates[at].is_last_resort {
+      (one, two) = (first.candidates[at].finding, second.candidates[at].finding)
+      provision = paragraph.versions[chosen].provision
+      findings_ignore_day(provision, definition, first.known, second.known, day, other, one, two)
+    }
+  }
+
+  // The other provisions fare the same, so a last resort is needed on both days or on neither.
+  prove is_provided_for(first.candidates) == is_provided_for(second.candidates)
+  prove is_in_doubt(first.candidates) == is_in_doubt(second.candidates)
+  prove every at, paragraph in definition.paragraphs {
     first.candidates[at] == second.candidates[at]
   } by {
-    if first.versions[at] is some(chosen) {
+    if first.versions[at] is some(chosen)
+        and first.candidates[at].is_last_resort
+        and not is_provided_for(first.candidates)
+        and not is_in_doubt(first.candidates) {
       (one, two) = (first.candidates[at].finding, second.candidates[at].finding)
       provision = paragraph.versions[chosen].provision
       findings_ignore_day(provision, definition, first.known, second.known, day, other, one, two)
