@@ -1,5 +1,5 @@
 // Runs a case through a rulebook.
-part promises, proofs/missing_facts, proofs/other_days
+part promises, proofs/last_resorts, proofs/missing_facts, proofs/other_days
 
 import time { Date }
 import ./agenda { Agenda }
@@ -51,7 +51,7 @@ pub fn on_day(book: Rulebook, case: Facts, target: Size, day: Date) -> List<Sett
   spec law = edition_on(book, day)
   claim is_run(result, book, law, case, Agenda(book, law, target).order, day)
 
-  // These three are about labels, dates and formulas, as the provisions were written.
+  // These four are about labels, dates and formulas, as the provisions were written.
   claim every each in result {
     exceptions_defeat(book.definitions[each.definition], each, day)
   }
@@ -64,13 +64,19 @@ pub fn on_day(book: Rulebook, case: Facts, target: Size, day: Date) -> List<Sett
     overlooks_nothing(book.definitions[each.definition], each, day)
   }
 
+  claim every each in result {
+    last_resorts_fill_gaps(book.definitions[each.definition], each, day)
+  }
+
   settlements = under(book, edition_on(book, day), case, target, day)
   prove every each in settlements {
     exceptions_defeat(book.definitions[each.definition], each, day)
       and cites_its_source(book.definitions[each.definition], each, day)
       and overlooks_nothing(book.definitions[each.definition], each, day)
+      and last_resorts_fill_gaps(book.definitions[each.definition], each, day)
   } by {
     positions_stand_for_labels(book.definitions[each.definition], each, day)
+    last_resorts_stand_in_gaps(book.definitions[each.definition], each, day)
   }
 
   settlements

@@ -205,6 +205,15 @@ pub spec fn overlooks_nothing(definition: Definition, settled: Settlement, day: 
   }
 }
 
+// A last resort in force is left standing in any other case, and in none besides.
+pub spec fn last_resorts_fill_gaps(definition: Definition, settled: Settlement, day: Date) -> Bool {
+  every provision: Provision {
+    if provision.is_last_resort and is_in_force(provision, definition, day) {
+      stands(provision.label, definition, settled) == is_any_other_case(definition, settled, day)
+    }
+  }
+}
+
 proof fn positions_stand_for_labels(definition: Definition, settled: Settlement, day: Date) {
   require rulebook.has_distinct_labels(definition), rulebook.is_resolved(definition)
   require every paragraph in definition.paragraphs { rulebook.is_in_sequence(paragraph.versions) }
