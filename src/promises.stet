@@ -283,7 +283,54 @@ pub proof fn no_fact_is_assumed(
   (less, more) = (on_day(book, partial, target, day), on_day(book, fuller, target, day))
   law = edition_on(book, day)
   order = Agenda(book, law, target).order
-  runs_agree(book, law, partial, fuller, order, day, less, more, less.size - 1)
+  runs_agree(book, law, law, partial, fuller, order, day, less, more, less.size - 1)
+}
+
+// Whether `bare` is the definition's `versions` with any last resort taken out.
+pub spec fn lacks_last_resort(bare: [Size?], versions: [Size?], definition: Definition) -> Bool {
+  every at, paragraph in definition.paragraphs {
+    at < bare.size
+      and at < versions.size
+      and if versions[at] is some(chosen)
+          and paragraph.versions.get(chosen) is some(version)
+          and version.provision.is_last_resort {
+            bare[at] is none
+          } else {
+            bare[at] == versions[at]
+          }
+  }
+}
+
+// Whether `law` only differs from `bare` in that it gives some values a last resort.
+pub spec fn adds_last_resorts(law: Edition, bare: Edition, book: Rulebook) -> Bool {
+  every at, definition in book.definitions {
+    if at < bare.size and at < law.size {
+      bare[at] == law[at] or lacks_last_resort(bare[at], law[at], definition)
+    }
+  }
+}
+
+// The harm: an answer that a case has without some last resorts is still its answer with them, even
+// if they're for values that it uses. This leaves out values whose order an amendment reverses.
+pub proof fn no_last_resort_changes_an_answer(
+  book: Rulebook,
+  bare: Edition,
+  case: Facts,
+  target: Size,
+  day: Date,
+) {
+  require under(book, bare, case, target, day) returns _, on_day(book, case, target, day) returns _
+  require adds_last_resorts(edition_on(book, day), bare, book)
+  require not book.needed_for(target).any(at => book.use_each_other(at, at))
+  claim bears_out(
+    final_outcome(on_day(book, case, target, day)),
+    final_outcome(under(book, bare, case, target, day)),
+  )
+
+  (less, more) = (under(book, bare, case, target, day), on_day(book, case, target, day))
+  law = edition_on(book, day)
+  order = Agenda(book, law, target).order
+  runs_agree(book, bare, law, case, case, order, day, less, more, less.size - 1)
 }
 
 pub spec fn ignores_today(provision: Provision) -> Bool {

@@ -1,5 +1,6 @@
-// The steps behind `no_fact_is_assumed`. Each compares a run on fewer facts, `less`, with one on
-// `more`, and shows that whatever the first settles, the second settles in the same way.
+// The steps behind `no_fact_is_assumed` and `no_last_resort_changes_an_answer`. Each compares a run
+// on fewer facts or fewer last resorts, `less`, with one on `more`, and shows that whatever the
+// first settles, the second settles in the same way.
 part of evaluate
 
 spec fn all_borne_out(more: [Outcome], less: [Outcome]) -> Bool {
@@ -63,9 +64,15 @@ proof fn findings_agree(
   if provision.condition is some(condition) { formulas_agree(condition, partial, fuller, today) }
 }
 
+// Whether it's only in force in `more`, and there neither applies nor passes on rank.
+spec fn is_idle_addition(more: Candidate, less: Candidate) -> Bool {
+  less.finding is :not_in_force and more.finding is :not_met and more.overrides.is_empty()
+}
+
 spec fn all_firmer(more: [Candidate], less: [Candidate]) -> Bool {
   more.size == less.size and every at in 0..less.size {
-    more[at].overrides == less[at].overrides and is_firmer(more[at].finding, less[at].finding)
+    more[at].overrides == less[at].overrides
+      and (is_firmer(more[at].finding, less[at].finding) or is_idle_addition(more[at], less[at]))
   }
 }
 
@@ -73,7 +80,12 @@ spec fn all_firmer(more: [Candidate], less: [Candidate]) -> Bool {
 spec fn only_losers_differ(more: [Entry], less: [Entry]) -> Bool {
   more.size == less.size and every at in 0..less.size {
     more[at].overrides == less[at].overrides
-      and (more[at].status is :not_in_force) == (less[at].status is :not_in_force)
+      and if less[at].status is :not_in_force {
+        more[at].status is :not_in_force
+          or (more[at].status is not :applies and more[at].overrides.is_empty())
+      } else {
+        more[at].status is not :not_in_force
+      }
       and if less[at].status is :applies {
         more[at].status is :applies
       } else {
@@ -85,7 +97,10 @@ spec fn only_losers_differ(more: [Entry], less: [Entry]) -> Bool {
 proof fn chains_agree(less: [Entry], more: [Entry], lower: Int, links: Int) {
   require only_losers_differ(more, less), links >= 0
   claim if has_chain(less, lower, links) { has_chain(more, lower, links) }
-  claim if links >= 1 and has_chain(more, lower, links) { is_outranked(less, lower) }
+  claim if links >= 1 and has_chain(more, lower, links) {
+    less[lower].status is :not_in_force or is_outranked(less, lower)
+  }
+
   decreases links
 
   if links >= 1 {
@@ -107,7 +122,7 @@ proof fn chains_agree(less: [Entry], more: [Entry], lower: Int, links: Int) {
 }
 
 proof fn ranks_agree(less: [Entry], more: [Entry], at: Int) {
-  require only_losers_differ(more, less)
+  require only_losers_differ(more, less), 0 <= at < less.size, less[at].status is not :not_in_force
   claim is_outranked(more, at) == is_outranked(less, at)
 
   prove every links: Links {
@@ -132,26 +147,30 @@ proof fn rulings_agree(name: Str, less: [Candidate], more: [Candidate]) {
     // Filling in a fact can only wake a provision that has already lost.
     prove only_losers_differ(ruling.entries_of(more), ruling.entries_of(less))
     prove every at in 0..less.size { first.standing.has(at) == second.standing.has(at) } by {
-      ranks_agree(ruling.entries_of(less), ruling.entries_of(more), at)
+      if less[at].finding is not :not_in_force {
+        ranks_agree(ruling.entries_of(less), ruling.entries_of(more), at)
+      }
     }
   }
 }
 
 proof fn settlements_agree(
   book: Rulebook,
+  bare: Edition,
   edition: Edition,
   today: Date,
   less: Settlement,
   more: Settlement,
 ) {
-  require is_settled(less, book, edition, today), is_settled(more, book, edition, today)
+  require is_settled(less, book, bare, today), is_settled(more, book, edition, today)
+  require adds_last_resorts(edition, bare, book)
   require less.definition == more.definition, adds_to(more.known, less.known)
   claim bears_out(more.ruling.outcome, less.ruling.outcome)
 
   definition = book.definitions[less.definition]
   if less.ruling.outcome is :known(_) {
     prove every at, paragraph in definition.paragraphs {
-      if not less.candidates[at].is_last_resort {
+      if not more.candidates[at].is_last_resort {
         is_firmer(more.candidates[at].finding, less.candidates[at].finding)
       }
     } by {
@@ -168,8 +187,9 @@ proof fn settlements_agree(
     prove is_provided_for(more.candidates) == is_provided_for(less.candidates)
     prove is_provided_for(more.candidates) or not is_in_doubt(more.candidates)
     prove every at, paragraph in definition.paragraphs {
-      if less.candidates[at].is_last_resort {
+      if more.candidates[at].is_last_resort {
         is_firmer(more.candidates[at].finding, less.candidates[at].finding)
+          or is_idle_addition(more.candidates[at], less.candidates[at])
       }
     } by {
       if less.versions[at] is some(chosen) and not is_provided_for(less.candidates) {
@@ -185,6 +205,7 @@ proof fn settlements_agree(
 
 proof fn runs_agree(
   book: Rulebook,
+  bare: Edition,
   edition: Edition,
   partial: Facts,
   fuller: Facts,
@@ -194,16 +215,16 @@ proof fn runs_agree(
   more: [Settlement],
   at: Int,
 ) {
-  require adds_to(fuller, partial), 0 <= at < less.size
-  require is_run(less, book, edition, partial, order, today)
+  require adds_to(fuller, partial), adds_last_resorts(edition, bare, book), 0 <= at < less.size
+  require is_run(less, book, bare, partial, order, today)
   require is_run(more, book, edition, fuller, order, today)
   claim adds_to(more[at].known, less[at].known)
   claim bears_out(more[at].ruling.outcome, less[at].ruling.outcome)
   decreases at
 
   if at > 0 {
-    runs_agree(book, edition, partial, fuller, order, today, less, more, at - 1)
+    runs_agree(book, bare, edition, partial, fuller, order, today, less, more, at - 1)
   }
 
-  settlements_agree(book, edition, today, less[at], more[at])
+  settlements_agree(book, bare, edition, today, less[at], more[at])
 }
