@@ -129,3 +129,18 @@ code=0
 "$PROGRAM" check dissent case --from 2025-01-01 --to 2027-01-01 > out || code=$?
 [ "$code" = 1 ]
 [ "$(grep -c '^Conflict over fee: 0, ' out)" = 50000 ]
+
+# 50,000 bands that the case misses, and as many last resorts, which each last a month.
+awk 'BEGIN {
+  print "value fee: money"
+  for (n = 50000; n > 0; n--) {
+    month = sprintf("%d-%02d", 2000 + n / 12, 1 + n % 12)
+    printf "provision band%d\n from 2000-01-01\n when %d is 0\n then fee = 0\n", n, n
+    printf "provision last%d\n from %s-01\n through %s-28\n", n, month, month
+    printf " otherwise\n then fee = %d\n", n
+  }
+}' > schedule
+expect_line '  last12 prevails' eval schedule case --on 2001-01-01
+expect_line '  last12 prevails' explain schedule case --on 2001-01-01
+expect_line 'On 2001-03-01: 13.00 -> 14.00' compare schedule case --from 2001-02-01 --to 2001-03-01
+expect_line '  band1 from 2000-01-01' check schedule case --from 2001-02-01 --to 2001-03-01
