@@ -80,6 +80,7 @@ A case has a line for each fact that's known, such as `age = 17`.
 | `from DATE`, `through DATE` | Its first and last days. `by "…"` names the instrument that set the date. |
 | `overrides LABEL, …` | The provisions that it's an exception to, which define the same value. |
 | `when FORMULA` | Its whole condition. It inherits nothing from what it overrides. |
+| `otherwise` | It's the last resort for its value. It can't have `when` or `overrides` too. |
 | `then VALUE = FORMULA` | What it defines. |
 
 Only `from` and `then` are required. To continue a line, indent the next one further. A comment is a
@@ -108,6 +109,25 @@ defeats those that it names, those that they name, and so on down through provis
 all the applicable provisions that are left agree, that's the answer. There's no answer if they
 conflict, if there are none, if a fact that matters is missing, or if the result isn't of the
 declared kind, as with a third of a penny. NOTES.md has the finer points.
+
+**To end a schedule with "in any other case",** give that provision the line `otherwise`:
+
+```
+provision reg 1(c)
+  says "In any other case, the fee is £50."
+  from 2024-01-01
+  otherwise
+  then fee = 50
+```
+
+That version is then the last resort for its value, wherever it is in the file. While it's in force, it
+applies if no other provision for that value does, and is cited as usual. The others needn't name it in
+`overrides`, though they may. It's amended and repealed like any other provision, but a file is refused
+if two last resorts for one value share a day.
+
+A last resort only fills a gap. There's still no answer if the other provisions conflict, if one needs a
+fact that's missing, or if one applies and its formula fails. `check` doesn't report a gap that it
+fills, so try `eval` on each threshold to see that no case falls to it by mistake.
 
 ## Checking rules
 
@@ -175,7 +195,13 @@ run that finishes. None says that a run can't crash, or that a sound file is acc
 
 **Proved of the result on a day,** and of each value that's worked out for it
 - A provision applies exactly when the day is within its dates and its condition comes out as yes.
-  Outside its dates it can't prevail, conflict or override.
+  For a last resort, the condition is that those of the value's other provisions in force all come out
+  as no. Outside its dates a provision can't prevail, conflict or override.
+- A last resort in force is left standing in just that case, so it never takes the place of a provision
+  that applies or may apply.
+- An answer that a case has with some last resorts out of force is the same with them in force, even if
+  they're for values that it uses. That's only tested where an amendment reverses which of those values
+  is worked out from which.
 - An exception that applies defeats each label that it names, wherever either is in the file. A
   provision is outranked exactly when a chain of overrides, all in force, leads to it from one that
   applies.
@@ -219,15 +245,17 @@ the trials, and that an example's facts are printed so as to read back. So are t
 heading, the counts, dates and order of the headings, and `Never prevailed`.
 
 **Only tested**
-- Reading the files, refusing circles, checking formulas, and choosing the default result.
+- Reading the files, refusing circles and last resorts that share a day, checking formulas, and
+  choosing the default result.
 - Rounding, date arithmetic, and that equal numbers count as equal however they were reached.
 - That values are worked out and listed in the right order, and which of them depend on themselves in
   a mix of old and new law.
 - The wording of the reports, which provisions they print, and the exit codes.
 
 Answers, the printed citations, `explain`, `compare` and `check` are also compared with a plain model,
-on shuffled random regulations with missing facts, `today`, and values that use each other in an order
-that amendments may reverse. Each example that `check` prints for those is run through `eval`.
+on shuffled random regulations with missing facts, `today`, last resorts, and values that use each other
+in an order that amendments may reverse. Each example that `check` prints for those is run through
+`eval`.
 
 `eval` takes under a second on 50,000 provisions. It takes several if a fact has 20,000 choices, or if
 a ranking that an amendment reversed runs through 20,000 dates. Numbers have no size limit, so a value
