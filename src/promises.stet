@@ -239,18 +239,6 @@ proof fn gaps_stand_for_conditions(definition: Definition, settled: Settlement, 
   require follows_versions(definition, settled), has_true_findings(definition, settled, day)
   claim is_any_other_case(definition, settled, day)
     == not (is_provided_for(settled.candidates) or is_in_doubt(settled.candidates))
-
-  prove every at, paragraph in definition.paragraphs {
-    every position, version in paragraph.versions {
-      if is_within_dates(version.provision, day) { settled.versions[at] == position }
-    }
-  }
-
-  prove every at, paragraph in definition.paragraphs {
-    if settled.versions[at] is some(chosen) {
-      is_in_force(paragraph.versions[chosen].provision, definition, day)
-    }
-  }
 }
 
 // Whether `fuller` is the same, or else fills in what was unknown.

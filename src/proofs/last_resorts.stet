@@ -22,11 +22,6 @@ proof fn last_resorts_stand_in_gaps(definition: Definition, settled: Settlement,
   claim last_resorts_fill_gaps(definition, settled, day)
 
   gaps_stand_for_conditions(definition, settled, day)
-  prove every at, paragraph in definition.paragraphs {
-    every position, version in paragraph.versions {
-      if is_within_dates(version.provision, day) { settled.versions[at] == position }
-    }
-  }
 
   // In a gap only last resorts apply, and they override nothing.
   entries = ruling.entries_of(settled.candidates)
@@ -35,12 +30,6 @@ proof fn last_resorts_stand_in_gaps(definition: Definition, settled: Settlement,
       prove every links: Links { links.count < 1 or not has_chain(entries, at, links.count) } by {
         if links.count >= 1 { chains_need_an_exception(entries, at, links.count) }
       }
-    }
-  }
-
-  prove every at, each in settled.candidates {
-    if each.is_last_resort {
-      settled.ruling.standing.has(at) == is_any_other_case(definition, settled, day)
     }
   }
 }

@@ -83,7 +83,6 @@ proof fn settlements_ignore_day(
 
   // The other provisions fare the same, so a last resort is needed on both days or on neither.
   prove is_provided_for(first.candidates) == is_provided_for(second.candidates)
-  prove is_in_doubt(first.candidates) == is_in_doubt(second.candidates)
   prove every at, paragraph in definition.paragraphs {
     first.candidates[at] == second.candidates[at]
   } by {
