@@ -189,48 +189,56 @@ on the result, but that `eval` never showed as prevailing in an answer.
 The proofs start from the provisions and facts as they've been read from the files, and cover every
 run that finishes. None says that a run can't crash, or that a sound file is accepted.
 
-**Proved of the rules file**
-- No provision is lost or altered. A label in `overrides` leads to the provisions with that label,
-  and no two versions of a label share a day.
+**Proved of the rules, once they've been read**
+- Grouping the provisions by value and label loses or alters none. A label in `overrides` leads to the
+  provisions with that label, and no two versions of a label share a day.
 
 **Proved of the result on a day,** and of each value that's worked out for it
 - A provision applies exactly when the day is within its dates and its condition comes out as yes.
-  For a last resort, the condition is that those of the value's other provisions in force all come out
-  as no. Outside its dates a provision can't prevail, conflict or override.
-- A last resort in force is left standing in just that case, so it never takes the place of a provision
-  that applies or may apply.
-- An answer that a case has with some last resorts out of force is the same with them in force, even if
-  they're for values that it uses. That's only tested where an amendment reverses which of those values
-  is worked out from which.
+  Outside its dates it can't prevail, conflict or override.
 - An exception that applies defeats each label that it names, wherever either is in the file. A
   provision is outranked exactly when a chain of overrides, all in force, leads to it from one that
-  applies.
+  applies. One that applies or may apply, and isn't outranked, is "left standing".
 - There's an answer exactly when some provision is left standing, and all that are left apply and
-  give that answer. If they all give values and two differ, the result is a conflict. So it is if
-  two differ and nothing that may yet apply ranks above either, whatever else is missing.
+  give that answer.
+- If two that are left standing disagree, there's no answer. The reason is given as a conflict if all
+  that are left give values, or if nothing that may yet apply ranks above either of the two.
 - No answer contradicts an applicable provision that nothing in force names.
+- A last resort in force is left standing exactly when every other provision for its value is known not
+  to apply. So it never takes the place of one that applies or may apply.
+- A last resort never changes an answer that a case had without it, even through a value that the result
+  uses. The proof leaves out rules where an amendment reverses which of those values is worked out from
+  which. Those are only tested.
 - Each fact and each answer is of its declared kind, so money is 0 or more, in whole pennies. That's
   because each is checked on every run: a formula that breaks its kind gives no answer.
 - A missing fact is never assumed. A fact is only known if a line of the case gives it, and an answer
   that's given without some facts is the same whatever they turn out to be.
-- `eval` and `explain` open with the result for the value that was asked for.
+- `eval` and `explain` open with the result for the value that was asked for. That its digits are
+  printed correctly is only tested.
 
 Those take a formula's meaning from the code that works it out. The routines that add, subtract,
 multiply, divide and put numbers in order are proved exact, with a check on every call that
 cancelling a fraction left no remainder. That each operator does the right thing is only tested.
 
 **Proved of `compare`**
-- The changes join up, from the first day's result to the last day's, and each is a real change.
+- The changes join up, from the first day's result to the last day's, and each ends with a different
+  result than it began with.
 - The amendments blamed for a change are real differences from the law on an earlier day of the
   period. Made to that law, they give the new result, and don't if any one is left out.
-- A change that's put down to time happens with the law held still.
-- If the amendments that have been named don't give a change's new result, or the last day's, the
-  next entry puts the difference down to paragraphs that account for it, with none to spare.
+- A change that's put down to time happens with the law held as it stood on one day of the period.
+- If the amendments named so far don't give a change's new result, or the last day's, the next entry
+  finds amended paragraphs that make up the difference, with none to spare.
 
-It's only tested that every day with an amendment is tried, so that the earlier law is the day
-before's. So are choosing between sets of amendments that would each do, narrowing a change to one
-day, and choosing which of those last paragraphs' amendments to print, so that they still give the
-result.
+Those don't say that every amendment that mattered is named. One that only put a change off, such as a
+higher pension age that the applicant has since reached, can be left out. And the amount after "Without
+them" comes from the first day's law with just the amendments named above it, so it needn't be what
+you'd get by undoing the ones listed below it.
+
+These parts of `compare` are only tested:
+- That every day with an amendment is tried, so that no change on such a day is missed, and the earlier
+  law is the day before's.
+- Choosing between sets of amendments that would each do, and narrowing a change to one day.
+- Which amendments are printed as making "no difference at first", and that they give the result.
 
 **Proved of `check`**
 - If it counts no case as unanswered, then `eval`'s calculation answers each case on every day of the
