@@ -195,7 +195,8 @@ run that finishes. None says that a run can't crash, or that a sound file is acc
 
 **Proved of the result on a day,** and of each value that's worked out for it
 - A provision applies exactly when the day is within its dates and its condition comes out as yes.
-  Outside its dates it can't prevail, conflict or override.
+  A last resort's condition is that every other provision for its value is known not to apply.
+- Outside its dates a provision can't prevail, conflict or override.
 - An exception that applies defeats each label that it names, wherever either is in the file. A
   provision is outranked exactly when a chain of overrides, all in force, leads to it from one that
   applies. One that applies or may apply, and isn't outranked, is "left standing".
@@ -204,8 +205,8 @@ run that finishes. None says that a run can't crash, or that a sound file is acc
 - If two that are left standing disagree, there's no answer. The reason is given as a conflict if all
   that are left give values, or if nothing that may yet apply ranks above either of the two.
 - No answer contradicts an applicable provision that nothing in force names.
-- A last resort in force is left standing exactly when every other provision for its value is known not
-  to apply. So it never takes the place of one that applies or may apply.
+- A last resort in force is left standing exactly when its condition is met. So it never takes the
+  place of a provision that applies or may apply.
 - A last resort never changes an answer that a case had without it, even through a value that the result
   uses. The proof leaves out rules where an amendment reverses which of those values is worked out from
   which. Those are only tested.
