@@ -117,3 +117,167 @@ I saw each of these. They look deliberate, but could mislead someone.
   the first and last dates, commas and ranges in trials, and each side of the limit on cases.
 - Size. The slowest run took 11 seconds: `compare` over ten yearly rises in 2,000 bands that one
   exemption names. Without the exemption it took 0.2.
+
+## 2027-01-08, of commit ba75dfc
+
+Three more bugs: `compare` blames the wrong amendment in two ways, and `check` is slowed by provisions
+that it has no use for. I found no wrong fee and no crash. The code is as it was for the review above,
+so bugs 1 and 2 are still open, and the numbers here carry on from there.
+
+### Bug 3: `compare` credits my discount to an Order that ended five years before
+
+```
+fact born: date
+value fee: money
+provision reg 1
+  from 2018-01-01
+  otherwise
+  then fee = 100
+provision reg 2
+  from 2018-01-01
+  through 2019-12-31
+  when years_between(born, today) >= 70
+  then fee = 50
+provision reg 2
+  from 2020-01-01 by "Emergency Order"
+  through 2020-12-31
+  when years_between(born, today) >= 60
+  then fee = 50
+provision reg 2
+  from 2021-01-01 by "Concessions Act"
+  when years_between(born, today) >= 65
+  then fee = 50
+```
+
+The case is `born = 1961-09-01`. Run `compare` with `--from 2019-01-01 --to 2026-12-31`.
+
+**Right:** it names the Concessions Act, which halves my fee on my 65th birthday, and not the Emergency
+Order. I was 59 when the Order ended, and if it had never been made, `eval` would give the same fee on
+every day of the period. Rule 6 in NOTES.md says that a comparison "blames only amendments that changed
+my result", and SPEC.md that a provision has no effect outside its dates.
+
+**Seen,** less the `was` and `then` lines. Neither the Act nor the Order's end is mentioned, so it reads
+as if I'd been owed the discount since I was 60.
+
+    On 2026-09-01: 100.00 -> 50.00
+      through the passing of time
+
+    These amendments made no difference at first, but do by 2026-09-01.
+    Without them: 100.00
+      reg 2 was replaced on 2020-01-01 (Emergency Order)
+        now:
+          when years_between(born, today) >= 60
+
+This follows NOTES.md's line on a paragraph that "was amended several times", so that line and rule 6
+disagree. Leaving out the Act is like bug 1, but blaming the Order is new.
+
+### Bug 4: `compare` blames a tidying Order that changed nobody's fee
+
+An Act folds the handling charge into the standard one. A later Order drops the spent charge from the
+formula, and then the standard charge goes up.
+
+```
+value fee: money
+value standard: money
+value handling: money
+provision reg 1
+  from 2023-01-01
+  through 2024-12-31
+  then fee = standard + handling
+provision reg 1
+  from 2025-01-01 by "Tidying Order"
+  then fee = standard
+provision reg 2
+  from 2023-01-01
+  through 2023-12-31
+  then standard = 110
+provision reg 2
+  from 2024-01-01 by "Single Charge Act"
+  through 2025-12-31
+  then standard = 120
+provision reg 2
+  from 2026-01-01 by "Uprating Order"
+  then standard = 125
+provision reg 3
+  from 2023-01-01
+  through 2023-12-31
+  then handling = 10
+provision reg 3
+  from 2024-01-01 by "Single Charge Act"
+  then handling = 0
+```
+
+The case is empty. Run `compare` with `--from 2023-06-01 --to 2026-06-01`.
+
+**Right:** by rule 6, the Tidying Order isn't named. Handling had been 0 for a year, so without that
+Order `eval` gives the same fee on every day of the period. If anything is to account for the 10, it's
+the Single Charge Act, which `compare` does name once the Tidying Order is out of the file.
+
+**Seen,** less the `was` and `now` lines. The Act isn't mentioned.
+
+    On 2026-01-01: 120.00 -> 125.00
+      reg 2 was replaced on 2026-01-01 (Uprating Order)
+
+    These amendments made no difference at first, but do by 2026-01-01.
+    Without them: 135.00
+      reg 1 was replaced on 2025-01-01 (Tidying Order)
+
+Point 1 above is about the amount. Here the amendment is wrong too.
+
+### Bug 5: `check` takes nine minutes over one fee, because of the other fees in the file
+
+These rules have 300 unrelated fees, each with five bands that are set afresh in each of ten years:
+
+```
+awk -v fees=300 'BEGIN {
+  print "fact income: money"
+  for (n = 1; n <= fees; n++) {
+    print "value fee" n ": money"
+    for (b = 0; b < 5; b++) for (y = 2016; y < 2026; y++) {
+      printf "provision %d(%d)\n from %d-01-01\n through %d-12-31\n", n, b, y, y
+      printf " when income >= %d and income < %d\n", b * 20000, (b + 1) * 20000
+      printf " then fee%d = %d\n", n, b + y - 2000
+    }
+  }
+}'
+```
+
+The trials are `income = 0 to 99999.9 by 0.1`. Run `check` with
+`--value fee1 --from 2016-01-01 --to 2025-12-31`.
+
+**Right:** about 20 seconds, as with `fees=1`. The report is the same, since fee1 uses none of the others.
+
+**Seen:** 9 minutes 12 seconds, in a release build. With `income = 0 to 99999` it's 54 seconds in place of
+2. A smaller file suffers less: with `fees=50` those trials take 5 seconds.
+
+### For the owner to decide
+
+I saw each of these. They look deliberate, but could mislead someone.
+
+9. **"Less 25%" takes off 25p.** With a standard charge of 120, `standard - 25%` gives 119.75, and
+   `standard + 20%` gives 120.20, with no warning. Beside "reduced by 25%", that looks right to whoever
+   checks it. Likewise `standard * 1/2%`, meant as half a percent, gives 6000.
+10. **A range of percentages tries one value.** `share = 10% to 90%` steps by 1, which is 100%. So `check`
+    is clean on rules that have a gap from 50% up, and only "cases tried: 1" gives it away. That's the
+    harm that `16,000` is refused for.
+11. **"No amendment changed the result" is also printed when there's no result.** If the case lacks a
+    fact on both days, it follows the two "no answer" lines, even where the fee rose by 100 for everyone.
+12. **A scheme that closes the day before I qualify gets three entries.** `compare` shows 100.00 -> 50.00,
+    says that the scheme's coming into force makes a difference, and then shows 50.00 -> 100.00. My fee
+    was 100.00 throughout.
+13. **`years_between` is -1 if its dates are one day out of order,** though no year is complete either
+    way. Neither README.md nor NOTES.md says what dates in that order give.
+
+### What I tried
+
+- 45,000 random fees made of two charges, with amendments that share a day or cancel out, through
+  `compare`. I undid the amendments that it named in a model of my own, to try rule 6, and read the
+  smallest of the doubtful ones. In 25,000 I also looked for an amendment named twice, a re-enactment
+  named though it changed no word, and an empty list, and found none. Shuffling 6,250 of those files
+  changed no amendment named.
+- Twenty invisible and control characters in wording and labels, Windows-1252 and UTF-16 files, tabs and
+  no-break spaces as indents, and wrapped labels and wording.
+- Files reached through links, a loop of links, folders, swapped arguments, and odd dates as options.
+- Percentages, fractions and sums that look like dates, in formulas and in trials.
+- `check` with `--value` in a file of many fees, and on 100 bands that all overlap, which took 7 seconds
+  for 100,000 cases.
