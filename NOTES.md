@@ -1,10 +1,7 @@
 # Notes
 
 ## Open questions about the spec
-1. **Should a last resort only fill gaps?** It's to apply "whenever no other provision prevails", and
-   none prevails in a conflict, or while a fact is missing. An answer there would break rules 2 and 5,
-   so we keep those: it only applies once every other provision for its value is known not to. Nor
-   does it stand in for one that applies but whose formula fails, which isn't "any other case".
+None.
 
 ## Rules that must always hold
 1. An exception that applies always defeats the provision that it names, wherever either is in the
@@ -25,6 +22,7 @@
     day.
 11. A last resort never changes an answer that a case had without it.
 12. Rules with no `otherwise` line give the same results and citations as they did before there was one.
+13. A last resort only fills a gap, and never hides a conflict, a missing fact or a failed formula.
 
 ## Other rules that a user would notice
 - If C overrides B and B overrides A, then C outranks A even if the case doesn't meet B. C doesn't
