@@ -1158,3 +1158,46 @@ test "two last resorts are refused if they share a day, whichever is asked about
     refused("rules:19: on 2024-12-31, fee already has an `otherwise`, in reg 1(c) at line 13"),
   )
 }
+
+test "a percentage can't be taken from money" with scenarios {
+  expect_run(
+    [
+      "value fee: money\nvalue standard: money",
+      "provision reg 1; from 2024-01-01; then standard = 120",
+      `provision reg 2; says "The fee is the standard charge, reduced by 25%."`,
+      "  from 2024-01-01; then fee = standard - 25%",
+    ],
+    "",
+    "eval rules case --on 2024-06-01",
+    refused(
+      "rules:9: a percentage can't be added to an amount or taken from it: multiply, as in `amount * (1 - 25%)` or `amount * (1 + 20%)`"
+    ),
+  )
+}
+
+test "a percentage can be taken from 1, or added to a rate" with scenarios {
+  wording = "The fee is the standard charge, reduced by 25%, plus interest at 2% above the rate."
+  expected = CommandResult {
+    stdout: """
+      fee on 2024-06-01: 94.50
+
+      fee: 94.50
+        reg 2 prevails
+          "{wording}"
+          in force from 2024-01-01
+
+      standard: 120.00
+        reg 1 prevails
+          in force from 2024-01-01
+
+      """,
+  }
+
+  rules: [Str] = [
+    "fact rate: number\nvalue fee: money\nvalue standard: money",
+    "provision reg 1; from 2024-01-01; then standard = 120",
+    "provision reg 2; says \"{wording}\"; from 2024-01-01",
+    "  then fee = standard * (1 - 25%) * (100% + rate + 2%)",
+  ]
+  expect_run(rules, "rate = 3%\n", "eval rules case --on 2024-06-01", expected)
+}
