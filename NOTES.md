@@ -23,6 +23,7 @@ None.
 11. A last resort never changes an answer that a case had without it.
 12. Rules with no `otherwise` line give the same results and citations as they did before there was one.
 13. A last resort only fills a gap, and never hides a conflict, a missing fact or a failed formula.
+14. A percentage written on its own is never added to money, or taken from it.
 
 ## Other rules that a user would notice
 - If C overrides B and B overrides A, then C outranks A even if the case doesn't meet B. C doesn't
@@ -40,6 +41,8 @@ None.
   alone on its line, and can still be the name of a fact or a value.
 - A last resort's formula counts like any other toward a value's depending on itself, and toward the
   facts that trials have to give, whether or not it ever applies.
+- Beside a percentage in a sum, `1.00` counts as 1, even in a formula for money. A product or a function
+  doesn't count as a percentage or a name, so `rate * 2 + 1%` is refused.
 - Either side can settle an `and` or an `or`, so `no and x` is no even if x is missing.
 - A conflict over a value is reported ahead of its missing facts and failed formulas, unless a
   provision that may yet apply ranks above one side. Of several missing facts and failed formulas,

@@ -104,6 +104,15 @@ and the message gives the earliest such day.
 - `round(x, step)`, `round_up(x, step)` and `round_down(x, step)`, such as `round(x, 0.01)`
 - `days_between(earlier, later)`, and `years_between(earlier, later)` in completed years
 
+**A percentage is just a number,** so `standard - 25%` would take off 25p. Write `standard * (1 - 25%)`
+or `standard - standard * 25%`. A file is refused if a percentage stands alone as a term of a sum (any
+run of `+` and `-`, whatever its brackets or signs), unless every other term is a percentage, 1, or the
+name of a fact or value of kind `number`. So `120 + 20%` is refused, and `rate + 2%` isn't.
+
+A percentage that's held in a fact or a value isn't caught: if `discount` is 25%, `standard - discount`
+still takes off 25p. Nor is one inside a product or a function, as in `standard - min(rate, 25%)`, or one
+that's taken from a charge that was declared as a `number`.
+
 **Which provision prevails.** A provision applies if it's in force and its condition holds. It then
 defeats those that it names, those that they name, and so on down through provisions in force. If
 all the applicable provisions that are left agree, that's the answer. There's no answer if they

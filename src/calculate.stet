@@ -9,7 +9,7 @@ pub fn outcome_of(calculated: Formula, known: Map<Text, Outcome>, today: Date) -
   var stack = List<Outcome>()
   for step in calculated.steps {
     outcome: Outcome = match step {
-      :literal(literal) => :known(literal)
+      :literal(literal) | :percentage(literal) => :known(literal)
       :today => :known(:date(today))
       :name(name) => known.get(name) else panic("values are settled after those that they use")
       :invert => apply(:equal, pop(edit stack), :known(:truth(false)))

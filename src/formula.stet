@@ -25,7 +25,14 @@ pub table Operator | text: Str       | is_function: Bool {
   years_between    | "years_between" | true
 }
 
-pub type Step = literal(Value) | name(Text) | today | invert | negate | apply(Operator)
+pub type Step =
+  | literal(Value)
+  | percentage(Value)
+  | name(Text)
+  | today
+  | invert
+  | negate
+  | apply(Operator)
 
 // The steps are in postfix order, so that a long formula needs no deep recursion to work out.
 pub data Formula { steps: List<Step>, text: Text, line: Int }
@@ -106,7 +113,12 @@ fn read_signed(edit input: Tokens, edit steps: List<Step>) {
 }
 
 fn read_operand(edit input: Tokens, edit steps: List<Step>) {
-  if input.eat_literal() is some(literal) { return steps.push(:literal(literal)) }
+  if input.eat_literal() is some(literal) {
+    return steps.push(
+      if input.is_after_percentage() { :percentage(literal) } else { :literal(literal) }
+    )
+  }
+
   if input.eat("today") { return steps.push(:today) }
   if input.eat("(") {
     read_logic(edit input, edit steps)

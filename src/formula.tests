@@ -3,7 +3,7 @@ import ./tokens { Mistake }
 fn postfix(text: Str) -> Text {
   parse(text, 1).steps
     .map(step => match step {
-      :literal(literal) => literal.written(:number)
+      :literal(literal) | :percentage(literal) => literal.written(:number)
       :name(name) => copy name
       :today => "today"
       :invert => "not"

@@ -1,5 +1,6 @@
 // Checks that a formula makes sense, before any case is run through it.
 import ./formula { Formula, Operator }
+import ./number
 import ./tokens { Mistake }
 import ./value { Kind, Value }
 
@@ -53,7 +54,7 @@ pub fn check(checked: Formula, wanted: Kind, declared: Map<Text, Kind>) {
   var stack = List<Kind>()
   for step in checked.steps {
     match step {
-      :literal(literal) => stack.push(literal_kind(literal))
+      :literal(literal) | :percentage(literal) => stack.push(literal_kind(literal))
       :today => stack.push(:date)
       :name(name) => stack.push(declared.get(name)
         else fail Mistake { line, message: "there's no fact or value called {name}" })
@@ -73,6 +74,46 @@ pub fn check(checked: Formula, wanted: Kind, declared: Map<Text, Kind>) {
   }
 
   expect_kind(stack[0], wanted, line)
+  check_percentages(checked, declared)
+}
+
+// What a sum has among its terms, through any brackets and signs. An amount is any term but a
+// percentage, 1, or a name of kind `number`.
+data Terms { has_percentage: Bool = false, has_amount: Bool = false }
+
+// `standard - 25%` reads as a quarter off, but would take off 0.25.
+fn check_percentages(checked: Formula, declared: Map<Text, Kind>) {
+  var stack = List<Terms>()
+  for step in checked.steps {
+    terms = match step {
+      :percentage(_) => Terms { has_percentage: true }
+      :literal(literal) => Terms { has_amount: literal != :number(number.whole(1)) }
+      :name(name) => Terms { has_amount: declared.get(name) is not some(:number) }
+      :today => Terms { has_amount: true }
+      :invert | :negate => continue
+      :apply(operator) => {
+        right = stack.remove(stack.size - 1)
+        left = stack.remove(stack.size - 1)
+        if operator is :add | :subtract { left.joined(right) } else { Terms { has_amount: true } }
+      }
+    }
+
+    if terms.has_percentage and terms.has_amount {
+      fail Mistake {
+        line: checked.line,
+        message: "a percentage can't be added to an amount or taken from it: multiply, as in `amount * (1 - 25%)` or `amount * (1 + 20%)`",
+      }
+    }
+
+    stack.push(terms)
+  }
+}
+
+fn Terms.joined(self, other: Terms) -> Terms {
+  Terms {
+    has_percentage: @has_percentage or other.has_percentage,
+    has_amount: @has_amount or other.has_amount,
+  }
 }
 
 fn expect_kind(found: Kind, wanted: Kind, line: Int) {

@@ -108,6 +108,11 @@ pub fn Tokens.eat_literal(edit self) -> Value? {
   literal
 }
 
+// Whether the token that was consumed last is a percentage.
+pub fn Tokens.is_after_percentage(self) -> Bool {
+  @items.get(@at - 1) is some(token) and token.text.ends_with("%")
+}
+
 pub fn Tokens.eat_name(edit self) -> Text? {
   name = copy (try @items.get(@at)).text
   if not name[0].is_letter() or reserved.has(name) { return none }
