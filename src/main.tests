@@ -780,6 +780,21 @@ test "check refuses trials that it can't use" with scenarios {
   expect_check(means_test, tried, "--from 2025-01-01 --to 2025-12-31", refused(message))
 }
 
+test "check refuses a range that would only try its first value" with scenarios {
+  (tried, message) = each(
+    ("share = 10% to 90%\n", "a range of percentages needs a step, such as `by 1%`"),
+    (
+      "share = 0.1 to 0.9\n",
+      "this range of share is shorter than one step, so give a smaller step with `by`",
+    ),
+  )
+  rules: [Str] = [
+    "fact share: number\nvalue fee: money",
+    "provision reg 1; from 2024-01-01; when share < 50%; then fee = 10",
+  ]
+  expect_check(rules, tried, "--from 2024-01-01 --to 2024-12-31", refused("trials:1: {message}"))
+}
+
 test "check takes its days and its result as compare does" with scenarios {
   with_tool(() => {
     write_file("two", "value a: money\nvalue b: money")
