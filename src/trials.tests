@@ -105,3 +105,36 @@ test "a range stops at the last value that isn't past its end" (
   expect tried("number", "x = {low * 25}% to {high * 25}% by {stride * 25}%")
     == if expected.size > 8 { "too many" } else { expected.join(" ") }
 }
+
+test "no range is taken for just its first value, or steps through percentages unasked" {
+  ends = [
+    ("-50%", -50),
+    ("0", 0),
+    ("0%", 0),
+    ("0.1", 10),
+    ("90%", 90),
+    ("1", 100),
+    ("100%", 100),
+    ("2.5", 250),
+  ]
+  (low, high) = (each(ends), each(ends))
+  (by, step) = each(("", 100), (" by 1", 100), (" by 100%", 100), (" by 50%", 50), (" by 0.9", 90))
+  if high.1 < low.1 { return }
+
+  range = "{low.0} to {high.0}"
+  said = tried("number", "x = {range}{by}")
+  if (range.has('%') and by.is_empty()) or 0 < high.1 - low.1 < step {
+    expect said.starts_with("1: ") and said.contains("step")
+  } else {
+    expect said.words().count() == 1 + (high.1 - low.1) / step and not said.has(':')
+  }
+}
+
+test "nor is a range of dates or of whole numbers" {
+  (length, step) = (each(0..8), each(1..8))
+  said = each(
+    tried("date", "x = 2026-01-01 to 2026-01-0{1 + length} by {step}"),
+    tried("whole number", "x = 5 to {5 + length} by {step}"),
+  )
+  expect said.contains("shorter than one step") == (0 < length < step)
+}
