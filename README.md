@@ -178,6 +178,8 @@ each threshold, and a value on either side of it.
 - An item of numbers or dates may be a range, such as `0 to 120`, `9.5 to 30 by 0.5` or
   `2001-01-01 to 2001-12-31 by 7`. The step is 1 unless given, and in whole days for dates. A range
   stops at the last value that isn't past its end.
+- A range with a percentage at either end needs a `by`, as in `10% to 90% by 5%`. Any range is refused
+  if its ends differ by less than one step, as in `0.1 to 0.9`, but `5 to 5` is one value.
 - Commas part the values, so write 16000. A comma between a digit and exactly three more is refused,
   as in `16,000` or `100,200`. If you meant two values, write `100, 200`.
 - A `yes or no` that's left out takes `no` then `yes`, and a `one of` takes each of its choices. Any

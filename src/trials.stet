@@ -54,16 +54,26 @@ fn has_thousands_comma(text: Str) -> Bool {
 
 fn read_item(edit input: Tokens, name: Str, kind: Kind) -> Item {
   first = facts.need_value(edit input, name, kind)
+  starts_at_percentage = input.is_after_percentage()
   if not input.eat("to") { return :single(first) }
   if first is :truth(_) | :choice(_) { fail input.mistake("only numbers and dates have ranges") }
 
   end = facts.read_value(edit input) else fail facts.wrong_kind(input, name, kind)
   length = distance(first, end) else fail facts.wrong_kind(input, name, kind)
+  if (starts_at_percentage or input.is_after_percentage()) and not input.is_next("by") {
+    fail input.mistake("a range of percentages needs a step, such as `by 1%`")
+  }
+
   if length.is_negative() { fail input.mistake("this range of {name} runs backward") }
 
   step = if input.eat("by") { read_step(edit input, kind) } else { number.whole(1) }
   reach = length.rounded(step, :floor) else fail input.mistake("a step has to be above zero")
   steps = reach.divided_by(step) else panic("the step is above zero")
+  if steps == number.whole(0) and end != first {
+    fail input.mistake(
+      "this range of {name} is shorter than one step, so give a smaller step with `by`"
+    )
+  }
 
   // If the first two values are whole numbers, or whole pennies, then so are the rest.
   if steps != number.whole(0) and not kind.admits(advanced(first, step)) {

@@ -24,7 +24,8 @@ test tried {
   "money", "x = 7.5 to 9"                                        => "7.50 8.50"
   "date", "x = 2024-02-28 to 2024-03-01"                         => "2024-02-28 2024-02-29 2024-03-01"
   "date", "x = 9999-12-20 to 9999-12-31 by 7"                    => "9999-12-20 9999-12-27"
-  "date", "x = 2024-01-01 to 2025-01-01 by 99999999999999999999" => "2024-01-01"
+  "date", "x = 2024-01-01 to 2025-01-01 by 99999999999999999999" => "1: this range of x is shorter than one step, so give a smaller step with `by`"
+  "date", "x = 2024-01-01 to 2024-01-01 by 99999999999999999999" => "2024-01-01"
   "yes or no", "x = yes, no, yes"                                => "yes no"
   `one of "b", "a"`, `x = "a"`                                   => `"a"`
 }
@@ -102,8 +103,12 @@ test "a range stops at the last value that isn't past its end" (
     at += stride
   }
 
-  expect tried("number", "x = {low * 25}% to {high * 25}% by {stride * 25}%")
-    == if expected.size > 8 { "too many" } else { expected.join(" ") }
+  said = tried("number", "x = {low * 25}% to {high * 25}% by {stride * 25}%")
+  if low < high and expected.size == 1 {
+    expect said.starts_with("1: this range of x is shorter than one step")
+  } else {
+    expect said == if expected.size > 8 { "too many" } else { expected.join(" ") }
+  }
 }
 
 test "no range is taken for just its first value, or steps through percentages unasked" {
