@@ -1216,3 +1216,87 @@ test "a percentage can be taken from 1, or added to a rate" with scenarios {
   ]
   expect_run(rules, "rate = 3%\n", "eval rules case --on 2024-06-01", expected)
 }
+
+const full_fee: Str =
+  "fact born: date\nvalue fee: money\nprovision reg 1; from 2018-01-01; otherwise; then fee = 100"
+
+// A version of reg 2, which halves the fee from an age.
+fn concession(dates: Str, age: Str) -> Text {
+  "provision reg 2; {dates}; when years_between(born, today) >= {age}; then fee = 50"
+}
+
+test "a birthday's discount isn't credited to an Order that would have begun it years before"
+    with scenarios {
+  expected = CommandResult {
+    stdout: """
+      fee on 2019-01-01: 100.00
+        citing reg 1
+      fee on 2026-12-31: 50.00
+        citing reg 2
+
+      On 2026-09-01: 100.00 -> 50.00
+        through the passing of time
+
+      These amendments made no difference at first, but do by 2026-09-01.
+      Without them: 100.00
+        reg 2 was replaced on 2021-01-01 (Concessions Act)
+          was:
+            when years_between(born, today) >= 60
+            then fee = 50
+          now:
+            when years_between(born, today) >= 65
+            then fee = 50
+
+      """,
+  }
+
+  expect_run(
+    [
+      full_fee,
+      concession("from 2018-01-01; through 2019-12-31", "70"),
+      concession(`from 2020-01-01 by "Emergency Order"; through 2020-12-31`, "60"),
+      concession(`from 2021-01-01 by "Concessions Act"`, "65"),
+    ],
+    "born = 1961-09-01\n",
+    "compare rules case --from 2019-01-01 --to 2026-12-31",
+    expected,
+  )
+}
+
+test "nor to a later Order that altered neither its day nor its amount" with scenarios {
+  expected = CommandResult {
+    stdout: """
+      fee on 2019-01-01: 100.00
+        citing reg 1
+      fee on 2026-12-31: 50.00
+        citing reg 2
+
+      On 2026-09-01: 100.00 -> 50.00
+        through the passing of time
+
+      These amendments made no difference at first, but do by 2026-09-01.
+      Without them: 100.00
+        reg 2 was replaced on 2020-01-01 (Concessions Act)
+          was:
+            when years_between(born, today) >= 70
+            then fee = 50
+          now:
+            when years_between(born, today) >= 65
+            then fee = 50
+
+      """,
+  }
+
+  expect_run(
+    [
+      "fact disabled: yes or no",
+      full_fee,
+      concession("from 2018-01-01; through 2019-12-31", "70"),
+      concession(`from 2020-01-01 by "Concessions Act"; through 2020-12-31`, "65"),
+      concession(`from 2021-01-01 by "Disability Order"`, "65 or disabled"),
+    ],
+    "born = 1961-09-01\ndisabled = no\n",
+    "compare rules case --from 2019-01-01 --to 2026-12-31",
+    expected,
+  )
+}
