@@ -171,6 +171,29 @@ test "of a paragraph's amendments that tell later, none that are named cancel ou
   expect Set.of(reached).size == reached.size
 }
 
+test "a version that's named for a birthday's discount would have begun it on no other day" {
+  // Each day in turn has a new version of the discount, with the day that it begins and its fee.
+  (earlier, birthday, later) = ("2026-03-01", "2026-09-01", "2031-09-01")
+  choices = [earlier, birthday, later].flat_map(begins => [(begins, 50), (begins, 40)])
+  versions = [each(choices), each(choices), each(choices), each(choices), (birthday, 50)]
+  var rules = "value fee: number\nprovision G; from 2020-01-01; then fee = 100"
+  for at, (begins, fee) in versions {
+    rules.add("\nprovision E; from {january(at + 1)}; overrides G; when today >= {begins}")
+    rules.add("; then fee = {fee}")
+    if at < versions.size - 1 { rules.add("; through {january(at + 1)}") }
+  }
+
+  asked = question(source([rules]), "")
+  for late in delayed(asked, january(1), day("2026-12-31")) {
+    if late.day != day(birthday) { continue }
+    made = late.steps.map(step => day_made(asked, step).day - 1)
+    expect made.last() is some(last) and versions[last] == (birthday, 50)
+    for at in made {
+      expect versions[at].0 == birthday and versions[at] != versions[at - 1]
+    }
+  }
+}
+
 // Also expects that this is one amendment, and not several that have been run together.
 fn day_made(asked: Question, amendment: Amendment) -> Date {
   paragraph =
@@ -342,18 +365,32 @@ fn with_steps(take world: World, asked: Question, steps: [Amendment]) -> World {
   world
 }
 
+// Expects that none of these versions, had it stayed in force, would have ended the old result
+// early.
+fn expect_none_early(world: World, asked: Question, steps: [Amendment], change: Change) {
+  for step in steps {
+    kept = with_steps(world.on(change.since.day), asked, [step])
+    expect kept.described() == describe(change.before)
+  }
+}
+
 fn expect_all_explained(seed: u64, may_reverse: Bool, has_last_resorts: Bool) {
   var rng = random.new(seed)
   world = model.random_world(edit rng, may_reverse, has_last_resorts)
   asked = question_about(world)
   (start, end) = (january(2), january(model.last_day))
-  var named = world.on(2), time_reached: Int? = none
+  var named = world.on(2), passing: Change? = none
   for event in events(asked, start, end) {
     if event is :delayed(late) {
       named.today = late.day.day
 
       // A change through time comes before its day's amendments.
-      law_day = if time_reached == named.today { named.today - 1 } else { named.today }
+      var law_day = named.today
+      if passing is some(change) and change.day == late.day {
+        law_day -= 1
+        expect_none_early(world, asked, late.steps, change)
+      }
+
       actual = World { ..world.on(law_day), today: named.today }.described()
       expect named.described() == describe(late.without) and not late.amendments.is_empty()
       expect_to_blame(named, blamed(asked, late.amendments), law_day)
@@ -368,8 +405,8 @@ fn expect_all_explained(seed: u64, may_reverse: Bool, has_last_resorts: Bool) {
     }
 
     named = with_steps(named, asked, event.named())
-    time_reached = none
-    if event is :change(change) and change.amendments.is_empty() { time_reached = change.day.day }
+    passing = none
+    if event is :change(change) and change.amendments.is_empty() { passing = change }
   }
 
   named.today = model.last_day
