@@ -80,6 +80,9 @@ None.
   It comes straight after the change in which it tells, even if another follows that day. If its
   paragraph was amended several times, `compare` takes them in order, and lists each that alters
   that result, apart from any run that cancels out.
+- After a change through time, a version that had gone is passed over if, had it stayed in force, the old
+  result would have ended sooner or later than it did, whatever amount it would have given. So is a lapse
+  between two versions. Later days are only sampled, so a short spell among them can be missed.
 - Trials are refused if a comma has a digit straight before it and exactly three straight after, unless
   it's in quotation marks or a comment. So `16,000` and `100,200` are refused, but `100, 200` and
   `5,10,15` are lists.

@@ -36,7 +36,10 @@ On 2026-08-15: 67.00 -> 135.00
 ```
 
 If an amendment only made a difference later, such as a new age limit that the applicant then
-reached, it's listed straight after the change in which it told.
+reached, it's listed straight after the change in which it told. A listed version may since have been
+replaced. But the list that follows a change through time passes over any version that had gone by then
+and would have brought that change on another day. A later amendment that alters neither the day nor the
+amount isn't named.
 
 If time and amendments both change the result on one day, those are two changes, with time first. The
 amount between them was never payable, so the first reads "through the passing of time, before the

@@ -328,11 +328,12 @@ fn as_made(
     for each in event.named() { last_named[each.place] = made_on(asked.book, each) }
   }
 
+  passing = change_through_time(told, law_day, today)
   earlier = as_named(asked, start, told)
   var law = amended(copy earlier, leaps), steps = List<Amendment>(), latest = List<Amendment>()
   for leap in leaps {
     since = last_named.get(leap.place) else start
-    telling = telling_steps(asked, edit law, leap.place, since, law_day, today)
+    telling = telling_steps(asked, edit law, leap.place, since, law_day, today, passing)
     latest.extend(telling.last_items(1))
     steps += telling
   }
@@ -344,6 +345,16 @@ fn as_made(
   steps.filter(step => needed.has(step.place))
 }
 
+// The change that has just been told, if time brought it about on `today`, under `law_day`'s law.
+fn change_through_time(told: [Event], law_day: Date, today: Date) -> Change? {
+  some(:change(change)) = told.last() else return none
+  if change.amendments.is_empty() and change.law_day == law_day and change.day == today {
+    change
+  } else {
+    none
+  }
+}
+
 // Of a blamed paragraph's amendments after `since` and by `until`, those that alter today's result.
 // It leaves `law` with the last of those, so that other paragraphs are judged by what gets named.
 fn telling_steps(
@@ -353,6 +364,7 @@ fn telling_steps(
   since: Date,
   until: Date,
   today: Date,
+  passing: Change?,
 ) -> List<Amendment> {
   paragraph = asked.book.definitions[place.definition].paragraphs[place.paragraph]
   steps = turning_days(paragraph).filter(day => since < day <= until).map(day => {
@@ -375,7 +387,7 @@ fn telling_steps(
       // It's back to an earlier result, so any steps since then have come to nothing.
       telling.truncate(count)
       outcomes.truncate(count + 1)
-    } else {
+    } else if not (passing is some(change) and would_move(asked, step, change)) {
       telling.push(step)
       outcomes.push(after)
     }
@@ -383,6 +395,23 @@ fn telling_steps(
 
   if telling.last() is some(last) { law[place.definition][place.paragraph] = last.after }
   telling
+}
+
+// Whether a change through time would have come on another day, had the step's version stayed in
+// force. That's never so of the version that did.
+fn would_move(asked: Question, step: Amendment, change: Change) -> Bool {
+  law = amended(evaluate.edition_on(asked.book, change.law_day), [step])
+  if asked.mixed_outcome(law, change.since) != change.before { return true }
+  if asked.mixed_outcome(law, change.day) != change.before { return false }
+
+  // There are too many later days to try them all, so each is twice as far off as the last.
+  var wait = 1
+  while change.day.plus_days(wait) is some(later) {
+    if asked.mixed_outcome(law, later) != change.before { return true }
+    wait *= 2
+  }
+
+  false
 }
 
 // The days on which the paragraph begins, is replaced or lapses, in order.
