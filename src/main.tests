@@ -1300,3 +1300,45 @@ test "nor to a later Order that altered neither its day nor its amount" with sce
     expected,
   )
 }
+
+const pension_age: Text = helpers.source([
+  "fact born: date\nvalue fee: money",
+  "provision reg 1; from 2024-01-01; then fee = 100",
+  concession("from 2024-01-01; through 2025-02-28; overrides reg 1", "65"),
+  concession(`from 2025-03-01 by "Pension Age Act"; overrides reg 1`, "66"),
+])
+
+test "compare names an Act that put a discount off, just before the discount begins"
+    with scenarios {
+  expected = CommandResult {
+    stdout: """
+      fee on 2025-01-01: 100.00
+        citing reg 1
+      fee on 2026-12-31: 50.00
+        citing reg 2
+
+      These amendments made no difference at first, but do by 2026-08-31.
+      Without them: 50.00
+        reg 2 was replaced on 2025-03-01 (Pension Age Act)
+          was:
+            overrides reg 1
+            when years_between(born, today) >= 65
+            then fee = 50
+          now:
+            overrides reg 1
+            when years_between(born, today) >= 66
+            then fee = 50
+
+      On 2026-09-01: 100.00 -> 50.00
+        through the passing of time
+
+      """,
+  }
+
+  expect_run(
+    [pension_age],
+    "born = 1960-09-01\n",
+    "compare rules case --from 2025-01-01 --to 2026-12-31",
+    expected,
+  )
+}
