@@ -493,6 +493,20 @@ fn amendments_in(entry: Str) -> List<(Text, Int)> {
   found
 }
 
+// Expects that the law which a reader has followed so far gives the result that a change starts
+// from.
+fn expect_old_result(world: World, followed: World, heading: Str, is_second_of_day: Bool) {
+  (dates, some(results)) =
+    heading.replace("no answer, because ", "").cut_text(": ") else panic("it has results")
+  before = results.cut_text(" -> ").0
+  day = day_in(dates)
+  eve = if dates.starts_with("On") { day - 1 } else { day_in(dates.cut_text(" and ").0) }
+
+  // If time moved the result that very day, it's what the day's amendments started from.
+  today = if is_second_of_day or world.on(eve).described() != before { day } else { eve }
+  expect World { ..followed, today }.described() == before
+}
+
 // Reads a comparison from the top, and makes each amendment that it names to the first day's law.
 fn expect_reader_can_follow(seed: u64, may_reverse: Bool, has_last_resorts: Bool) {
   var rng = random.new(seed)
@@ -506,7 +520,13 @@ fn expect_reader_can_follow(seed: u64, may_reverse: Bool, has_last_resorts: Bool
     }
 
     followed.today = day_of(entry)
-    if is_change(entry) { shown = entry.lines()[0] }
+    if is_change(entry) {
+      shown = entry.lines()[0]
+      is_second_of_day =
+        entries[..at].any(earlier => is_change(earlier) and day_of(earlier) == followed.today)
+      expect_old_result(world, followed, shown, is_second_of_day)
+    }
+
     next_change = entries[at + 1..].first_where(later => is_change(later))
     is_interim = next_change is some(next) and day_of(next) == followed.today
     for (label, made) in amendments_in(entry) {
