@@ -24,6 +24,8 @@ None.
 12. Rules with no `otherwise` line give the same results and citations as they did before there was one.
 13. A last resort only fills a gap, and never hides a conflict, a missing fact or a failed formula.
 14. A percentage written on its own is never added to money, or taken from it.
+15. In a comparison, each change's old result follows from the first day's law and the amendments
+    named above it.
 
 ## Other rules that a user would notice
 - If C overrides B and B overrides A, then C outranks A even if the case doesn't meet B. C doesn't
@@ -77,9 +79,11 @@ None.
   where one label takes over from another with a new amount, the repeal is blamed too.
 - `compare` lists an amendment apart if it made no difference on its own day but does by the day of
   a later change, or by the last day, such as a new age limit that the applicant has since reached.
-  It comes straight after the change in which it tells, even if another follows that day. If its
-  paragraph was amended several times, `compare` takes them in order, and lists each that alters
-  that result, apart from any run that cancels out.
+  It comes straight after the change in whose new result it tells, even if another follows that day, or
+  straight before one in whose old result it does. If its paragraph was amended several times, `compare`
+  takes them in order, and lists each that alters that result, apart from any run that cancels out.
+- A change's old result is judged on the day before, or on the first date of a "Between". But if time
+  moved the result on the very day of some amendments, their old result is judged on that day.
 - After a change through time, a version that had gone is passed over if, had it stayed in force, the old
   result would have ended sooner or later than it did, whatever amount it would have given. So is a lapse
   between two versions. Later days are only sampled, so a short spell among them can be missed.

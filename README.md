@@ -41,6 +41,10 @@ replaced. But the list that follows a change through time passes over any versio
 and would have brought that change on another day. A later amendment that alters neither the day nor the
 amount isn't named.
 
+If the amendments named so far don't give a change's old result, as when a higher age limit put a
+discount off, the missing ones are listed just before that change. That list is dated the day before the
+change, or for a change that's spread "Between" two dates, the first of them.
+
 If time and amendments both change the result on one day, those are two changes, with time first. The
 amount between them was never payable, so the first reads "through the passing of time, before the
 amendments of DATE".

@@ -19,6 +19,7 @@ pub data Amendment { place: Place, before: Size?, after: Size? }
 pub data Change {
   since: Date,
   day: Date,
+  old_law_day: Date,  // The day whose law gives `before`.
   law_day: Date,  // The day whose law gives `after`. For a change through time, it's before `day`.
   before: Outcome,
   after: Outcome,
@@ -26,9 +27,10 @@ pub data Change {
 }
 
 // Amendments that made no difference on their own day, but do by `day`. `without` is what the
-// result would be then, with only the amendments that earlier events name.
+// result would be `today`, with only the amendments that earlier events name.
 pub data Delayed {
   day: Date,
+  today: Date,    // It's `day`, unless `old_result_day` says otherwise.
   law_day: Date,  // They were made by this day, and bring about the result that its law gives.
   without: Outcome,
   amendments: List<Amendment>,  // One for each paragraph, which may leap over several versions.
@@ -131,6 +133,7 @@ pub spec fn is_explained(change: Change, asked: Question, earlier: Date) -> Bool
   change.before == asked.outcome(edition, change.day)
     and change.after == asked.result_on(change.day)
     and change.after == asked.outcome(later, change.day)
+    and change.old_law_day == earlier
     and change.law_day == change.day
     and are_to_blame(change.amendments, asked, edition, later, change.day)
 }
@@ -140,6 +143,7 @@ pub spec fn is_due_to_time(change: Change, asked: Question, earlier: Date) -> Bo
   edition = evaluate.edition_on(asked.book, earlier)
   change.before == asked.outcome(edition, change.since)
     and change.after == asked.outcome(edition, change.day)
+    and change.old_law_day == earlier
     and change.law_day == earlier
 }
 
@@ -174,8 +178,15 @@ pub fn changes(asked: Question, start: Date, end: Date) -> List<Change> {
 
     unamended = asked.outcome(edition, day)
     if unamended != before {
-      change =
-        pinpoint(asked, edition, Change { since, day, law_day: since, before, after: unamended })
+      change = pinpoint(asked, edition, Change {
+        since,
+        day,
+        old_law_day: since,
+        law_day: since,
+        before,
+        after: unamended,
+      })
+
       prove start <= since <= change.day and is_due_to_time(change, asked, since)
       found.push(change)
     }
@@ -188,6 +199,7 @@ pub fn changes(asked: Question, start: Date, end: Date) -> List<Change> {
       change = Change {
         since: day_before(day),
         day,
+        old_law_day: since,
         law_day: day,
         before: unamended,
         after,
@@ -217,25 +229,40 @@ pub spec fn account_for(told: [Event], asked: Question, start: Date, day: Date) 
   asked.mixed_outcome(as_named(asked, start, told), day) == asked.result_on(day)
 }
 
-// Whether this is the day's own law, or the one behind the change that has just been told.
-pub spec fn is_law_in_hand(law_day: Date, day: Date, told: [Event]) -> Bool {
-  law_day == day
-    or (told.last() is some(:change(change)) and change.day == day and change.law_day == law_day)
+// Whether the delayed entry at this position is about its day's own result, the new result of the
+// change just before it, or the old result of the change just after it.
+pub spec fn is_in_place(told: [Event], at: Int) -> Bool {
+  some(:delayed(late)) = told.get(at) else return true
+  (late.today == late.day and late.law_day == late.day)
+    or (told.get(at - 1) is some(:change(change))
+      and late.day == change.day
+      and late.today == change.day
+      and late.law_day == change.law_day)
+    or (told.get(at + 1) is some(:change(change))
+      and late.day == change.since
+      and is_end_of(change, late.today)
+      and late.law_day == change.old_law_day)
+}
+
+pub spec fn is_end_of(change: Change, today: Date) -> Bool {
+  today == change.since or (today == change.day and not change.amendments.is_empty())
 }
 
 // Whether the late amendments are what it takes to make up for those that haven't been told.
 pub spec fn fills_gap(late: Delayed, told: [Event], asked: Question, start: Date) -> Bool {
   named = as_named(asked, start, told)
   law = evaluate.edition_on(asked.book, late.law_day)
-  is_law_in_hand(late.law_day, late.day, told)
-    and late.without == asked.mixed_outcome(named, late.day)
-    and late.without != asked.outcome(law, late.day)
-    and are_to_blame(late.amendments, asked, named, law, late.day)
+  late.without == asked.mixed_outcome(named, late.today)
+    and late.without != asked.outcome(law, late.today)
+    and are_to_blame(late.amendments, asked, named, law, late.today)
 }
 
 // Whether the events explain the day's result, or end with the amendments that it still needed.
 pub spec fn settle_day(told: [Event], asked: Question, start: Date, day: Date) -> Bool {
-  (told.last() is some(:delayed(late)) and late.day == day and late.law_day == day)
+  (told.last() is some(:delayed(late))
+      and late.day == day
+      and late.today == day
+      and late.law_day == day)
     or account_for(told, asked, start, day)
 }
 
@@ -252,16 +279,34 @@ pub spec fn follows_from_named(told: [Event], at: Int, asked: Question, start: D
       })
 }
 
+// Whether the change at this position has an old result that follows from the first day's law and
+// the amendments named above it, the last of which may be delayed ones that are dated `since`.
+pub spec fn starts_from_named(told: [Event], at: Int, asked: Question, start: Date) -> Bool {
+  some(:change(change)) = told.get(at) else return true
+  any today: Date {
+    is_end_of(change, today)
+      and asked.result_under(change.old_law_day, today) == change.before
+      and (asked.mixed_outcome(as_named(asked, start, told[..at]), today) == change.before
+        or (told.get(at - 1) is some(:delayed(late))
+          and late.day == change.since
+          and late.today == today
+          and late.law_day == change.old_law_day))
+  }
+}
+
 pub spec fn changes_in(told: [Event]) -> [Change] {
   told.filter_map(event => if event is :change(change) { some(change) } else { none })
 }
 
-// The changes, each followed by any delayed amendments that tell in it. Those can't wait even for
-// the day's next change, in which a newer version of the same paragraph may cover their tracks.
+// The changes, each between any delayed amendments that tell in its old result and any that tell in
+// its new one. Those can't wait even for the day's next change, in which a newer version of the
+// same paragraph may cover their tracks.
 pub fn events(asked: Question, start: Date, end: Date) -> List<Event> {
   require start <= end
   claim changes_in(result) == changes(asked, start, end)
   claim every at in 0..result.size { follows_from_named(result, at, asked, start) }
+  claim every at in 0..result.size { starts_from_named(result, at, asked, start) }
+  claim every at in 0..result.size { is_in_place(result, at) }
   claim settle_day(result, asked, start, end)
   claim every at, event in result {
     if event is :delayed(late) { fills_gap(late, result[..at], asked, start) }
@@ -272,45 +317,65 @@ pub fn events(asked: Question, start: Date, end: Date) -> List<Event> {
   for done, change in found {
     invariant changes_in(told) == found[..done]
     invariant every at in 0..told.size { follows_from_named(told, at, asked, start) }
+    invariant every at in 0..told.size { starts_from_named(told, at, asked, start) }
+    invariant every at in 0..told.size { is_in_place(told, at) }
     invariant every at, event in told {
       if event is :delayed(late) { fills_gap(late, told[..at], asked, start) }
     }
 
     prove change.after == asked.result_under(change.law_day, change.day)
+    today = old_result_day(asked, change, found[..done])
+    add_delayed(edit told, asked, start, change.old_law_day, today, change.since)
     told.push(:change(change))
-    add_delayed(edit told, asked, start, change.law_day, change.day)
+    add_delayed(edit told, asked, start, change.law_day, change.day, change.day)
   }
 
-  add_delayed(edit told, asked, start, end, end)
+  add_delayed(edit told, asked, start, end, end, end)
   told
+}
+
+// A change's old result is the one on `since`. But time moves on ahead of a day's amendments, and
+// if that has made a change, even one that isn't listed, they start from the day's own result.
+fn old_result_day(asked: Question, change: Change, earlier: [Change]) -> Date {
+  if change.amendments.is_empty() { return change.since }
+  if earlier.last()?.day == change.day { return change.day }
+  law = evaluate.edition_on(asked.book, change.old_law_day)
+  if asked.outcome(law, change.since) == change.before { change.since } else { change.day }
 }
 
 // Adds what `changes` can't see, such as a new age limit that the applicant reaches later, or a
 // rise in the fee during a waiver.
-fn add_delayed(edit told: List<Event>, asked: Question, start: Date, law_day: Date, day: Date) {
-  proved require is_law_in_hand(law_day, day, told)
-  claim if asked.mixed_outcome(as_named(asked, start, old told), day)
-      == asked.result_under(law_day, day) {
+fn add_delayed(
+  edit told: List<Event>,
+  asked: Question,
+  start: Date,
+  law_day: Date,
+  today: Date,
+  day: Date,
+) {
+  claim if asked.mixed_outcome(as_named(asked, start, old told), today)
+      == asked.result_under(law_day, today) {
     told == old told
   } else {
     told.last() is some(:delayed(late))
       and told == old told + [Event.delayed(late)]
       and late.day == day
+      and late.today == today
       and late.law_day == law_day
       and fills_gap(late, old told, asked, start)
   }
 
   named = as_named(asked, start, told)
   law = evaluate.edition_on(asked.book, law_day)
-  settled = asked.settle(law, day)
+  settled = asked.settle(law, today)
   actual = evaluate.final_outcome(settled)
-  proof evaluate.outcome_matches_run(asked.book, law, asked.case, asked.target, day)
-  without = if named == law { copy actual } else { asked.mixed_outcome(named, day) }
+  proof evaluate.outcome_matches_run(asked.book, law, asked.case, asked.target, today)
+  without = if named == law { copy actual } else { asked.mixed_outcome(named, today) }
   if without == actual { return }
 
-  amendments = culprits(asked, named, law, settled, day)
-  steps = as_made(asked, amendments, told, start, law_day, day, actual)
-  told.push(:delayed(Delayed { day, law_day, without, amendments, steps }))
+  amendments = culprits(asked, named, law, settled, today)
+  steps = as_made(asked, amendments, told, start, law_day, today, actual)
+  told.push(:delayed(Delayed { day, today, law_day, without, amendments, steps }))
 }
 
 // Breaks each paragraph's leap into the amendments that brought about the `actual` result.

@@ -380,15 +380,23 @@ fn expect_all_explained(seed: u64, may_reverse: Bool, has_last_resorts: Bool) {
   asked = question_about(world)
   (start, end) = (january(2), january(model.last_day))
   var named = world.on(2), passing: Change? = none
-  for event in events(asked, start, end) {
+  told = events(asked, start, end)
+  for at, event in told {
     if event is :delayed(late) {
-      named.today = late.day.day
+      named.today = late.today.day
 
       // A change through time comes before its day's amendments.
-      var law_day = named.today
+      var law_day = late.day.day
       if passing is some(change) and change.day == late.day {
         law_day -= 1
         expect_none_early(world, asked, late.steps, change)
+      }
+
+      // A list is only about a later day than its date if that's what the next change starts from.
+      if late.today != late.day {
+        some(:change(next)) = told.get(at + 1) else panic("it comes before a change")
+        expect next.since == late.day and next.day == late.today
+        expect world.on(law_day).described() != describe(next.before)
       }
 
       actual = World { ..world.on(law_day), today: named.today }.described()

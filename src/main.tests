@@ -1362,3 +1362,48 @@ test "compare names an Act that put a discount off, just before the discount beg
     expected,
   )
 }
+
+// The timeline over 2025 and 2026 for someone who turns 65 in the first, without the quoted
+// versions.
+fn pensioner_timeline(rules: [Str]) -> List<Text> {
+  write_file("rules", helpers.source(rules))
+  write_file("case", "born = 1960-09-01")
+  printed = run_command("compare rules case --from 2025-01-01 --to 2026-12-31").stdout
+  printed.lines()[4..]
+    .filter(line => not line.is_empty() and not line.starts_with("    "))
+    .map(line => "{line}")
+}
+
+test "a list for an amendment's old result is dated the day before, even if a waiver ends then"
+    with scenarios {
+  waiver = each(
+    "",
+    "provision W; from 2024-01-01; overrides reg 1, reg 2; when today > 2026-01-01 and today < 2026-02-01; then fee = 0",
+  )
+  with_tool(() => {
+    rise = "provision reg 3; from 2026-02-01; overrides reg 2; then fee = 110"
+    expect pensioner_timeline([pension_age, waiver, rise]) == [
+      "These amendments made no difference at first, but do by 2026-01-31.",
+      "Without them: 50.00",
+      "  reg 2 was replaced on 2025-03-01 (Pension Age Act)",
+      "On 2026-02-01: 100.00 -> 110.00",
+      "  reg 3 came into force on 2026-02-01",
+    ]
+  })
+}
+
+test "a list for a span's old result has the span's first date" with scenarios {
+  with_tool(() => {
+    growing = "provision reg 3; from 2026-02-01; overrides reg 2; when today > 2026-03-01; then fee = days_between(2026-03-01, today)"
+    expect pensioner_timeline([pension_age, growing]) == [
+      "These amendments made no difference at first, but do by 2026-02-01.",
+      "Without them: 50.00",
+      "  reg 2 was replaced on 2025-03-01 (Pension Age Act)",
+      "Between 2026-02-01 and 2026-12-31: 100.00 -> 305.00",
+      "  through the passing of time",
+      "These amendments made no difference at first, but do by 2026-12-31.",
+      "Without them: 50.00",
+      "  reg 3 came into force on 2026-02-01",
+    ]
+  })
+}
