@@ -1407,3 +1407,43 @@ test "a list for a span's old result has the span's first date" with scenarios {
     ]
   })
 }
+
+test "compare names the Act that ended a charge, and not the Order that tidied it away"
+    with scenarios {
+  expected = CommandResult {
+    stdout: """
+      fee on 2023-06-01: 120.00
+        citing reg 1, reg 3, reg 2
+      fee on 2026-06-01: 125.00
+        citing reg 1, reg 2
+
+      On 2026-01-01: 120.00 -> 125.00
+        reg 2 was replaced on 2026-01-01 (Uprating Order)
+          was:
+            then standard = 120
+          now:
+            then standard = 125
+
+      These amendments made no difference at first, but do by 2026-01-01.
+      Without them: 135.00
+        reg 3 was replaced on 2024-01-01 (Single Charge Act)
+          was:
+            then handling = 10
+          now:
+            then handling = 0
+
+      """,
+  }
+
+  rules: [Str] = [
+    "value fee: money\nvalue standard: money\nvalue handling: money",
+    "provision reg 1; from 2023-01-01; through 2024-12-31; then fee = standard + handling",
+    `provision reg 1; from 2025-01-01 by "Tidying Order"; then fee = standard`,
+    "provision reg 2; from 2023-01-01; through 2023-12-31; then standard = 110",
+    `provision reg 2; from 2024-01-01 by "Single Charge Act"; through 2025-12-31; then standard = 120`,
+    `provision reg 2; from 2026-01-01 by "Uprating Order"; then standard = 125`,
+    "provision reg 3; from 2023-01-01; through 2023-12-31; then handling = 10",
+    `provision reg 3; from 2024-01-01 by "Single Charge Act"; then handling = 0`,
+  ]
+  expect_run(rules, "", "compare rules case --from 2023-06-01 --to 2026-06-01", expected)
+}
