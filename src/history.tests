@@ -194,6 +194,58 @@ test "a version that's named for a birthday's discount would have begun it on no
   }
 }
 
+// A paragraph that has its `before` lines until the day `made`, and its `after` lines from then on.
+// It's also enacted afresh on the day `reworded`.
+fn amended_paragraph(label: Str, before: Str, after: Str, made: Int, reworded: Int) -> Text {
+  starts = Set.of([1, made, reworded]).keys().sorted()
+  var text = ""
+  for at, first in starts {
+    text.add(
+      "\nprovision {label}; from {january(first)}; {if first < made { before } else { after }}"
+    )
+    if starts.get(at + 1) is some(next) { text.add("; through {january(next - 1)}") }
+  }
+
+  text
+}
+
+test "of several amendments that would each do, the one that took effect first is listed" (
+  seed: u64,
+) {
+  // While the fee is waived, it comes down from 110 to 100 in up to four ways.
+  ways = [
+    ("then fee = 100 + base", "then fee = 100"),
+    ("then base = extra", "then base = 0"),
+    ("then extra = 10", "then extra = 0"),
+    ("overrides A; when no; then fee = 100", "overrides A; then fee = 100"),
+  ]
+  labels = ["A", "B", "C", "D"]
+  var rng = random.new(seed), days: List<Int> = [2, 3, 4, 5, 6, 7, 30, 31]
+  rng.shuffle(edit days)
+  var rules = "value fee: number\nvalue base: number\nvalue extra: number"
+  rules.add("\nprovision W; from 2020-01-01; through {january(7)}; overrides A, D; then fee = 0")
+  for at, (before, after) in ways {
+    rules.add(amended_paragraph(labels[at], before, after, days[at], 1 + rng.below(7)))
+  }
+
+  asked = question(source([rules]), "")
+  [late] = delayed(asked, january(1), january(8)) else panic("the waiver ends once")
+  first = days[..4].find_min_by(made => made) else panic("there are four")
+  expect blamed(asked, late.steps) == [labels[first]]
+  expect day_made(asked, late.steps[0]) == january(days[first])
+}
+
+test "but one that only gives the result by chance isn't listed for one that the result needs" {
+  expect late_story([
+    "provision W; from 2020-01-01; through 2026-06-30; overrides G, F; then fee = 0",
+    "{general}; through 2026-05-31",
+    "provision G; from 2026-06-01; then fee = base * 2",
+    old_base,
+    new_base,
+    "provision F; from 2026-05-01; overrides G; then fee = 120",
+  ]) == "100 without F"
+}
+
 // Also expects that this is one amendment, and not several that have been run together.
 fn day_made(asked: Question, amendment: Amendment) -> Date {
   paragraph =
