@@ -1,7 +1,13 @@
 # Notes
 
 ## Open questions about the spec
-None.
+1. **Should the first of two amendments be listed even if it only gives the result by chance?** Say that
+   while my fee is waived, a rate goes up to 120, a flat fee of 120 overrides it, and the rate is then
+   doubled. Either of the first two would make up the difference, but my fee is the same without the
+   first, and not without the second. Rule 6 outranks the order of dates, so we list the second.
+2. **Is a version passed over if it differs in amount as well as in day?** Say that an Order gave a fee
+   of 40 from age 60, and had gone before an Act's fee of 50 began at 65. That isn't quite the same
+   change, but the Order never applied to me either, so we pass over it.
 
 ## Rules that must always hold
 1. An exception that applies always defeats the provision that it names, wherever either is in the
@@ -73,6 +79,9 @@ None.
   without which the day's result would be different. If they aren't enough, it adds the provisions
   that supply the result, then the others that are cited, and then the rest. If either of two would
   do equally well, it names one.
+- In a "no difference at first" list, an amendment then gives way to one, or several together, that took
+  effect before it and would do as well. A paragraph that was amended several times goes by the last
+  amendment that would be listed for it, so enacting it afresh doesn't move it.
 - Where `compare` tries a mix of old and new law, a value that depends on itself in that mix has no
   answer, whatever the conditions come to. So amendments that only work together are blamed together.
 - If such a mix has two last resorts for a value, they apply together, and conflict if they disagree. So

@@ -36,14 +36,19 @@ On 2026-08-15: 67.00 -> 135.00
 ```
 
 If an amendment only made a difference later, such as a new age limit that the applicant then
-reached, it's listed straight after the change in which it told. A listed version may since have been
-replaced. But the list that follows a change through time passes over any version that had gone by then
-and would have brought that change on another day. A later amendment that alters neither the day nor the
-amount isn't named.
+reached, it's listed straight after the change in which it told.
 
 If the amendments named so far don't give a change's old result, as when a higher age limit put a
 discount off, the missing ones are listed just before that change. That list is dated the day before the
 change, or for a change that's spread "Between" two dates, the first of them.
+
+In these "no difference at first" lists:
+- A listed version may since have been replaced. But the list that follows a change through time passes
+  over any version that had gone by then and would have brought that change on another day. A later
+  amendment that alters neither the day nor the amount isn't named.
+- Where either of two amendments would make up the difference, the one that took effect first is named.
+  That's only a convention, and doesn't mean that the other is idle. But if the real result depends on
+  the later one and not on the earlier, the earlier would only do by chance, so the later is named.
 
 If time and amendments both change the result on one day, those are two changes, with time first. The
 amount between them was never payable, so the first reads "through the passing of time, before the

@@ -2,6 +2,7 @@
 part proofs/history
 
 import time { Date }
+import ./agenda { Agenda }
 import ./evaluate { Edition, Settlement }
 import ./facts { Facts }
 import ./rulebook { Paragraph, Place, Rulebook }
@@ -195,7 +196,8 @@ pub fn changes(asked: Question, start: Date, end: Date) -> List<Change> {
     settled = asked.settle(next, day)
     after = evaluate.final_outcome(settled)
     if after != unamended {
-      amendments = culprits(asked, edition, next, settled, day)
+      suspicions = Suspicions.new(asked.book, asked.case, edition, next, settled, day)
+      amendments = culprits(asked, edition, next, settled, suspicions, day)
       change = Change {
         since: day_before(day),
         day,
@@ -373,32 +375,154 @@ fn add_delayed(
   without = if named == law { copy actual } else { asked.mixed_outcome(named, today) }
   if without == actual { return }
 
-  amendments = culprits(asked, named, law, settled, today)
-  steps = as_made(asked, amendments, told, start, law_day, today, actual)
-  told.push(:delayed(Delayed { day, today, law_day, without, amendments, steps }))
-}
-
-// Breaks each paragraph's leap into the amendments that brought about the `actual` result.
-fn as_made(
-  asked: Question,
-  leaps: [Amendment],
-  told: [Event],
-  start: Date,
-  law_day: Date,
-  today: Date,
-  actual: Outcome,
-) -> List<Amendment> {
   var last_named = Map<Place, Date>()
   for event in told {
     for each in event.named() { last_named[each.place] = made_on(asked.book, each) }
   }
 
   passing = change_through_time(told, law_day, today)
-  earlier = as_named(asked, start, told)
-  var law = amended(copy earlier, leaps), steps = List<Amendment>(), latest = List<Amendment>()
+  shortfall = Shortfall { named, last_named, start, law_day, today, actual, passing }
+  suspicions = Suspicions.new(asked.book, asked.case, named, law, settled, today)
+  all = suspects(asked, named, law, settled, suspicions)
+  likeliest = culprits(asked, named, law, settled, suspicions, today)
+  (amendments, steps) = earliest(asked, shortfall, all, suspicions, likeliest)
+  told.push(:delayed(Delayed { day, today, law_day, without, amendments, steps }))
+}
+
+// The `named` law doesn't give the `actual` result, which `law_day`'s law gives `today`.
+data Shortfall {
+  named: Edition,
+  last_named: Map<Place, Date>,  // When each paragraph's latest named amendment was made.
+  start: Date,
+  law_day: Date,
+  today: Date,
+  actual: Outcome,
+  passing: Change?,  // The change through time that brought that result, if one did.
+}
+
+fn Shortfall.is_met_by(self, asked: Question, amendments: [Amendment]) -> Bool {
+  asked.outcome_with(@named, amendments, @today) == @actual
+}
+
+// The paragraph's amendments since the last that was named, in order.
+fn untold_steps(asked: Question, shortfall: Shortfall, place: Place) -> List<Amendment> {
+  paragraph = asked.book.definitions[place.definition].paragraphs[place.paragraph]
+  since = shortfall.last_named.get(place) else shortfall.start
+  turning_days(paragraph).filter(day => since < day <= shortfall.law_day).map(day => {
+    Amendment {
+      place,
+      before: paragraph.version_on(day_before(day)),
+      after: paragraph.version_on(day),
+    }
+  })
+}
+
+// Swaps the `kept` leaps for any others that would do as well and took effect sooner. Returns the
+// leaps that it ends with, and their steps.
+fn earliest(
+  asked: Question,
+  shortfall: Shortfall,
+  all: [Amendment],
+  suspicions: Suspicions,
+  take kept: List<Amendment>,
+) -> (List<Amendment>, List<Amendment>) {
+  claim result.0 == old kept or makes_up(result.0, all, asked, shortfall)
+
+  // A leap took effect with the last of its steps that tells. That's slow to find, so it's taken to
+  // be the first step until the leap is kept. These days only ever move later, so the swaps end.
+  var took_effect = Map.of(all, each => {
+    (each.place, made_on(asked.book, untold_steps(asked, shortfall, each.place)[0]))
+  })
+
+  loop {
+    places = Set.of(kept.map(each => each.place))
+    (leaps, others) =
+      (all.filter(each => places.has(each.place)), all.filter(each => not places.has(each.place)))
+    steps = as_made(asked, shortfall, leaps)
+    for step in steps {
+      took_effect[step.place] = max(took_effect[step.place], made_on(asked.book, step))
+    }
+
+    kept = with_one_swapped(asked, shortfall, leaps, others, suspicions, took_effect)
+      else return (kept, steps)
+  }
+}
+
+// Returns none unless one of the leaps can give way to `others` that took effect before it did.
+fn with_one_swapped(
+  asked: Question,
+  shortfall: Shortfall,
+  leaps: [Amendment],
+  others: [Amendment],
+  suspicions: Suspicions,
+  took_effect: Map<Place, Date>,
+) -> List<Amendment>? {
+  claim if result is some(kept) { makes_up(kept, leaps + others, asked, shortfall) }
+
   for leap in leaps {
-    since = last_named.get(leap.place) else start
-    telling = telling_steps(asked, edit law, leap.place, since, law_day, today, passing)
+    // If the real result needs the leap, then one that it doesn't need could only do by chance.
+    rivals = others.filter(other => {
+      took_effect[other.place] < took_effect[leap.place]
+        and (suspicions.is_decisive(other.place) or not suspicions.is_decisive(leap.place))
+    })
+
+    if rivals.is_empty() { continue }
+
+    rest = leaps.filter(other => other != leap)
+    standing_in = stand_ins(asked, shortfall, rest, rivals) else continue
+
+    // `blame` clears the first ones first, so the decisive and the earliest come last.
+    pool = (standing_in + rest).sorted_by(each => {
+      (
+        suspicions.is_decisive(each.place),
+        time.days_between(took_effect[each.place], shortfall.today),
+      )
+    })
+
+    if shortfall.is_met_by(asked, pool) {
+      return blame(asked, shortfall.named, pool, shortfall.today, shortfall.actual)
+    }
+  }
+
+  none
+}
+
+// Finds `rivals` that give the actual result when they're added to the `rest`: all of them, or else
+// one.
+fn stand_ins(
+  asked: Question,
+  shortfall: Shortfall,
+  rest: [Amendment],
+  take rivals: List<Amendment>,
+) -> List<Amendment>? {
+  if shortfall.is_met_by(asked, rest + rivals) { return rivals }
+
+  // There may be thousands, so this drops those that would make no difference, where that's quick
+  // to see.
+  mix = amended(copy shortfall.named, rest)
+  if Agenda(asked.book, mix, asked.target).circular.is_empty() {
+    settled = asked.settle(mix, shortfall.today)
+    judged = Suspicions.new(
+      asked.book,
+      asked.case,
+      amended(copy mix, rivals),
+      mix,
+      settled,
+      shortfall.today,
+    )
+    rivals.retain(each => judged.is_decisive(each.place))
+  }
+
+  [try rivals.first_where(each => shortfall.is_met_by(asked, rest + [each]))]
+}
+
+// Breaks each paragraph's leap into the amendments that brought about the actual result.
+fn as_made(asked: Question, shortfall: Shortfall, leaps: [Amendment]) -> List<Amendment> {
+  var law = amended(copy shortfall.named, leaps)
+  var steps = List<Amendment>()
+  var latest = List<Amendment>()
+  for leap in leaps {
+    telling = telling_steps(asked, shortfall, edit law, leap.place)
     latest.extend(telling.last_items(1))
     steps += telling
   }
@@ -406,7 +530,8 @@ fn as_made(
   if steps == leaps { return steps }
 
   // One paragraph may have only been needed to undo a step of another, which has now been left out.
-  needed = Set.of(blame(asked, earlier, latest, today, actual).map(each => each.place))
+  kept = blame(asked, shortfall.named, latest, shortfall.today, shortfall.actual)
+  needed = Set.of(kept.map(each => each.place))
   steps.filter(step => needed.has(step.place))
 }
 
@@ -420,26 +545,16 @@ fn change_through_time(told: [Event], law_day: Date, today: Date) -> Change? {
   }
 }
 
-// Of a blamed paragraph's amendments after `since` and by `until`, those that alter today's result.
-// It leaves `law` with the last of those, so that other paragraphs are judged by what gets named.
+// Of a blamed paragraph's untold amendments, those that alter today's result. It leaves `law` with
+// the last of those, so that other paragraphs are judged by what gets named.
 fn telling_steps(
   asked: Question,
+  shortfall: Shortfall,
   edit law: Edition,
   place: Place,
-  since: Date,
-  until: Date,
-  today: Date,
-  passing: Change?,
 ) -> List<Amendment> {
-  paragraph = asked.book.definitions[place.definition].paragraphs[place.paragraph]
-  steps = turning_days(paragraph).filter(day => since < day <= until).map(day => {
-    Amendment {
-      place,
-      before: paragraph.version_on(day_before(day)),
-      after: paragraph.version_on(day),
-    }
-  })
-
+  today = shortfall.today
+  steps = untold_steps(asked, shortfall, place)
   if steps.size == 1 { return steps }
 
   law[place.definition][place.paragraph] = steps[0].before
@@ -452,7 +567,7 @@ fn telling_steps(
       // It's back to an earlier result, so any steps since then have come to nothing.
       telling.truncate(count)
       outcomes.truncate(count + 1)
-    } else if not (passing is some(change) and would_move(asked, step, change)) {
+    } else if not (shortfall.passing is some(change) and would_move(asked, step, change)) {
       telling.push(step)
       outcomes.push(after)
     }
@@ -557,6 +672,7 @@ fn culprits(
   earlier: Edition,
   later: Edition,
   settled: [Settlement],
+  suspicions: Suspicions,
   day: Date,
 ) -> List<Amendment> {
   proved require is_edition_of(earlier, asked.book) and is_edition_of(later, asked.book)
@@ -565,7 +681,6 @@ fn culprits(
   claim are_to_blame(result, asked, earlier, later, day)
 
   actual = evaluate.final_outcome(settled)
-  suspicions = Suspicions.new(asked.book, asked.case, earlier, later, settled, day)
   all = suspects(asked, earlier, later, settled, suspicions)
   proof suspects_are_enough(asked, earlier, later, all, day)
 

@@ -265,25 +265,62 @@ fn expect_to_blame(unamended: World, labels: [Text], law_day: Int) {
   for label in labels {
     expect unamended.amended(labels.filter(other => other != label), law_day).described() != actual
   }
+}
 
-  expect_no_scapegoat(unamended, labels, law_day)
+// The labels whose amendments the result under `law_day`'s law can't do without.
+fn decisive_labels(unamended: World, law_day: Int) -> List<Text> {
+  now = World { ..unamended.on(law_day), today: unamended.today }
+  all = model.Name.all.flat_map(name => now.labels(name))
+  all.filter(label => {
+    unamended.amended(all.filter(other => other != label), law_day).described() != now.described()
+  })
+}
+
+// The days on which the label's amendments were made, since the version that `unamended` has.
+fn days_amended(unamended: World, label: Str, law_day: Int) -> List<Int> {
+  var days = List<Int>()
+  for number in 2..=law_day {
+    was = unamended.on(number - 1).version(label)
+    is_untold = not days.is_empty() or was == unamended.version(label)
+    if is_untold and was != unamended.on(number).version(label) { days.push(number) }
+  }
+
+  if unamended.version(label) == unamended.on(law_day).version(label) { [] } else { days }
 }
 
 // Others may give the same result by chance. So they're only blamed if it takes more than the
 // amendments that the new law can't do without, then the result's sources, and then all that's
-// cited.
-fn expect_no_scapegoat(unamended: World, labels: [Text], law_day: Int) {
+// cited. In a list of delayed amendments, those last two give way to any that were made before
+// them.
+fn expect_no_scapegoat(unamended: World, labels: [Text], law_day: Int, is_delayed: Bool = false) {
   now = World { ..unamended.on(law_day), today: unamended.today }
-  all = model.Name.all.flat_map(name => now.labels(name))
-  decisive = all.filter(label => {
-    unamended.amended(all.filter(other => other != label), law_day).described() != now.described()
-  })
-
+  decisive = decisive_labels(unamended, law_day)
   sources = now.sources().map(rule => copy rule.label)
   cited = now.relied_on().flat_map(name => now.standing(name)).map(rule => copy rule.label)
   for likely in [decisive, decisive + sources, decisive + cited] {
-    if unamended.amended(likely, law_day).described() == now.described() {
-      expect labels.all(label => likely.has(label))
+    if unamended.amended(likely, law_day).described() != now.described() { continue }
+    optional = likely.filter(label => not decisive.has(label))
+    days = optional.flat_map(label => days_amended(unamended, label, law_day))
+    for label in labels {
+      expect likely.has(label)
+        or (is_delayed and days.any(made => days_amended(unamended, label, law_day)[0] < made))
+    }
+  }
+}
+
+// Expects that no listed paragraph could give way to one whose amendments were all made before it.
+fn expect_none_sooner(unamended: World, asked: Question, late: Delayed, law_day: Int) {
+  listed = blamed(asked, late.amendments)
+  actual = unamended.amended(listed, law_day).described()
+  decisive = decisive_labels(unamended, law_day)
+  for rival in model.Name.all.flat_map(name => unamended.labels(name)) {
+    made = days_amended(unamended, rival, law_day).last() else continue
+    for step in late.steps {
+      label = blamed(asked, [step])[0]
+      if made >= day_made(asked, step).day or listed.has(rival) { continue }
+      if decisive.has(label) and not decisive.has(rival) { continue }
+      swapped = listed.filter(other => other != label) + [rival]
+      expect unamended.amended(swapped, law_day).described() != actual
     }
   }
 }
@@ -310,6 +347,7 @@ fn expect_right_changes(world: World, start: Int, end: Int) {
     expect describe(change.before) == before and describe(change.after) == after
     expect change.amendments.all(each => day_made(asked, each) == change.day)
     expect_to_blame(unamended, blamed(asked, change.amendments), number)
+    expect_no_scapegoat(unamended, blamed(asked, change.amendments), number)
   }
 
   expect found.is_empty()
@@ -454,6 +492,8 @@ fn expect_all_explained(seed: u64, may_reverse: Bool, has_last_resorts: Bool) {
       actual = World { ..world.on(law_day), today: named.today }.described()
       expect named.described() == describe(late.without) and not late.amendments.is_empty()
       expect_to_blame(named, blamed(asked, late.amendments), law_day)
+      expect_no_scapegoat(named, blamed(asked, late.amendments), law_day, is_delayed: true)
+      expect_none_sooner(named, asked, late, law_day)
 
       // The steps are what's printed, so they too have to be enough, with no paragraph to spare.
       expect with_steps(named, asked, late.steps).described() == actual
@@ -489,4 +529,8 @@ test "that holds in each of the first 2,000 worlds" {
   for seed in 0..2000 {
     expect_all_explained(u64(seed), may_reverse, has_last_resorts)
   }
+}
+
+test "that holds where a sooner amendment would do, but not along with the others of its time" {
+  expect_all_explained(21250, false, true)
 }

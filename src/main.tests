@@ -493,12 +493,15 @@ fn amendments_in(entry: Str) -> List<(Text, Int)> {
   found
 }
 
+fn old_result(change: Str) -> Text {
+  results = change.cut_text(": ").1 else panic("a change has results")
+  results.cut_text(" -> ").0.trim_prefix("no answer, because ")
+}
+
 // Expects that the law which a reader has followed so far gives the result that a change starts
 // from.
 fn expect_old_result(world: World, followed: World, heading: Str, is_second_of_day: Bool) {
-  (dates, some(results)) =
-    heading.replace("no answer, because ", "").cut_text(": ") else panic("it has results")
-  before = results.cut_text(" -> ").0
+  (dates, before) = (heading.cut(':').0, old_result(heading))
   day = day_in(dates)
   eve = if dates.starts_with("On") { day - 1 } else { day_in(dates.cut_text(" and ").0) }
 
@@ -515,7 +518,15 @@ fn expect_reader_can_follow(seed: u64, may_reverse: Bool, has_last_resorts: Bool
   var followed = world.on(2), shown = ""
   for at, entry in entries {
     if entry == "No amendment changed the result." { continue }
-    if day_of(entry) > followed.today {
+
+    // A list for an old result has the day before's date, even if that day's result came and went
+    // unseen.
+    is_eve_unseen = at > 0
+      and not is_change(entries[at - 1])
+      and is_change(entry)
+      and old_result(entry) != world.on(followed.today).described()
+      and day_of(entry) == followed.today + 1
+    if day_of(entry) > followed.today and not is_eve_unseen {
       expect followed.described() == world.on(followed.today).described()
     }
 
@@ -571,6 +582,10 @@ test "a reader can follow the comparison in each of the first 1,000 worlds" {
 
 test "a reader can follow one with delayed amendments after its last change, and at its end" {
   expect_reader_can_follow(18048319356877062534, false, false)
+}
+
+test "a reader can follow one whose result came and went on the eve of an amendment" {
+  expect_reader_can_follow(3210, false, false)
 }
 
 fn expect_check(rules: [Str], tried: Str, options: Str, expected: CommandResult) {

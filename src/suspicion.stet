@@ -15,6 +15,8 @@ pub type Suspicions { levels: Map<Place, Level> }
 
 pub fn Suspicions.level(self, place: Place) -> Level { @levels.get(place) else :slight }
 
+pub fn Suspicions.is_decisive(self, place: Place) -> Bool { @level(place) is :decisive }
+
 // Judges the paragraphs that differ between two editions, given the `later` one's settlements.
 pub fn Suspicions.new(
   book: Rulebook,
