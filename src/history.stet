@@ -355,6 +355,8 @@ fn add_delayed(
   today: Date,
   day: Date,
 ) {
+  claim asked.mixed_outcome(as_named(asked, start, old told), today) returns _
+  claim asked.settle(evaluate.edition_on(asked.book, law_day), today) returns _
   claim if asked.mixed_outcome(as_named(asked, start, old told), today)
       == asked.result_under(law_day, today) {
     told == old told
