@@ -71,9 +71,7 @@ proof fn suspects_are_enough(
     mixed = amended(earlier, all)
 
     // With all of them made, the mix is the later law wherever the target could look.
-    prove every at in asked.book.needed_for(asked.target) { mixed[at] == later[at] } by {
-      prove every paragraph, version in later[at] { mixed[at][paragraph] == version }
-    }
+    prove every at in asked.book.needed_for(asked.target) { mixed[at] == later[at] }
 
     evaluate.only_needed_values_matter(asked.book, mixed, later, asked.case, asked.target, day)
   }

@@ -184,7 +184,6 @@ proof fn settlements_agree(
     // An answer comes from a provision that applies, so no last resort was left waiting.
     prove less.candidates[less.ruling.standing[0]].finding is :applies(_)
     prove is_provided_for(more.candidates) == is_provided_for(less.candidates)
-    prove is_provided_for(more.candidates) or not is_in_doubt(more.candidates)
     prove every at, paragraph in definition.paragraphs {
       if more.candidates[at].is_last_resort {
         is_firmer(more.candidates[at].finding, less.candidates[at].finding)
