@@ -252,17 +252,18 @@ cancelling a fraction left no remainder. That each operator does the right thing
 - A change that's put down to time happens with the law held as it stood on one day of the period.
 - If the amendments named so far don't give a change's new result, or the last day's, the next entry
   finds amended paragraphs that make up the difference, with none to spare.
+- If they don't give a change's old result, the entry just before it does the same.
 
-Those don't say that every amendment that mattered is named. One that only put a change off, such as a
-higher pension age that the applicant has since reached, can be left out. And the amount after "Without
-them" comes from the first day's law with just the amendments named above it, so it needn't be what
-you'd get by undoing the ones listed below it.
+Those don't say that every amendment that mattered is named. One whose effect came and went between two
+listed changes can be left out. And the amount after "Without them" comes from the first day's law with
+just the amendments named above it, so it needn't be what you'd get by undoing the ones listed below it.
 
 These parts of `compare` are only tested:
 - That every day with an amendment is tried, so that no change on such a day is missed, and the earlier
   law is the day before's.
 - Choosing between sets of amendments that would each do, and narrowing a change to one day.
-- Which amendments are printed as making "no difference at first", and that they give the result.
+- Which amendments are printed as making "no difference at first", and that they give the result. That
+  includes passing over a version that had gone, and naming the first of two that would each do.
 
 **Proved of `check`**
 - If it counts no case as unanswered, then `eval`'s calculation answers each case on every day of the
@@ -279,6 +280,7 @@ heading, the counts, dates and order of the headings, and `Never prevailed`.
 **Only tested**
 - Reading the files, refusing circles and last resorts that share a day, checking formulas, and
   choosing the default result.
+- Refusing a percentage in a sum, and a range that lacks a step or is shorter than one.
 - Rounding, date arithmetic, and that equal numbers count as equal however they were reached.
 - That values are worked out and listed in the right order, and which of them depend on themselves in
   a mix of old and new law.

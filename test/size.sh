@@ -49,6 +49,18 @@ awk 'BEGIN {
 expect_line '  777 came into force on 2026-01-01' compare reform case --from 2025-01-01 --to 2027-01-01
 [ "$(grep -c 'came into force' out)" = 1 ]
 
+# Two discounts that would each do once a waiver ends, after 20,000 amendments that don't matter.
+awk 'BEGIN {
+  print "value fee: money\nprovision 0\n from 2020-01-01\n then fee = 100"
+  print "provision W\n from 2020-01-01\n overrides 0, A, B\n when today < 2026-06-01\n then fee = 0"
+  print "provision A\n from 2026-02-01\n overrides 0\n then fee = 50"
+  print "provision B\n from 2026-03-01\n overrides 0\n then fee = 50"
+  for (n = 1; n <= 20000; n++)
+    printf "provision %d\n from 2026-01-01\n overrides 0\n when %d is 0\n then fee = %d\n", n, n, n
+}' > rivals
+expect_line '  A came into force on 2026-02-01' compare rivals case --from 2025-01-01 --to 2027-01-01
+[ "$(grep -c 'came into force' out)" = 1 ]
+
 # 1,000 amendments on one day, which all matter.
 awk 'BEGIN {
   print "value fee: money\nprovision 0\n from 2020-01-01\n then fee = 0"
