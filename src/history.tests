@@ -112,7 +112,7 @@ fn late_story(provisions: [Str]) -> Text? {
   found = delayed(asked, start, end)
   expect found.size <= 1
   late = try found.first()
-  "{describe(late.without)} without {blamed(asked, late.amendments).join(" ")}"
+  "{describe(late.without)} without {blamed(asked, late.steps).join(" ")}"
 }
 
 test "an amendment that only tells later is still named" {
@@ -233,6 +233,32 @@ test "of several amendments that would each do, the one that took effect first i
   first = days[..4].find_min_by(made => made) else panic("there are four")
   expect blamed(asked, late.steps) == [labels[first]]
   expect day_made(asked, late.steps[0]) == january(days[first])
+}
+
+test "the first is listed even if it was repealed as the second took effect" {
+  waiver = "provision W; from 2020-01-01; through 2026-06-30; overrides G; then fee = 0"
+  expect late_story([
+    waiver,
+    "provision G; from 2020-01-01; through 2026-04-30; then fee = 100 + base",
+    "provision G; from 2026-05-01; then fee = 100",
+    old_base,
+    "provision B; from 2026-04-01; through 2026-04-30; then base = 0",
+  ]) == "200 without B"
+}
+
+test "a discount that's renumbered is listed under its first label to begin it on the day" {
+  (earlier, birthday) = ("2026-03-01", "2026-09-01")
+  begins = [each(earlier, birthday), each(earlier, birthday), each(earlier, birthday), birthday]
+  labels = each(["A", "B", "C", "D"], ["D", "C", "B", "A"])
+  var rules = "provision G; from 2020-01-01; then fee = 100"
+  for at, label in labels {
+    rules.add("\nprovision {label}; from {january(at + 2)}; overrides G")
+    rules.add("; when today >= {begins[at]}; then fee = 50")
+    if at < labels.size - 1 { rules.add("; through {january(at + 2)}") }
+  }
+
+  first = (begins.find_last_where(each => each != birthday) else -1) + 1
+  expect late_story([rules]) == "100 without {labels[first]}"
 }
 
 test "but one that only gives the result by chance isn't listed for one that the result needs" {
