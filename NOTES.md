@@ -82,6 +82,9 @@
 - In a "no difference at first" list, an amendment then gives way to one, or several together, that took
   effect before it and would do as well. A paragraph that was amended several times goes by the last
   amendment that would be listed for it, so enacting it afresh doesn't move it.
+- It also gives way to a paragraph that was repealed as it took effect, if undoing that day's repeals
+  would alter neither the result nor the day on which time brought it. So an Order that renumbers a
+  discount isn't listed. A paragraph that was repealed on any other day can't take its place.
 - Where `compare` tries a mix of old and new law, a value that depends on itself in that mix has no
   answer, whatever the conditions come to. So amendments that only work together are blamed together.
 - If such a mix has two last resorts for a value, they apply together, and conflict if they disagree. So

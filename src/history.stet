@@ -35,7 +35,9 @@ pub data Delayed {
   law_day: Date,  // They were made by this day, and bring about the result that its law gives.
   without: Outcome,
   amendments: List<Amendment>,  // One for each paragraph, which may leap over several versions.
-  steps: List<Amendment>,  // The same, as they were really made, less any that made no difference.
+  // The same, as they were really made, less any that made no difference. One that only took over
+  // from a repealed paragraph gives way to that.
+  steps: List<Amendment>,
 }
 
 // One entry in a comparison's timeline.
@@ -383,23 +385,111 @@ fn add_delayed(
   }
 
   passing = change_through_time(told, law_day, today)
-  shortfall = Shortfall { named, last_named, start, law_day, today, actual, passing }
-  suspicions = Suspicions.new(asked.book, asked.case, named, law, settled, today)
-  all = suspects(asked, named, law, settled, suspicions)
-  likeliest = culprits(asked, named, law, settled, suspicions, today)
-  (amendments, steps) = earliest(asked, shortfall, all, suspicions, likeliest)
+  shortfall = Shortfall { named, law, last_named, start, law_day, today, actual, passing }
+  (amendments, made) = make_up(asked, shortfall, settled)
+  steps = before_repeals(asked, shortfall, shortfall, made)
   told.push(:delayed(Delayed { day, today, law_day, without, amendments, steps }))
 }
 
-// The `named` law doesn't give the `actual` result, which `law_day`'s law gives `today`.
+// The `named` edition doesn't give the `actual` result, which `law` gives `today`.
 data Shortfall {
   named: Edition,
+  law: Edition,                  // As it stood on `law_day`, but for what's `revived`.
   last_named: Map<Place, Date>,  // When each paragraph's latest named amendment was made.
+  // The last day of each paragraph whose repeal has been undone.
+  revived: Map<Place, Date> = Map(),
   start: Date,
   law_day: Date,
   today: Date,
   actual: Outcome,
   passing: Change?,  // The change through time that brought that result, if one did.
+}
+
+// Returns the leaps that make up the shortfall, and their steps, given how its law `settled` today.
+fn make_up(
+  asked: Question,
+  shortfall: Shortfall,
+  settled: [Settlement],
+) -> (List<Amendment>, List<Amendment>) {
+  proved require is_edition_of(shortfall.named, asked.book)
+    and is_edition_of(shortfall.law, asked.book)
+  proved require asked.settle(shortfall.law, shortfall.today) returns _
+  proved require identical(settled, asked.settle(shortfall.law, shortfall.today)[..])
+  proved require shortfall.actual == evaluate.final_outcome(settled)
+  claim are_to_blame(result.0, asked, shortfall.named, shortfall.law, shortfall.today)
+
+  named = shortfall.named
+  law = shortfall.law
+  suspicions = Suspicions.new(asked.book, asked.case, named, law, settled, shortfall.today)
+  all = suspects(asked, named, law, settled, suspicions)
+  likeliest = culprits(asked, named, law, settled, suspicions, shortfall.today)
+  earliest(asked, shortfall, all, suspicions, likeliest)
+}
+
+// A step may have only taken over from a paragraph that was repealed that day, as when an Order
+// renumbers a discount, or drops a spent charge. That paragraph took effect first, so it's listed.
+fn before_repeals(
+  asked: Question,
+  real: Shortfall,  // With no repeal undone.
+  shortfall: Shortfall,
+  take steps: List<Amendment>,
+) -> List<Amendment> {
+  proved require is_edition_of(shortfall.named, asked.book)
+    and is_edition_of(shortfall.law, asked.book)
+
+  days = Set.of(steps.map(step => made_on(asked.book, step)))
+  for day, repeals in untold_repeals(asked, shortfall) {
+    if not days.has(day) { continue }
+    (unrepealed, settled) =
+      shortfall.without(asked, repeals.filter(each => not steps.has(each))) else continue
+    sooner = make_up(asked, unrepealed, settled).1
+    added = sooner.filter(step => not steps.has(step))
+    if added.any(step => unrepealed.revived.has(step.place))
+        and added.all(
+          step => made_on(asked.book, step) < day and not would_move(asked, real, step)
+        ) {
+      return before_repeals(asked, real, unrepealed, sooner)
+    }
+  }
+
+  steps
+}
+
+// Undoes the repeals, and settles today afresh. Returns none if that would alter the result, or the
+// day on which time brought it.
+fn Shortfall.without(
+  self,
+  asked: Question,
+  repeals: [Amendment],
+) -> (Shortfall, List<Settlement>)? {
+  if repeals.is_empty() { return none }
+  var undone = copy self
+  for each in repeals {
+    undone.law[each.place.definition][each.place.paragraph] = each.before
+    undone.revived[each.place] = day_before(made_on(asked.book, each))
+  }
+
+  if not Agenda(asked.book, undone.law, asked.target).circular.is_empty() { return none }
+  if @passing is some(change) and asked.outcome(undone.law, change.since) != change.before {
+    return none
+  }
+
+  settled = asked.settle(undone.law, @today)
+  if evaluate.final_outcome(settled) == @actual { (undone, settled) } else { none }
+}
+
+// The repeals that haven't been named, of paragraphs that are still out of force, by their day.
+fn untold_repeals(asked: Question, shortfall: Shortfall) -> Map<Date, List<Amendment>> {
+  var repeals = Map<Date, List<Amendment>>()
+  for definition in asked.book.needed_for(asked.target) {
+    for paragraph, version in shortfall.law[definition] {
+      if version is not none { continue }
+      repeal = untold_steps(asked, shortfall, Place { definition, paragraph }).last() else continue
+      repeals.get_or_insert(made_on(asked.book, repeal), []).push(repeal)
+    }
+  }
+
+  repeals
 }
 
 fn Shortfall.is_met_by(self, asked: Question, amendments: [Amendment]) -> Bool {
@@ -410,7 +500,8 @@ fn Shortfall.is_met_by(self, asked: Question, amendments: [Amendment]) -> Bool {
 fn untold_steps(asked: Question, shortfall: Shortfall, place: Place) -> List<Amendment> {
   paragraph = asked.book.definitions[place.definition].paragraphs[place.paragraph]
   since = shortfall.last_named.get(place) else shortfall.start
-  turning_days(paragraph).filter(day => since < day <= shortfall.law_day).map(day => {
+  until = shortfall.revived.get(place) else shortfall.law_day
+  turning_days(paragraph).filter(day => since < day <= until).map(day => {
     Amendment {
       place,
       before: paragraph.version_on(day_before(day)),
@@ -569,7 +660,7 @@ fn telling_steps(
       // It's back to an earlier result, so any steps since then have come to nothing.
       telling.truncate(count)
       outcomes.truncate(count + 1)
-    } else if not (shortfall.passing is some(change) and would_move(asked, step, change)) {
+    } else if not would_move(asked, shortfall, step) {
       telling.push(step)
       outcomes.push(after)
     }
@@ -579,10 +670,11 @@ fn telling_steps(
   telling
 }
 
-// Whether a change through time would have come on another day, had the step's version stayed in
+// Whether the change through time would have come on another day, had the step's version stayed in
 // force. That's never so of the version that did.
-fn would_move(asked: Question, step: Amendment, change: Change) -> Bool {
-  law = amended(evaluate.edition_on(asked.book, change.law_day), [step])
+fn would_move(asked: Question, shortfall: Shortfall, step: Amendment) -> Bool {
+  change = shortfall.passing else return false
+  law = amended(copy shortfall.law, [step])
   if asked.mixed_outcome(law, change.since) != change.before { return true }
   if asked.mixed_outcome(law, change.day) != change.before { return false }
 

@@ -337,6 +337,10 @@ fn expect_no_scapegoat(unamended: World, labels: [Text], law_day: Int, is_delaye
 // Expects that no listed paragraph could give way to one whose amendments were all made before it.
 fn expect_none_sooner(unamended: World, asked: Question, late: Delayed, law_day: Int) {
   listed = blamed(asked, late.amendments)
+
+  // A repealed paragraph that has taken one's place was judged under another law.
+  if not blamed(asked, late.steps).all(label => listed.has(label)) { return }
+
   actual = unamended.amended(listed, law_day).described()
   decisive = decisive_labels(unamended, law_day)
   for rival in model.Name.all.flat_map(name => unamended.labels(name)) {
@@ -559,4 +563,8 @@ test "that holds in each of the first 2,000 worlds" {
 
 test "that holds where a sooner amendment would do, but not along with the others of its time" {
   expect_all_explained(21250, false, true)
+}
+
+test "that holds where two repealed paragraphs would only bring the change on its day together" {
+  expect_all_explained(14449, true, true)
 }
