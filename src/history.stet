@@ -167,6 +167,7 @@ pub fn changes(asked: Question, start: Date, end: Date) -> List<Change> {
   require start <= end
   claim joins_up(result, asked.result_on(start), asked.result_on(end))
   claim every change in result { has_true_cause(change, asked, start) }
+  claim every change in result { was_run(change, asked) }
 
   var found = List<Change>(), since = start, edition = evaluate.edition_on(asked.book, start)
   var before = asked.outcome(edition, start)
@@ -178,6 +179,7 @@ pub fn changes(asked: Question, start: Date, end: Date) -> List<Change> {
     invariant asked.on_day(since) returns _ and before == asked.result_on(since)
     invariant joins_up(found, asked.result_on(start), before)
     invariant every change in found { has_true_cause(change, asked, start) }
+    invariant every change in found { was_run(change, asked) }
 
     unamended = asked.outcome(edition, day)
     if unamended != before {
@@ -252,6 +254,11 @@ pub spec fn is_end_of(change: Change, today: Date) -> Bool {
   today == change.since or (today == change.day and not change.amendments.is_empty())
 }
 
+// Whether the change starts from what the old law gives on `today`.
+pub spec fn is_old_result(change: Change, asked: Question, today: Date) -> Bool {
+  is_end_of(change, today) and asked.result_under(change.old_law_day, today) == change.before
+}
+
 // Whether the late amendments are what it takes to make up for those that haven't been told.
 pub spec fn fills_gap(late: Delayed, told: [Event], asked: Question, start: Date) -> Bool {
   named = as_named(asked, start, told)
@@ -288,8 +295,7 @@ pub spec fn follows_from_named(told: [Event], at: Int, asked: Question, start: D
 pub spec fn starts_from_named(told: [Event], at: Int, asked: Question, start: Date) -> Bool {
   some(:change(change)) = told.get(at) else return true
   any today: Date {
-    is_end_of(change, today)
-      and asked.result_under(change.old_law_day, today) == change.before
+    is_old_result(change, asked, today)
       and (asked.mixed_outcome(as_named(asked, start, told[..at]), today) == change.before
         or (told.get(at - 1) is some(:delayed(late))
           and late.day == change.since
@@ -328,14 +334,44 @@ pub fn events(asked: Question, start: Date, end: Date) -> List<Event> {
     }
 
     prove change.after == asked.result_under(change.law_day, change.day)
-    today = old_result_day(asked, change, found[..done])
-    add_delayed(edit told, asked, start, change.old_law_day, today, change.since)
+    add_before(edit told, asked, start, change, found[..done])
     told.push(:change(change))
     add_delayed(edit told, asked, start, change.law_day, change.day, change.day)
   }
 
   add_delayed(edit told, asked, start, end, end, end)
   told
+}
+
+// Adds any delayed amendments that the change's old result needs.
+fn add_before(
+  edit told: List<Event>,
+  asked: Question,
+  start: Date,
+  change: Change,
+  earlier: [Change],
+) {
+  proved require has_true_cause(change, asked, start) and was_run(change, asked)
+  claim (told == old told and any today: Date {
+    is_old_result(change, asked, today)
+      and asked.mixed_outcome(as_named(asked, start, old told), today) == change.before
+  })
+    or (told.last() is some(:delayed(late))
+      and told == old told + [Event.delayed(late)]
+      and late.day == change.since
+      and late.law_day == change.old_law_day
+      and is_old_result(change, asked, late.today)
+      and fills_gap(late, old told, asked, start))
+
+  // This spares two runs for each amendment, while they all get named.
+  law = evaluate.edition_on(asked.book, change.old_law_day)
+  if not change.amendments.is_empty() and as_named(asked, start, told) == law {
+    proof evaluate.outcome_matches_run(asked.book, law, asked.case, asked.target, change.day)
+    return
+  }
+
+  today = old_result_day(asked, change, earlier)
+  add_delayed(edit told, asked, start, change.old_law_day, today, change.since)
 }
 
 // A change's old result is the one on `since`. But time moves on ahead of a day's amendments, and

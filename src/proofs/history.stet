@@ -53,6 +53,12 @@ spec fn makes_up(
     and every each in kept { all.has(each) }
 }
 
+// Whether the run that any amendments started from finishes.
+spec fn was_run(change: Change, asked: Question) -> Bool {
+  change.amendments.is_empty()
+    or asked.settle(evaluate.edition_on(asked.book, change.old_law_day), change.day) returns _
+}
+
 proof fn suspects_are_enough(
   asked: Question,
   earlier: Edition,
