@@ -47,8 +47,8 @@ In these "no difference at first" lists:
   over any version that had gone by then and would have brought that change on another day. A later
   amendment that alters neither the day nor the amount isn't named.
 - Where either of two amendments would make up the difference, the one that took effect first is named.
-  That's only a convention, and doesn't mean that the other is idle. But if the real result depends on
-  the later one and not on the earlier, the earlier would only do by chance, so the later is named.
+  That's only a convention, and doesn't mean that the other is idle. But the later is named if the real
+  result depends on it and not on the earlier, unless the earlier was repealed as the later took effect.
 
 If time and amendments both change the result on one day, those are two changes, with time first. The
 amount between them was never payable, so the first reads "through the passing of time, before the
@@ -297,7 +297,8 @@ that's squared thirty times over won't finish.
 
 `compare` runs the case again for each day that has an amendment, and for each amendment that could
 have caused a change. So it takes about ten seconds on 5,000 provisions that each have a different
-date, and five if they begin together and all apply.
+date, and five if they begin together and all apply. Tracing a discount back through 500 renumberings
+takes about six.
 
 `check` runs each case once between one amendment and the next, so a million cases take about five
 seconds on a few provisions with three amendments, however long the period. But while a provision that
