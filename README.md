@@ -129,7 +129,12 @@ that's taken from a charge that was declared as a `number`.
 defeats those that it names, those that they name, and so on down through provisions in force. If
 all the applicable provisions that are left agree, that's the answer. There's no answer if they
 conflict, if there are none, if a fact that matters is missing, or if the result isn't of the
-declared kind, as with a third of a penny. NOTES.md has the finer points.
+declared kind, as with a third of a penny.
+
+So if C overrides B and B overrides A, then C outranks A even if the case doesn't meet B. A defeated
+exception still defeats what it names, so the general case doesn't come back. But B passes on no rank
+while it isn't in force, and A and C then conflict if they disagree. If C is to survive B's repeal, have
+it name A too. NOTES.md has the finer points.
 
 **To end a schedule with "in any other case",** give that provision the line `otherwise`:
 
