@@ -1,7 +1,7 @@
 import time { Date }
 import ./facts
-import ./history { Question }
 import ./model
+import ./question { Question }
 import ./rulebook
 import ./value { Kind, Outcome }
 

@@ -3,17 +3,14 @@ part proofs/history
 
 import time { Date }
 import ./agenda { Agenda }
+import ./amendment {
+  Amendment, amended, day_before, is_at, is_between, is_edition_of, made_on, turning_days,
+}
 import ./evaluate { Edition, Settlement }
-import ./facts { Facts }
-import ./rulebook { Paragraph, Place, Rulebook }
+import ./question { Question }
+import ./rulebook { Place }
 import ./suspicion { Level, Suspicions }
 import ./value { Outcome }
-
-// What's being asked, apart from when.
-pub data Question { book: Rulebook, case: Facts, target: Size }
-
-// A paragraph that began, ended or was replaced, with its versions before and after.
-pub data Amendment { place: Place, before: Size?, after: Size? }
 
 // The result went from `before` on the day `since`, to `after` on `day`. If there are no
 // amendments, that's only because `today` moved on.
@@ -50,36 +47,6 @@ pub fn Event.named(self) -> [Amendment] {
   }
 }
 
-pub fn Question.on_day(self, day: Date) -> List<Settlement> {
-  evaluate.on_day(@book, @case, @target, day)
-}
-
-fn Question.settle(self, edition: Edition, today: Date) -> List<Settlement> {
-  evaluate.under(@book, edition, @case, @target, today)
-}
-
-// The edition has to be one day's law.
-fn Question.outcome(self, edition: Edition, today: Date) -> Outcome {
-  evaluate.final_outcome(@settle(edition, today))
-}
-
-// The edition can be a mix of old and new law.
-fn Question.mixed_outcome(self, edition: Edition, today: Date) -> Outcome {
-  evaluate.outcome_under(@book, edition, @case, @target, today)
-}
-
-// The result if, since the `earlier` edition, only these amendments had been made.
-fn Question.outcome_with(self, earlier: Edition, amendments: [Amendment], today: Date) -> Outcome {
-  @mixed_outcome(amended(copy earlier, amendments), today)
-}
-
-pub spec fn Question.result_on(self, day: Date) -> Outcome { evaluate.final_outcome(@on_day(day)) }
-
-// The result on `today`, with the law as it stood on `law_day`.
-pub spec fn Question.result_under(self, law_day: Date, today: Date) -> Outcome {
-  @outcome(evaluate.edition_on(@book, law_day), today)
-}
-
 // Whether each change is a real one, and starts from the result that the one before it left.
 pub spec fn joins_up(found: [Change], first: Outcome, last: Outcome) -> Bool {
   last == (if found.last() is some(latest) { latest.after } else { first })
@@ -114,19 +81,6 @@ pub spec fn are_to_blame(
     and if asked.outcome_with(earlier, amendments, day) returns outcome {
       outcome == asked.outcome(later, day)
     }
-}
-
-// Whether the amendment is a real difference between the two editions.
-pub spec fn is_between(amendment: Amendment, earlier: Edition, later: Edition) -> Bool {
-  amendment.before != amendment.after
-    and has_version(earlier, amendment.place, amendment.before)
-    and has_version(later, amendment.place, amendment.after)
-}
-
-pub spec fn has_version(edition: Edition, place: Place, version: Size?) -> Bool {
-  place.definition < edition.size
-    and place.paragraph < edition[place.definition].size
-    and edition[place.definition][place.paragraph] == version
 }
 
 // Whether the change is what its amendments did to the law as it stood on the `earlier` day.
@@ -724,35 +678,12 @@ fn would_move(asked: Question, shortfall: Shortfall, step: Amendment) -> Bool {
   false
 }
 
-// The days on which the paragraph begins, is replaced or lapses, in order.
-fn turning_days(paragraph: Paragraph) -> List<Date> {
-  var days = List<Date>()
-  for version in paragraph.versions {
-    days.push(version.provision.first.day)
-    if version.provision.last?.day.plus_days(1) is some(lapsed) { days.push(lapsed) }
-  }
-
-  days.dedup()
-  days
-}
-
-// The day on which a single amendment took effect.
-fn made_on(book: Rulebook, amendment: Amendment) -> Date {
-  versions =
-    book.definitions[amendment.place.definition].paragraphs[amendment.place.paragraph].versions
-  if amendment.after is some(begun) { return versions[begun].provision.first.day }
-  ended = amendment.before else panic("an amendment begins or ends a version")
-  versions[ended].provision.last?.day.plus_days(1) else panic("a version that has gone has lapsed")
-}
-
 // The first day's edition, with only the amendments that the events name.
 fn as_named(asked: Question, start: Date, told: [Event]) -> Edition {
   var named = List<Amendment>()
   for event in told { named.extend(event.named()) }
   amended(evaluate.edition_on(asked.book, start), named)
 }
-
-fn day_before(day: Date) -> Date { day.plus_days(-1) else panic("the day is after the start") }
 
 // Each day after `start` on which the edition differs from the day before's, and `end`.
 fn days_to_try(asked: Question, start: Date, end: Date) -> List<Date> {
@@ -906,24 +837,4 @@ fn blame(
     // One that was needed may have only been needed to undo another, which has since gone.
     if kept.size == count { return kept }
   }
-}
-
-fn amended(take edition: Edition, amendments: [Amendment]) -> Edition {
-  claim result.size == old edition.size
-  claim every at, versions in result { versions.size == (old edition)[at].size }
-  claim every definition, versions in result {
-    every paragraph, version in versions {
-      if any each in amendments { is_at(each, definition, paragraph) } {
-        any each in amendments { is_at(each, definition, paragraph) and each.after == version }
-      } else {
-        version == (old edition)[definition][paragraph]
-      }
-    }
-  }
-
-  for each in amendments {
-    edition[each.place.definition][each.place.paragraph] = each.after
-  }
-
-  edition
 }

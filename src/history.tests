@@ -1,6 +1,7 @@
 import random
 import ./helpers { day, describe, january, question_about, source }
 import ./model { World }
+import ./facts
 
 fn question(rules: Str, case: Str) -> Question {
   book = rulebook.parse(rules)

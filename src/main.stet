@@ -5,7 +5,8 @@ import time { Date }
 import ./cases { Cases }
 import ./evaluate { Settlement }
 import ./facts
-import ./history { Question }
+import ./history
+import ./question { Question }
 import ./report
 import ./rulebook { Rulebook }
 import ./spans { Span }

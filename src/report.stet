@@ -1,10 +1,11 @@
 // Puts results into words.
 import time { Date }
+import ./amendment { Amendment }
 import ./cases { Cases }
 import ./draft { Boundary, Declaration, Provision }
 import ./evaluate { Settlement, provision_at, relied_on }
 import ./facts { Facts }
-import ./history { Amendment, Change, Delayed, Event }
+import ./history { Change, Delayed, Event }
 import ./origin { Origin }
 import ./rulebook { Definition, Rulebook }
 import ./spans { Span }

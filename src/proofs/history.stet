@@ -1,15 +1,6 @@
 // Why the amendments that a comparison blames are enough, even if it could clear none of them.
 part of history
 
-spec fn is_edition_of(edition: Edition, book: Rulebook) -> Bool {
-  edition.size == book.definitions.size
-    and every at, versions in edition { versions.size == book.definitions[at].paragraphs.size }
-}
-
-spec fn is_at(amendment: Amendment, definition: Int, paragraph: Int) -> Bool {
-  amendment.place.definition == definition and amendment.place.paragraph == paragraph
-}
-
 // Whether these are real differences between the editions, with all those in the `needed` values.
 spec fn are_all_differences(
   amendments: [Amendment],
