@@ -3,13 +3,12 @@ part proofs/history
 
 import time { Date }
 import ./agenda { Agenda }
-import ./amendment {
-  Amendment, amended, day_before, is_at, is_between, is_edition_of, made_on, turning_days,
-}
+import ./amendment { Amendment, amended, day_before, is_edition_of, made_on, turning_days }
+import ./blame { are_to_blame, has_none_to_spare }
 import ./evaluate { Edition, Settlement }
 import ./question { Question }
 import ./rulebook { Place }
-import ./suspicion { Level, Suspicions }
+import ./suspicion { Suspicions }
 import ./value { Outcome }
 
 // The result went from `before` on the day `since`, to `after` on `day`. If there are no
@@ -53,33 +52,6 @@ pub spec fn joins_up(found: [Change], first: Outcome, last: Outcome) -> Bool {
     and every at, change in found {
       change.before != change.after
         and change.before == if at == 0 { first } else { found[at - 1].after }
-    }
-}
-
-pub spec fn has_none_to_spare(
-  amendments: [Amendment],
-  asked: Question,
-  earlier: Edition,
-  day: Date,
-  wanted: Outcome,
-) -> Bool {
-  every at in 0..amendments.size {
-    asked.outcome_with(earlier, amendments.without(at), day) != wanted
-  }
-}
-
-// Whether these amendments bring about the `later` law's result by themselves, and each is needed.
-pub spec fn are_to_blame(
-  amendments: [Amendment],
-  asked: Question,
-  earlier: Edition,
-  later: Edition,
-  day: Date,
-) -> Bool {
-  has_none_to_spare(amendments, asked, earlier, day, asked.outcome(later, day))
-    and every each in amendments { is_between(each, earlier, later) }
-    and if asked.outcome_with(earlier, amendments, day) returns outcome {
-      outcome == asked.outcome(later, day)
     }
 }
 
@@ -154,8 +126,7 @@ pub fn changes(asked: Question, start: Date, end: Date) -> List<Change> {
     settled = asked.settle(next, day)
     after = evaluate.final_outcome(settled)
     if after != unamended {
-      suspicions = Suspicions.new(asked.book, asked.case, edition, next, settled, day)
-      amendments = culprits(asked, edition, next, settled, suspicions, day)
+      amendments = blame.inquire(asked, edition, next, settled, day).culprits
       change = Change {
         since: day_before(day),
         day,
@@ -408,12 +379,8 @@ fn make_up(
   proved require shortfall.actual == evaluate.final_outcome(settled)
   claim are_to_blame(result.0, asked, shortfall.named, shortfall.law, shortfall.today)
 
-  named = shortfall.named
-  law = shortfall.law
-  suspicions = Suspicions.new(asked.book, asked.case, named, law, settled, shortfall.today)
-  all = suspects(asked, named, law, settled, suspicions)
-  likeliest = culprits(asked, named, law, settled, suspicions, shortfall.today)
-  earliest(asked, shortfall, all, suspicions, likeliest)
+  inquiry = blame.inquire(asked, shortfall.named, shortfall.law, settled, shortfall.today)
+  earliest(asked, shortfall, inquiry.suspects, inquiry.suspicions, inquiry.culprits)
 }
 
 // A step may have only taken over from a paragraph that was repealed that day, as when an Order
@@ -554,7 +521,7 @@ fn with_one_swapped(
     rest = leaps.filter(other => other != leap)
     standing_in = stand_ins(asked, shortfall, rest, rivals) else continue
 
-    // `blame` clears the first ones first, so the decisive and the earliest come last.
+    // `pare_down` clears the first ones first, so the decisive and the earliest come last.
     pool = (standing_in + rest).sorted_by(each => {
       (
         suspicions.is_decisive(each.place),
@@ -563,7 +530,7 @@ fn with_one_swapped(
     })
 
     if shortfall.is_met_by(asked, pool) {
-      return blame(asked, shortfall.named, pool, shortfall.today, shortfall.actual)
+      return blame.pare_down(asked, shortfall.named, pool, shortfall.today, shortfall.actual)
     }
   }
 
@@ -613,7 +580,7 @@ fn as_made(asked: Question, shortfall: Shortfall, leaps: [Amendment]) -> List<Am
   if steps == leaps { return steps }
 
   // One paragraph may have only been needed to undo a step of another, which has now been left out.
-  kept = blame(asked, shortfall.named, latest, shortfall.today, shortfall.actual)
+  kept = blame.pare_down(asked, shortfall.named, latest, shortfall.today, shortfall.actual)
   needed = Set.of(kept.map(each => each.place))
   steps.filter(step => needed.has(step.place))
 }
@@ -725,116 +692,4 @@ fn pinpoint(asked: Question, edition: Edition, change: Change) -> Change {
   }
 
   Change { ..change, since, day }
-}
-
-// The amendments since `earlier` that are to blame for how the `later` law `settled` the day.
-fn culprits(
-  asked: Question,
-  earlier: Edition,
-  later: Edition,
-  settled: [Settlement],
-  suspicions: Suspicions,
-  day: Date,
-) -> List<Amendment> {
-  proved require is_edition_of(earlier, asked.book) and is_edition_of(later, asked.book)
-  proved require asked.settle(later, day) returns _
-  proved require identical(settled, asked.settle(later, day)[..])
-  claim are_to_blame(result, asked, earlier, later, day)
-
-  actual = evaluate.final_outcome(settled)
-  all = suspects(asked, earlier, later, settled, suspicions)
-  proof suspects_are_enough(asked, earlier, later, all, day)
-
-  // The others are only looked at if the likelier ones aren't enough.
-  for least in [Level.decisive, Level.source, Level.cited] {
-    likely = all.filter(each => Int(suspicions.level(each.place)) >= Int(least))
-    if likely.size < all.size and asked.outcome_with(earlier, likely, day) == actual {
-      return blame(asked, earlier, likely, day, actual)
-    }
-  }
-
-  blame(asked, earlier, all, day, actual)
-}
-
-// The amendments since `earlier` to paragraphs that the target depends on. `blame` clears the
-// earlier ones first, so the likeliest come last, and labels break ties whatever the file's order.
-fn suspects(
-  asked: Question,
-  earlier: Edition,
-  later: Edition,
-  settlements: [Settlement],
-  suspicions: Suspicions,
-) -> List<Amendment> {
-  claim are_all_differences(result, earlier, later, asked.book.needed_for(asked.target))
-
-  standing = standing_places(settlements)
-  needed = asked.book.needed_for(asked.target)
-  var ranked = List<((Int, Bool), Text, Amendment)>()
-  spec var listed = List<Amendment>()
-  for done, definition in needed {
-    invariant listed == ranked.map(each => each.2)
-    invariant every each in listed { is_between(each, earlier, later) }
-    invariant every each in needed[..done] {
-      each < later.size and covers(listed, earlier, each, later[each])
-    }
-
-    for paragraph, after in later[definition] {
-      before = earlier[definition][paragraph]
-      if before == after { continue }
-      place = Place { definition, paragraph }
-      label = asked.book.definitions[definition].paragraphs[paragraph].label
-      spec listed += [Amendment { place, before, after }]
-      likelihood = (Int(suspicions.level(place)), standing.has(place))
-      ranked.push((likelihood, label, Amendment { place, before, after }))
-    }
-  }
-
-  ranked.sorted_by(each => (each.0, each.1[..])).map(each => each.2)
-}
-
-fn standing_places(settlements: [Settlement]) -> Set<Place> {
-  Set.of(settlements.flat_map(settled => {
-    settled.ruling.standing.map(paragraph => Place { definition: settled.definition, paragraph })
-  }))
-}
-
-// Returns amendments that bring about the `wanted` outcome by themselves, and of which none can be
-// left out. It clears them in runs, as there may be thousands on a day and only one that matters.
-fn blame(
-  asked: Question,
-  earlier: Edition,
-  take kept: List<Amendment>,
-  day: Date,
-  wanted: Outcome,
-) -> List<Amendment> {
-  claim has_none_to_spare(result, asked, earlier, day, wanted)
-  claim result == old kept or asked.outcome_with(earlier, result, day) == wanted
-  claim every each in result { (old kept).has(each) }
-
-  loop {
-    count = kept.size
-    var at = 0, run = 1
-    while at < kept.size {
-      invariant kept.size <= count and run >= 1 and 0 <= at <= kept.size
-
-      // A pass that clears nothing has tried leaving out each one by itself.
-      invariant kept.size < count or every tried in 0..at {
-        asked.outcome_with(earlier, kept.without(tried), day) != wanted
-      }
-
-      var fewer = copy kept
-      fewer.remove_range(at, min(at + run, kept.size))
-      if asked.outcome_with(earlier, fewer, day) == wanted {
-        kept = fewer
-        run *= 2
-      } else if run > 1 {
-        run /= 2
-      } else {
-        at += 1
-      }
-    }
-
-    // One that was needed may have only been needed to undo another, which has since gone.
-    if kept.size == count { return kept }
-  }
 }
