@@ -24,6 +24,12 @@ pub fn sections(report: Str) -> List<Text> {
 // The date of one of the model's days.
 pub fn january(number: Int) -> Date { day(model.date_text(number)) }
 
+pub fn question(rules: Str, case: Str) -> Question {
+  book = rulebook.parse(rules)
+  given = facts.parse(case, book.facts)
+  Question { book, case: given, target: 0 }
+}
+
 // Has the program read the model's rules and case.
 pub fn question_about(world: model.World, name: model.Name = :fee) -> Question {
   book = rulebook.parse(world.rules_text())

@@ -1,27 +1,16 @@
-// Finds when a case's result changed between two days, and what changed it.
+// Tells the changes to a result in a timeline that a reader can follow from the first day's law.
 part proofs/history
 
 import time { Date }
 import ./agenda { Agenda }
 import ./amendment { Amendment, amended, day_before, is_edition_of, made_on, turning_days }
 import ./blame { are_to_blame, has_none_to_spare }
+import ./changes { Change, has_true_cause, was_run }
 import ./evaluate { Edition, Settlement }
 import ./question { Question }
 import ./rulebook { Place }
 import ./suspicion { Suspicions }
 import ./value { Outcome }
-
-// The result went from `before` on the day `since`, to `after` on `day`. If there are no
-// amendments, that's only because `today` moved on.
-pub data Change {
-  since: Date,
-  day: Date,
-  old_law_day: Date,  // The day whose law gives `before`.
-  law_day: Date,  // The day whose law gives `after`. For a change through time, it's before `day`.
-  before: Outcome,
-  after: Outcome,
-  amendments: List<Amendment> = [],
-}
 
 // Amendments that made no difference on their own day, but do by `day`. `without` is what the
 // result would be `today`, with only the amendments that earlier events name.
@@ -44,115 +33,6 @@ pub fn Event.named(self) -> [Amendment] {
     :change(change) => change.amendments
     :delayed(late) => late.steps
   }
-}
-
-// Whether each change is a real one, and starts from the result that the one before it left.
-pub spec fn joins_up(found: [Change], first: Outcome, last: Outcome) -> Bool {
-  last == (if found.last() is some(latest) { latest.after } else { first })
-    and every at, change in found {
-      change.before != change.after
-        and change.before == if at == 0 { first } else { found[at - 1].after }
-    }
-}
-
-// Whether the change is what its amendments did to the law as it stood on the `earlier` day.
-pub spec fn is_explained(change: Change, asked: Question, earlier: Date) -> Bool {
-  edition = evaluate.edition_on(asked.book, earlier)
-  later = evaluate.edition_on(asked.book, change.day)
-  change.before == asked.outcome(edition, change.day)
-    and change.after == asked.result_on(change.day)
-    and change.after == asked.outcome(later, change.day)
-    and change.old_law_day == earlier
-    and change.law_day == change.day
-    and are_to_blame(change.amendments, asked, edition, later, change.day)
-}
-
-// Whether the change comes about with the law kept as it stood on the `earlier` day.
-pub spec fn is_due_to_time(change: Change, asked: Question, earlier: Date) -> Bool {
-  edition = evaluate.edition_on(asked.book, earlier)
-  change.before == asked.outcome(edition, change.since)
-    and change.after == asked.outcome(edition, change.day)
-    and change.old_law_day == earlier
-    and change.law_day == earlier
-}
-
-pub spec fn has_true_cause(change: Change, asked: Question, start: Date) -> Bool {
-  any earlier: Date {
-    start <= earlier <= change.day
-      and if change.amendments.is_empty() {
-        is_due_to_time(change, asked, earlier)
-      } else {
-        is_explained(change, asked, earlier)
-      }
-  }
-}
-
-// Lists the changes in order. On a day with amendments, time moves on first, under the old
-// edition, so that an amendment isn't blamed for a birthday.
-pub fn changes(asked: Question, start: Date, end: Date) -> List<Change> {
-  require start <= end
-  claim joins_up(result, asked.result_on(start), asked.result_on(end))
-  claim every change in result { has_true_cause(change, asked, start) }
-  claim every change in result { was_run(change, asked) }
-
-  var found = List<Change>(), since = start, edition = evaluate.edition_on(asked.book, start)
-  var before = asked.outcome(edition, start)
-  prove asked.on_day(start) returns _
-  days = days_to_try(asked, start, end)
-  for done, day in days {
-    invariant since == if done == 0 { start } else { days[done - 1] }
-    invariant edition == evaluate.edition_on(asked.book, since)
-    invariant asked.on_day(since) returns _ and before == asked.result_on(since)
-    invariant joins_up(found, asked.result_on(start), before)
-    invariant every change in found { has_true_cause(change, asked, start) }
-    invariant every change in found { was_run(change, asked) }
-
-    unamended = asked.outcome(edition, day)
-    if unamended != before {
-      change = pinpoint(asked, edition, Change {
-        since,
-        day,
-        old_law_day: since,
-        law_day: since,
-        before,
-        after: unamended,
-      })
-
-      prove start <= since <= change.day and is_due_to_time(change, asked, since)
-      found.push(change)
-    }
-
-    next = evaluate.edition_on(asked.book, day)
-    settled = asked.settle(next, day)
-    after = evaluate.final_outcome(settled)
-    if after != unamended {
-      amendments = blame.inquire(asked, edition, next, settled, day).culprits
-      change = Change {
-        since: day_before(day),
-        day,
-        old_law_day: since,
-        law_day: day,
-        before: unamended,
-        after,
-        amendments,
-      }
-
-      prove not change.amendments.is_empty() by {
-        no_amendment_changes_nothing(asked, edition, change.amendments, day)
-      }
-
-      prove start <= since <= day and is_explained(change, asked, since)
-      found.push(change)
-    }
-
-    since = day
-    edition = next
-    before = after
-  }
-
-  // The last day that's tried is `end`, so the changes reach its result.
-  prove since == end
-  found
 }
 
 // Whether the amendments that the events name give the day's result, with no others.
@@ -238,7 +118,7 @@ pub spec fn changes_in(told: [Event]) -> [Change] {
 // same paragraph may cover their tracks.
 pub fn events(asked: Question, start: Date, end: Date) -> List<Event> {
   require start <= end
-  claim changes_in(result) == changes(asked, start, end)
+  claim changes_in(result) == changes.between(asked, start, end)
   claim every at in 0..result.size { follows_from_named(result, at, asked, start) }
   claim every at in 0..result.size { starts_from_named(result, at, asked, start) }
   claim every at in 0..result.size { is_in_place(result, at) }
@@ -247,7 +127,7 @@ pub fn events(asked: Question, start: Date, end: Date) -> List<Event> {
     if event is :delayed(late) { fills_gap(late, result[..at], asked, start) }
   }
 
-  found = changes(asked, start, end)
+  found = changes.between(asked, start, end)
   var told = List<Event>()
   for done, change in found {
     invariant changes_in(told) == found[..done]
@@ -308,8 +188,8 @@ fn old_result_day(asked: Question, change: Change, earlier: [Change]) -> Date {
   if asked.outcome(law, change.since) == change.before { change.since } else { change.day }
 }
 
-// Adds what `changes` can't see, such as a new age limit that the applicant reaches later, or a
-// rise in the fee during a waiver.
+// Adds what `changes.between` can't see, such as a new age limit that the applicant reaches later,
+// or a rise in the fee during a waiver.
 fn add_delayed(
   edit told: List<Event>,
   asked: Question,
@@ -650,46 +530,4 @@ fn as_named(asked: Question, start: Date, told: [Event]) -> Edition {
   var named = List<Amendment>()
   for event in told { named.extend(event.named()) }
   amended(evaluate.edition_on(asked.book, start), named)
-}
-
-// Each day after `start` on which the edition differs from the day before's, and `end`.
-fn days_to_try(asked: Question, start: Date, end: Date) -> List<Date> {
-  claim every day in result { start < day <= end }
-  claim every at in 1..result.size { result[at - 1] <= result[at] }
-  claim (result.last() else start) == end or end < start
-
-  var days = Set<Date>()
-  for at in asked.book.needed_for(asked.target) {
-    for paragraph in asked.book.definitions[at].paragraphs { days.extend(turning_days(paragraph)) }
-  }
-
-  var in_order = days.keys().filter(day => start < day < end).sorted()
-  if start < end { in_order.push(end) }
-  in_order
-}
-
-// Narrows a change that time made to one day, if it all happened on that day.
-fn pinpoint(asked: Question, edition: Edition, change: Change) -> Change {
-  proved require change.since <= change.day
-  proved require asked.outcome(edition, change.since) == change.before
-  proved require asked.outcome(edition, change.day) == change.after
-  claim result == Change { ..change, since: result.since, day: result.day }
-  claim change.since <= result.since <= result.day <= change.day
-  claim asked.outcome(edition, result.since) == change.before
-  claim asked.outcome(edition, result.day) == change.after
-
-  var since = change.since, day = change.day
-  while time.days_between(since, day) > 1 {
-    middle = since.plus_days(time.days_between(since, day) / 2) else panic("it's between two days")
-    outcome = asked.outcome(edition, middle)
-    if outcome == change.before {
-      since = middle
-    } else if outcome == change.after {
-      day = middle
-    } else {
-      return change
-    }
-  }
-
-  Change { ..change, since, day }
 }

@@ -2,10 +2,11 @@
 import time { Date }
 import ./amendment { Amendment }
 import ./cases { Cases }
+import ./changes { Change }
 import ./draft { Boundary, Declaration, Provision }
 import ./evaluate { Settlement, provision_at, relied_on }
 import ./facts { Facts }
-import ./history { Change, Delayed, Event }
+import ./history { Delayed, Event }
 import ./origin { Origin }
 import ./rulebook { Definition, Rulebook }
 import ./spans { Span }

@@ -310,7 +310,7 @@ test "the timeline quotes each blamed paragraph as the model has it, before and 
   var rng = random.new(seed)
   world = model.random_world(edit rng, may_reverse, has_last_resorts)
   asked = question_about(world)
-  found = history.changes(asked, january(1), january(model.last_day))
+  found = changes.between(asked, january(1), january(model.last_day))
   printed = sections(timeline(asked.book, asked.target, found.map(change => Event.change(change))))
   expect printed.size == max(found.size, 1)
   for at, change in found {
