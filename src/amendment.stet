@@ -3,14 +3,21 @@ import time { Date }
 import ./evaluate { Edition }
 import ./rulebook { Paragraph, Place, Rulebook }
 
-// A paragraph that began, ended or was replaced, with its versions before and after.
-pub data Amendment { place: Place, before: Size?, after: Size? }
+// A paragraph's versions in two editions. Any number of amendments may lie between them.
+pub data Difference { place: Place, before: Size?, after: Size? }
 
-// Whether the amendment is a real difference between the two editions.
-pub spec fn is_between(amendment: Amendment, earlier: Edition, later: Edition) -> Bool {
-  amendment.before != amendment.after
-    and has_version(earlier, amendment.place, amendment.before)
-    and has_version(later, amendment.place, amendment.after)
+// A paragraph began, ended or was replaced on `day`, and so differed from the day before.
+pub data Amendment { day: Date, difference: Difference }
+
+pub fn differences_of(amendments: [Amendment]) -> List<Difference> {
+  amendments.map(each => each.difference)
+}
+
+// Whether it's a real difference between the two editions.
+pub spec fn is_between(difference: Difference, earlier: Edition, later: Edition) -> Bool {
+  difference.before != difference.after
+    and has_version(earlier, difference.place, difference.before)
+    and has_version(later, difference.place, difference.after)
 }
 
 pub spec fn has_version(edition: Edition, place: Place, version: Size?) -> Bool {
@@ -24,24 +31,24 @@ pub spec fn is_edition_of(edition: Edition, book: Rulebook) -> Bool {
     and every at, versions in edition { versions.size == book.definitions[at].paragraphs.size }
 }
 
-pub spec fn is_at(amendment: Amendment, definition: Int, paragraph: Int) -> Bool {
-  amendment.place.definition == definition and amendment.place.paragraph == paragraph
+pub spec fn is_at(difference: Difference, definition: Int, paragraph: Int) -> Bool {
+  difference.place.definition == definition and difference.place.paragraph == paragraph
 }
 
-pub fn amended(take edition: Edition, amendments: [Amendment]) -> Edition {
+pub fn amended(take edition: Edition, differences: [Difference]) -> Edition {
   claim result.size == old edition.size
   claim every at, versions in result { versions.size == (old edition)[at].size }
   claim every definition, versions in result {
     every paragraph, version in versions {
-      if any each in amendments { is_at(each, definition, paragraph) } {
-        any each in amendments { is_at(each, definition, paragraph) and each.after == version }
+      if any each in differences { is_at(each, definition, paragraph) } {
+        any each in differences { is_at(each, definition, paragraph) and each.after == version }
       } else {
         version == (old edition)[definition][paragraph]
       }
     }
   }
 
-  for each in amendments {
+  for each in differences {
     edition[each.place.definition][each.place.paragraph] = each.after
   }
 
@@ -58,15 +65,6 @@ pub fn turning_days(paragraph: Paragraph) -> List<Date> {
 
   days.dedup()
   days
-}
-
-// The day on which a single amendment took effect.
-pub fn made_on(book: Rulebook, amendment: Amendment) -> Date {
-  versions =
-    book.definitions[amendment.place.definition].paragraphs[amendment.place.paragraph].versions
-  if amendment.after is some(begun) { return versions[begun].provision.first.day }
-  ended = amendment.before else panic("an amendment begins or ends a version")
-  versions[ended].provision.last?.day.plus_days(1) else panic("a version that has gone has lapsed")
 }
 
 pub fn day_before(day: Date) -> Date { day.plus_days(-1) else panic("the day is after the start") }

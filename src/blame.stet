@@ -1,8 +1,8 @@
-// Chooses which amendments are to blame for a result, out of all those between two editions.
+// Chooses which of the differences between two editions are to blame for a result.
 part proofs/blame
 
 import time { Date }
-import ./amendment { Amendment, amended, is_at, is_between, is_edition_of }
+import ./amendment { Difference, amended, is_at, is_between, is_edition_of }
 import ./evaluate { Edition, Settlement }
 import ./question { Question }
 import ./rulebook { Place }
@@ -10,31 +10,31 @@ import ./suspicion { Level, Suspicions }
 import ./value { Outcome }
 
 // The `culprits` were chosen from the `suspects`, going by the `suspicions`.
-pub data Inquiry { culprits: List<Amendment>, suspects: List<Amendment>, suspicions: Suspicions }
+pub data Inquiry { culprits: List<Difference>, suspects: List<Difference>, suspicions: Suspicions }
 
 pub spec fn has_none_to_spare(
-  amendments: [Amendment],
+  differences: [Difference],
   asked: Question,
   earlier: Edition,
   day: Date,
   wanted: Outcome,
 ) -> Bool {
-  every at in 0..amendments.size {
-    asked.outcome_with(earlier, amendments.without(at), day) != wanted
+  every at in 0..differences.size {
+    asked.outcome_with(earlier, differences.without(at), day) != wanted
   }
 }
 
-// Whether these amendments bring about the `later` law's result by themselves, and each is needed.
+// Whether these differences bring about the `later` law's result by themselves, and each is needed.
 pub spec fn are_to_blame(
-  amendments: [Amendment],
+  differences: [Difference],
   asked: Question,
   earlier: Edition,
   later: Edition,
   day: Date,
 ) -> Bool {
-  has_none_to_spare(amendments, asked, earlier, day, asked.outcome(later, day))
-    and every each in amendments { is_between(each, earlier, later) }
-    and if asked.outcome_with(earlier, amendments, day) returns outcome {
+  has_none_to_spare(differences, asked, earlier, day, asked.outcome(later, day))
+    and every each in differences { is_between(each, earlier, later) }
+    and if asked.outcome_with(earlier, differences, day) returns outcome {
       outcome == asked.outcome(later, day)
     }
 }
@@ -70,7 +70,7 @@ pub fn inquire(
   Inquiry { culprits: pare_down(asked, earlier, all, day, actual), suspects: all, suspicions }
 }
 
-// The amendments since `earlier` to paragraphs that the target depends on. `pare_down` clears the
+// The differences since `earlier` in paragraphs that the target depends on. `pare_down` clears the
 // earlier ones first, so the likeliest come last, and labels break ties whatever the file's order.
 fn suspects(
   asked: Question,
@@ -78,13 +78,13 @@ fn suspects(
   later: Edition,
   settlements: [Settlement],
   suspicions: Suspicions,
-) -> List<Amendment> {
+) -> List<Difference> {
   claim are_all_differences(result, earlier, later, asked.book.needed_for(asked.target))
 
   standing = standing_places(settlements)
   needed = asked.book.needed_for(asked.target)
-  var ranked = List<((Int, Bool), Text, Amendment)>()
-  spec var listed = List<Amendment>()
+  var ranked = List<((Int, Bool), Text, Difference)>()
+  spec var listed = List<Difference>()
   for done, definition in needed {
     invariant listed == ranked.map(each => each.2)
     invariant every each in listed { is_between(each, earlier, later) }
@@ -97,9 +97,9 @@ fn suspects(
       if before == after { continue }
       place = Place { definition, paragraph }
       label = asked.book.definitions[definition].paragraphs[paragraph].label
-      spec listed += [Amendment { place, before, after }]
+      spec listed += [Difference { place, before, after }]
       likelihood = (Int(suspicions.level(place)), standing.has(place))
-      ranked.push((likelihood, label, Amendment { place, before, after }))
+      ranked.push((likelihood, label, Difference { place, before, after }))
     }
   }
 
@@ -112,15 +112,15 @@ fn standing_places(settlements: [Settlement]) -> Set<Place> {
   }))
 }
 
-// Returns amendments that bring about the `wanted` outcome by themselves, and of which none can be
+// Returns differences that bring about the `wanted` outcome by themselves, and of which none can be
 // left out. It clears them in runs, as there may be thousands on a day and only one that matters.
 pub fn pare_down(
   asked: Question,
   earlier: Edition,
-  take kept: List<Amendment>,
+  take kept: List<Difference>,
   day: Date,
   wanted: Outcome,
-) -> List<Amendment> {
+) -> List<Difference> {
   claim has_none_to_spare(result, asked, earlier, day, wanted)
   claim result == old kept or asked.outcome_with(earlier, result, day) == wanted
   claim every each in result { (old kept).has(each) }

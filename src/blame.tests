@@ -1,20 +1,28 @@
 // What the tests of changes and of history expect of the amendments that are blamed.
+import ./amendment { Amendment, differences_of }
 import ./helpers { january }
 import ./model { World }
 
 pub fn blamed(asked: Question, amendments: [Amendment]) -> List<Text> {
-  amendments.map(
+  labels_of(asked, differences_of(amendments))
+}
+
+pub fn labels_of(asked: Question, differences: [Difference]) -> List<Text> {
+  differences.map(
     each => copy asked.book.definitions[each.place.definition].paragraphs[each.place.paragraph].label
   )
 }
 
 // Also expects that this is one amendment, and not several that have been run together.
 pub fn day_made(asked: Question, amendment: Amendment) -> Date {
-  paragraph =
-    asked.book.definitions[amendment.place.definition].paragraphs[amendment.place.paragraph]
+  Difference { place, before, after } = amendment.difference
+  paragraph = asked.book.definitions[place.definition].paragraphs[place.paragraph]
   for number in 2..=model.last_day {
     versions = (paragraph.version_on(january(number - 1)), paragraph.version_on(january(number)))
-    if versions == (amendment.before, amendment.after) { return january(number) }
+    if versions == (before, after) {
+      expect amendment.day == january(number)
+      return amendment.day
+    }
   }
 
   panic("no such amendment was made")

@@ -1,6 +1,6 @@
 // Finds when a case's result changed between two days, and whether time or amendments changed it.
 import time { Date }
-import ./amendment { Amendment, amended, day_before, turning_days }
+import ./amendment { Amendment, Difference, amended, day_before, differences_of, turning_days }
 import ./blame { are_to_blame }
 import ./evaluate { Edition }
 import ./question { Question }
@@ -36,7 +36,7 @@ pub spec fn is_explained(change: Change, asked: Question, earlier: Date) -> Bool
     and change.after == asked.outcome(later, change.day)
     and change.old_law_day == earlier
     and change.law_day == change.day
-    and are_to_blame(change.amendments, asked, edition, later, change.day)
+    and are_to_blame(differences_of(change.amendments), asked, edition, later, change.day)
 }
 
 // Whether the change comes about with the law kept as it stood on the `earlier` day.
@@ -104,7 +104,9 @@ pub fn between(asked: Question, start: Date, end: Date) -> List<Change> {
     settled = asked.settle(next, day)
     after = evaluate.final_outcome(settled)
     if after != unamended {
-      amendments = blame.inquire(asked, edition, next, settled, day).culprits
+      // No day since the last that was tried has an amendment, so these were all made on this one.
+      culprits = blame.inquire(asked, edition, next, settled, day).culprits
+      amendments = culprits.map(difference => Amendment { day, difference })
       change = Change {
         since: day_before(day),
         day,
@@ -116,7 +118,7 @@ pub fn between(asked: Question, start: Date, end: Date) -> List<Change> {
       }
 
       prove not change.amendments.is_empty() by {
-        no_amendment_changes_nothing(asked, edition, change.amendments, day)
+        no_amendment_changes_nothing(asked, edition, culprits, day)
       }
 
       prove start <= since <= day and is_explained(change, asked, since)
@@ -178,19 +180,19 @@ fn pinpoint(asked: Question, edition: Edition, change: Change) -> Change {
 proof fn no_amendment_changes_nothing(
   asked: Question,
   earlier: Edition,
-  amendments: [Amendment],
+  differences: [Difference],
   day: Date,
 ) {
   require asked.outcome(earlier, day) returns _
-  claim if amendments.is_empty() {
-    asked.outcome_with(earlier, amendments, day) returns _
-      and asked.outcome_with(earlier, amendments, day) == asked.outcome(earlier, day)
+  claim if differences.is_empty() {
+    asked.outcome_with(earlier, differences, day) returns _
+      and asked.outcome_with(earlier, differences, day) == asked.outcome(earlier, day)
   }
 
-  if amendments.is_empty() {
-    prove amended.given(earlier, amendments).reaches(0)
-    prove amended(earlier, amendments) returns _
-    prove amended(earlier, amendments) == earlier
+  if differences.is_empty() {
+    prove amended.given(earlier, differences).reaches(0)
+    prove amended(earlier, differences) returns _
+    prove amended(earlier, differences) == earlier
     evaluate.outcome_matches_run(asked.book, earlier, asked.case, asked.target, day)
   }
 }

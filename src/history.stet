@@ -1,25 +1,22 @@
 // Tells the changes to a result in a timeline that a reader can follow from the first day's law.
 import time { Date }
-import ./amendment { Amendment, amended, made_on }
+import ./amendment { Amendment, Difference, amended }
 import ./blame { are_to_blame }
 import ./changes { Change, has_true_cause, was_run }
 import ./evaluate { Edition }
 import ./question { Question }
 import ./rulebook { Place }
-import ./shortfall { Shortfall }
+import ./shortfall { Remedy, Shortfall }
 import ./value { Outcome }
 
-// Amendments that made no difference on their own day, but do by `day`. `without` is what the
-// result would be `today`, with only the amendments that earlier events name.
+// Amendments that made no difference on their own day, but do by `day`. `result_without` is
+// what the result would be `today`, with only the amendments that earlier events name.
 pub data Delayed {
   day: Date,
   today: Date,    // It's `day`, unless `old_result_day` says otherwise.
   law_day: Date,  // They were made by this day, and bring about the result that its law gives.
-  without: Outcome,
-  amendments: List<Amendment>,  // One for each paragraph, which may leap over several versions.
-  // The same, as they were really made, less any that made no difference. One that only took over
-  // from a repealed paragraph gives way to that.
-  steps: List<Amendment>,
+  result_without: Outcome,
+  remedy: Remedy,
 }
 
 // One entry in a comparison's timeline.
@@ -28,7 +25,7 @@ pub type Event = change(Change) | delayed(Delayed)
 pub fn Event.named(self) -> [Amendment] {
   match self {
     :change(change) => change.amendments
-    :delayed(late) => late.steps
+    :delayed(late) => late.remedy.amendments
   }
 }
 
@@ -65,9 +62,9 @@ pub spec fn is_old_result(change: Change, asked: Question, today: Date) -> Bool 
 pub spec fn fills_gap(late: Delayed, told: [Event], asked: Question, start: Date) -> Bool {
   named = as_named(asked, start, told)
   law = evaluate.edition_on(asked.book, late.law_day)
-  late.without == asked.mixed_outcome(named, late.today)
-    and late.without != asked.outcome(law, late.today)
-    and are_to_blame(late.amendments, asked, named, law, late.today)
+  late.result_without == asked.mixed_outcome(named, late.today)
+    and late.result_without != asked.outcome(law, late.today)
+    and are_to_blame(late.remedy.differences, asked, named, law, late.today)
 }
 
 // Whether the events explain the day's result, or end with the amendments that it still needed.
@@ -87,7 +84,7 @@ pub spec fn follows_from_named(told: [Event], at: Int, asked: Question, start: D
   asked.mixed_outcome(named, change.day) == change.after
     or (told.get(at + 1) is some(:delayed(late))
       and late.day == change.day
-      and if asked.outcome_with(named, late.amendments, change.day) returns outcome {
+      and if asked.outcome_with(named, late.remedy.differences, change.day) returns outcome {
         outcome == change.after
       })
 }
@@ -214,25 +211,18 @@ fn add_delayed(
   settled = asked.settle(law, today)
   actual = evaluate.final_outcome(settled)
   proof evaluate.outcome_matches_run(asked.book, law, asked.case, asked.target, today)
-  without = if named == law { copy actual } else { asked.mixed_outcome(named, today) }
-  if without == actual { return }
+  result_without = if named == law { copy actual } else { asked.mixed_outcome(named, today) }
+  if result_without == actual { return }
 
   var last_named = Map<Place, Date>()
   for event in told {
-    for each in event.named() { last_named[each.place] = made_on(asked.book, each) }
+    for each in event.named() { last_named[each.difference.place] = each.day }
   }
 
   passing = change_through_time(told, law_day, today)
   shortfall = Shortfall { named, law, last_named, start, law_day, today, actual, passing }
   remedy = shortfall.remedy(asked, settled)
-  told.push(:delayed(Delayed {
-    day,
-    today,
-    law_day,
-    without,
-    amendments: remedy.leaps,
-    steps: remedy.steps,
-  }))
+  told.push(:delayed(Delayed { day, today, law_day, result_without, remedy }))
 }
 
 // The change that has just been told, if time brought it about on `today`, under `law_day`'s law.
@@ -247,7 +237,10 @@ fn change_through_time(told: [Event], law_day: Date, today: Date) -> Change? {
 
 // The first day's edition, with only the amendments that the events name.
 fn as_named(asked: Question, start: Date, told: [Event]) -> Edition {
-  var named = List<Amendment>()
-  for event in told { named.extend(event.named()) }
+  var named = List<Difference>()
+  for event in told {
+    for each in event.named() { named.push(each.difference) }
+  }
+
   amended(evaluate.edition_on(asked.book, start), named)
 }

@@ -1,6 +1,6 @@
 import random
 import ./blame {
-  blamed, day_made, days_amended, decisive_labels, expect_no_scapegoat, expect_to_blame,
+  blamed, day_made, days_amended, decisive_labels, expect_no_scapegoat, expect_to_blame, labels_of,
 }
 import ./changes { general, new_base, old_base }
 import ./helpers { day, describe, january, question, question_about, source }
@@ -18,7 +18,7 @@ fn late_story(provisions: [Str]) -> Text? {
   found = delayed(asked, start, end)
   expect found.size <= 1
   late = try found.first()
-  "{describe(late.without)} without {blamed(asked, late.steps).join(" ")}"
+  "{describe(late.result_without)} without {blamed(asked, late.remedy.amendments).join(" ")}"
 }
 
 test "an amendment that only tells later is still named" {
@@ -51,7 +51,7 @@ test "a later amendment isn't left out on the strength of another that's left ou
   )
   (start, end) = (day("2026-01-01"), day("2026-12-31"))
   [found] = delayed(asked, start, end) else panic("the fee falls to 3")
-  expect blamed(asked, found.steps) == ["B", "E", "E"]
+  expect blamed(asked, found.remedy.amendments) == ["B", "E", "E"]
 }
 
 test "of a paragraph's amendments that tell later, none that are named cancel out" {
@@ -70,7 +70,7 @@ test "of a paragraph's amendments that tell later, none that are named cancel ou
   (start, end) = (january(1), january(model.last_day))
   var reached: List<Int> = [fees[0]]
   for late in delayed(asked, start, end) {
-    for step in late.steps { reached.push(fees[day_made(asked, step).day - 1]) }
+    for step in late.remedy.amendments { reached.push(fees[day_made(asked, step).day - 1]) }
   }
 
   expect reached.last() == fees.last()
@@ -92,7 +92,7 @@ test "a version that's named for a birthday's discount would have begun it on no
   asked = question(source([rules]), "")
   for late in delayed(asked, january(1), day("2026-12-31")) {
     if late.day != day(birthday) { continue }
-    made = late.steps.map(step => day_made(asked, step).day - 1)
+    made = late.remedy.amendments.map(step => day_made(asked, step).day - 1)
     expect made.last() is some(last) and versions[last] == (birthday, 50)
     for at in made {
       expect versions[at].0 == birthday and versions[at] != versions[at - 1]
@@ -137,8 +137,8 @@ test "of several amendments that would each do, the one that took effect first i
   asked = question(source([rules]), "")
   [late] = delayed(asked, january(1), january(8)) else panic("the waiver ends once")
   first = days[..4].find_min_by(made => made) else panic("there are four")
-  expect blamed(asked, late.steps) == [labels[first]]
-  expect day_made(asked, late.steps[0]) == january(days[first])
+  expect blamed(asked, late.remedy.amendments) == [labels[first]]
+  expect day_made(asked, late.remedy.amendments[0]) == january(days[first])
 }
 
 test "the first is listed even if it was repealed as the second took effect" {
@@ -180,16 +180,16 @@ test "but one that only gives the result by chance isn't listed for one that the
 
 // Expects that no listed paragraph could give way to one whose amendments were all made before it.
 fn expect_none_sooner(unamended: World, asked: Question, late: Delayed, law_day: Int) {
-  listed = blamed(asked, late.amendments)
+  listed = labels_of(asked, late.remedy.differences)
 
   // A repealed paragraph that has taken one's place was judged under another law.
-  if not blamed(asked, late.steps).all(label => listed.has(label)) { return }
+  if not blamed(asked, late.remedy.amendments).all(label => listed.has(label)) { return }
 
   actual = unamended.amended(listed, law_day).described()
   decisive = decisive_labels(unamended, law_day)
   for rival in model.Name.all.flat_map(name => unamended.labels(name)) {
     made = days_amended(unamended, rival, law_day).last() else continue
-    for step in late.steps {
+    for step in late.remedy.amendments {
       label = blamed(asked, [step])[0]
       if made >= day_made(asked, step).day or listed.has(rival) { continue }
       if decisive.has(label) and not decisive.has(rival) { continue }
@@ -231,7 +231,7 @@ fn expect_all_explained(seed: u64, may_reverse: Bool, has_last_resorts: Bool) {
       var law_day = late.day.day
       if passing is some(change) and change.day == late.day {
         law_day -= 1
-        expect_none_early(world, asked, late.steps, change)
+        expect_none_early(world, asked, late.remedy.amendments, change)
       }
 
       // A list is only about a later day than its date if that's what the next change starts from.
@@ -242,16 +242,23 @@ fn expect_all_explained(seed: u64, may_reverse: Bool, has_last_resorts: Bool) {
       }
 
       actual = World { ..world.on(law_day), today: named.today }.described()
-      expect named.described() == describe(late.without) and not late.amendments.is_empty()
-      expect_to_blame(named, blamed(asked, late.amendments), law_day)
-      expect_no_scapegoat(named, blamed(asked, late.amendments), law_day, is_delayed: true)
+      expect named.described() == describe(late.result_without)
+        and not late.remedy.differences.is_empty()
+      expect_to_blame(named, labels_of(asked, late.remedy.differences), law_day)
+      expect_no_scapegoat(
+        named,
+        labels_of(asked, late.remedy.differences),
+        law_day,
+        is_delayed: true,
+      )
       expect_none_sooner(named, asked, late, law_day)
 
       // The steps are what's printed, so they too have to be enough, with no paragraph to spare.
-      expect with_steps(named, asked, late.steps).described() == actual
-      for step in late.steps {
+      expect with_steps(named, asked, late.remedy.amendments).described() == actual
+      for step in late.remedy.amendments {
         expect start < day_made(asked, step) <= january(law_day)
-        others = late.steps.filter(other => other.place != step.place)
+        others =
+          late.remedy.amendments.filter(other => other.difference.place != step.difference.place)
         expect with_steps(named, asked, others).described() != actual
       }
     }

@@ -1,6 +1,6 @@
 // A case and the value that's wanted for it, which can be worked out under any edition of the law.
 import time { Date }
-import ./amendment { Amendment, amended }
+import ./amendment { Difference, amended }
 import ./evaluate { Edition, Settlement }
 import ./facts { Facts }
 import ./rulebook { Rulebook }
@@ -27,14 +27,14 @@ pub fn Question.mixed_outcome(self, edition: Edition, today: Date) -> Outcome {
   evaluate.outcome_under(@book, edition, @case, @target, today)
 }
 
-// The result if, since the `earlier` edition, only these amendments had been made.
+// The result if, since the `earlier` edition, only these paragraphs had been amended.
 pub fn Question.outcome_with(
   self,
   earlier: Edition,
-  amendments: [Amendment],
+  differences: [Difference],
   today: Date,
 ) -> Outcome {
-  @mixed_outcome(amended(copy earlier, amendments), today)
+  @mixed_outcome(amended(copy earlier, differences), today)
 }
 
 pub spec fn Question.result_on(self, day: Date) -> Outcome { evaluate.final_outcome(@on_day(day)) }

@@ -1,6 +1,6 @@
 // Puts results into words.
 import time { Date }
-import ./amendment { Amendment }
+import ./amendment { Amendment, Difference }
 import ./cases { Cases }
 import ./changes { Change }
 import ./draft { Boundary, Declaration, Provision }
@@ -153,13 +153,14 @@ fn change_heading(change: Change, later: [Event], kind: Kind) -> Text {
 
 fn delayed_heading(late: Delayed, kind: Kind) -> Text {
   "\nThese amendments made no difference at first, but do by {late.day}.\n"
-    + "Without them: {outcome_text(late.without, kind)}\n"
+    + "Without them: {outcome_text(late.result_without, kind)}\n"
 }
 
 fn amendment_text(book: Rulebook, amendment: Amendment) -> Text {
-  paragraph = book.definitions[amendment.place.definition].paragraphs[amendment.place.paragraph]
+  Difference { place, before, after } = amendment.difference
+  paragraph = book.definitions[place.definition].paragraphs[place.paragraph]
   var instruments = List<Text>(), event = "", details = ""
-  if amendment.before is some(at) {
+  if before is some(at) {
     ended = paragraph.versions[at].provision
     last = ended.last else panic("a version that has gone has a last day")
     event = "ceased to have effect after {last.day}"
@@ -167,9 +168,9 @@ fn amendment_text(book: Rulebook, amendment: Amendment) -> Text {
     details.add(version_text("was", ended))
   }
 
-  if amendment.after is some(at) {
+  if after is some(at) {
     begun = paragraph.versions[at].provision
-    verb = if amendment.before is none { "came into force" } else { "was replaced" }
+    verb = if before is none { "came into force" } else { "was replaced" }
     event = "{verb} on {begun.first.day}"
     if begun.first.instrument is some(instrument) { instruments.push_unique(instrument) }
     details.add(version_text("now", begun))

@@ -327,7 +327,8 @@ test "the timeline quotes each blamed paragraph as the model has it, before and 
     before = expected_outcome(unamended, :fee)
     expect heading == "On {change.day}: {before} -> {expected_outcome(world.on(number), :fee)}"
     quoted = change.amendments.map(each => {
-      paragraph = asked.book.definitions[each.place.definition].paragraphs[each.place.paragraph]
+      place = each.difference.place
+      paragraph = asked.book.definitions[place.definition].paragraphs[place.paragraph]
       expected_amendment(world, paragraph.label, number)
     })
 

@@ -1,28 +1,28 @@
-// Why the amendments that a comparison blames are enough, even if it could clear none of them.
+// Why the differences that a comparison blames are enough, even if it could clear none of them.
 part of blame
 
 // Whether these are real differences between the editions, with all those in the `needed` values.
 spec fn are_all_differences(
-  amendments: [Amendment],
+  differences: [Difference],
   earlier: Edition,
   later: Edition,
   needed: [Size],
 ) -> Bool {
-  every each in amendments { is_between(each, earlier, later) } and every at in needed {
-    at < later.size and covers(amendments, earlier, at, later[at])
+  every each in differences { is_between(each, earlier, later) } and every at in needed {
+    at < later.size and covers(differences, earlier, at, later[at])
   }
 }
 
-// Whether there's an amendment for each of the definition's paragraphs that differs.
+// Whether each of the definition's paragraphs that differs is among them.
 spec fn covers(
-  amendments: [Amendment],
+  differences: [Difference],
   earlier: Edition,
   definition: Int,
   versions: [Size?],
 ) -> Bool {
   every paragraph, version in versions {
     is_unchanged(earlier, definition, paragraph, version)
-      or any each in amendments { is_at(each, definition, paragraph) }
+      or any each in differences { is_at(each, definition, paragraph) }
   }
 }
 
@@ -36,7 +36,7 @@ proof fn suspects_are_enough(
   asked: Question,
   earlier: Edition,
   later: Edition,
-  all: [Amendment],
+  all: [Difference],
   day: Date,
 ) {
   require is_edition_of(earlier, asked.book), is_edition_of(later, asked.book)
