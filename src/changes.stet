@@ -12,7 +12,7 @@ pub data Change {
   since: Date,
   day: Date,
   old_law_day: Date,  // The day whose law gives `before`.
-  law_day: Date,  // The day whose law gives `after`. For a change through time, it's before `day`.
+  new_law_day: Date,  // Likewise for `after`. For a change through time, it's the same day.
   before: Outcome,
   after: Outcome,
   amendments: List<Amendment> = [],
@@ -35,7 +35,7 @@ pub spec fn is_explained(change: Change, asked: Question, earlier: Date) -> Bool
     and change.after == asked.result_on(change.day)
     and change.after == asked.outcome(later, change.day)
     and change.old_law_day == earlier
-    and change.law_day == change.day
+    and change.new_law_day == change.day
     and are_to_blame(differences_of(change.amendments), asked, edition, later, change.day)
 }
 
@@ -45,7 +45,7 @@ pub spec fn is_due_to_time(change: Change, asked: Question, earlier: Date) -> Bo
   change.before == asked.outcome(edition, change.since)
     and change.after == asked.outcome(edition, change.day)
     and change.old_law_day == earlier
-    and change.law_day == earlier
+    and change.new_law_day == earlier
 }
 
 pub spec fn has_true_cause(change: Change, asked: Question, start: Date) -> Bool {
@@ -91,7 +91,7 @@ pub fn between(asked: Question, start: Date, end: Date) -> List<Change> {
         since,
         day,
         old_law_day: since,
-        law_day: since,
+        new_law_day: since,
         before,
         after: unamended,
       })
@@ -111,7 +111,7 @@ pub fn between(asked: Question, start: Date, end: Date) -> List<Change> {
         since: day_before(day),
         day,
         old_law_day: since,
-        law_day: day,
+        new_law_day: day,
         before: unamended,
         after,
         amendments,

@@ -9,13 +9,14 @@ import ./rulebook { Place }
 import ./shortfall { Remedy, Shortfall }
 import ./value { Outcome }
 
-// Amendments that made no difference on their own day, but do by `day`. `result_without` is
-// what the result would be `today`, with only the amendments that earlier events name.
+// A result that the amendments named so far have to account for. It's the one that the law of
+// `law_day` gives on `today`, and a list of any that it still needs has the date `dated`.
+pub data Checkpoint { law_day: Date, today: Date, dated: Date }
+
+// Amendments that made no difference on their own day, but do at the checkpoint.
 pub data Delayed {
-  day: Date,
-  today: Date,    // It's `day`, unless `old_result_day` says otherwise.
-  law_day: Date,  // They were made by this day, and bring about the result that its law gives.
-  result_without: Outcome,
+  checkpoint: Checkpoint,
+  result_without: Outcome,  // What it would be with only the amendments that earlier events name.
   remedy: Remedy,
 }
 
@@ -38,15 +39,16 @@ pub spec fn account_for(told: [Event], asked: Question, start: Date, day: Date) 
 // change just before it, or the old result of the change just after it.
 pub spec fn is_in_place(told: [Event], at: Int) -> Bool {
   some(:delayed(late)) = told.get(at) else return true
-  (late.today == late.day and late.law_day == late.day)
+  Checkpoint { law_day, today, dated } = late.checkpoint
+  (today == dated and law_day == dated)
     or (told.get(at - 1) is some(:change(change))
-      and late.day == change.day
-      and late.today == change.day
-      and late.law_day == change.law_day)
+      and dated == change.day
+      and today == change.day
+      and law_day == change.new_law_day)
     or (told.get(at + 1) is some(:change(change))
-      and late.day == change.since
-      and is_end_of(change, late.today)
-      and late.law_day == change.old_law_day)
+      and dated == change.since
+      and is_end_of(change, today)
+      and law_day == change.old_law_day)
 }
 
 pub spec fn is_end_of(change: Change, today: Date) -> Bool {
@@ -61,18 +63,17 @@ pub spec fn is_old_result(change: Change, asked: Question, today: Date) -> Bool 
 // Whether the late amendments are what it takes to make up for those that haven't been told.
 pub spec fn fills_gap(late: Delayed, told: [Event], asked: Question, start: Date) -> Bool {
   named = as_named(asked, start, told)
-  law = evaluate.edition_on(asked.book, late.law_day)
-  late.result_without == asked.mixed_outcome(named, late.today)
-    and late.result_without != asked.outcome(law, late.today)
-    and are_to_blame(late.remedy.differences, asked, named, law, late.today)
+  law = evaluate.edition_on(asked.book, late.checkpoint.law_day)
+  today = late.checkpoint.today
+  late.result_without == asked.mixed_outcome(named, today)
+    and late.result_without != asked.outcome(law, today)
+    and are_to_blame(late.remedy.differences, asked, named, law, today)
 }
 
 // Whether the events explain the day's result, or end with the amendments that it still needed.
 pub spec fn settle_day(told: [Event], asked: Question, start: Date, day: Date) -> Bool {
   (told.last() is some(:delayed(late))
-      and late.day == day
-      and late.today == day
-      and late.law_day == day)
+      and late.checkpoint == Checkpoint { law_day: day, today: day, dated: day })
     or account_for(told, asked, start, day)
 }
 
@@ -83,7 +84,7 @@ pub spec fn follows_from_named(told: [Event], at: Int, asked: Question, start: D
   named = as_named(asked, start, told[..at + 1])
   asked.mixed_outcome(named, change.day) == change.after
     or (told.get(at + 1) is some(:delayed(late))
-      and late.day == change.day
+      and late.checkpoint.dated == change.day
       and if asked.outcome_with(named, late.remedy.differences, change.day) returns outcome {
         outcome == change.after
       })
@@ -97,9 +98,8 @@ pub spec fn starts_from_named(told: [Event], at: Int, asked: Question, start: Da
     is_old_result(change, asked, today)
       and (asked.mixed_outcome(as_named(asked, start, told[..at]), today) == change.before
         or (told.get(at - 1) is some(:delayed(late))
-          and late.day == change.since
-          and late.today == today
-          and late.law_day == change.old_law_day))
+          and late.checkpoint
+            == Checkpoint { law_day: change.old_law_day, today, dated: change.since }))
   }
 }
 
@@ -132,18 +132,18 @@ pub fn events(asked: Question, start: Date, end: Date) -> List<Event> {
       if event is :delayed(late) { fills_gap(late, told[..at], asked, start) }
     }
 
-    prove change.after == asked.result_under(change.law_day, change.day)
-    add_before(edit told, asked, start, change, found[..done])
+    prove change.after == asked.result_under(change.new_law_day, change.day)
+    add_delayed_before(edit told, asked, start, change, found[..done])
     told.push(:change(change))
-    add_delayed(edit told, asked, start, change.law_day, change.day, change.day)
+    add_delayed(edit told, asked, start, Checkpoint.after(change))
   }
 
-  add_delayed(edit told, asked, start, end, end, end)
+  add_delayed(edit told, asked, start, Checkpoint.on(end))
   told
 }
 
 // Adds any delayed amendments that the change's old result needs.
-fn add_before(
+fn add_delayed_before(
   edit told: List<Event>,
   asked: Question,
   start: Date,
@@ -157,9 +157,9 @@ fn add_before(
   })
     or (told.last() is some(:delayed(late))
       and told == old told + [Event.delayed(late)]
-      and late.day == change.since
-      and late.law_day == change.old_law_day
-      and is_old_result(change, asked, late.today)
+      and late.checkpoint.dated == change.since
+      and late.checkpoint.law_day == change.old_law_day
+      and is_old_result(change, asked, late.checkpoint.today)
       and fills_gap(late, old told, asked, start))
 
   // This spares two runs for each amendment, while they all get named.
@@ -169,13 +169,26 @@ fn add_before(
     return
   }
 
-  today = old_result_day(asked, change, earlier)
-  add_delayed(edit told, asked, start, change.old_law_day, today, change.since)
+  add_delayed(edit told, asked, start, Checkpoint.before(change, asked, earlier))
+}
+
+// The day's own result.
+fn Checkpoint.on(day: Date) -> Checkpoint { Checkpoint { law_day: day, today: day, dated: day } }
+
+// The change's new result.
+fn Checkpoint.after(change: Change) -> Checkpoint {
+  Checkpoint { law_day: change.new_law_day, today: change.day, dated: change.day }
+}
+
+// The change's old result, given the changes that came `earlier`.
+fn Checkpoint.before(change: Change, asked: Question, earlier: [Change]) -> Checkpoint {
+  today = old_result_day(change, asked, earlier)
+  Checkpoint { law_day: change.old_law_day, today, dated: change.since }
 }
 
 // A change's old result is the one on `since`. But time moves on ahead of a day's amendments, and
 // if that has made a change, even one that isn't listed, they start from the day's own result.
-fn old_result_day(asked: Question, change: Change, earlier: [Change]) -> Date {
+fn old_result_day(change: Change, asked: Question, earlier: [Change]) -> Date {
   if change.amendments.is_empty() { return change.since }
   if earlier.last()?.day == change.day { return change.day }
   law = evaluate.edition_on(asked.book, change.old_law_day)
@@ -184,28 +197,23 @@ fn old_result_day(asked: Question, change: Change, earlier: [Change]) -> Date {
 
 // Adds what `changes.between` can't see, such as a new age limit that the applicant reaches later,
 // or a rise in the fee during a waiver.
-fn add_delayed(
-  edit told: List<Event>,
-  asked: Question,
-  start: Date,
-  law_day: Date,
-  today: Date,
-  day: Date,
-) {
-  claim asked.mixed_outcome(as_named(asked, start, old told), today) returns _
-  claim asked.settle(evaluate.edition_on(asked.book, law_day), today) returns _
-  claim if asked.mixed_outcome(as_named(asked, start, old told), today)
-      == asked.result_under(law_day, today) {
+fn add_delayed(edit told: List<Event>, asked: Question, start: Date, checkpoint: Checkpoint) {
+  claim asked.mixed_outcome(as_named(asked, start, old told), checkpoint.today) returns _
+  claim asked.settle(
+    evaluate.edition_on(asked.book, checkpoint.law_day),
+    checkpoint.today,
+  ) returns _
+  claim if asked.mixed_outcome(as_named(asked, start, old told), checkpoint.today)
+      == asked.result_under(checkpoint.law_day, checkpoint.today) {
     told == old told
   } else {
     told.last() is some(:delayed(late))
       and told == old told + [Event.delayed(late)]
-      and late.day == day
-      and late.today == today
-      and late.law_day == law_day
+      and late.checkpoint == checkpoint
       and fills_gap(late, old told, asked, start)
   }
 
+  (law_day, today) = (checkpoint.law_day, checkpoint.today)
   named = as_named(asked, start, told)
   law = evaluate.edition_on(asked.book, law_day)
   settled = asked.settle(law, today)
@@ -214,25 +222,29 @@ fn add_delayed(
   result_without = if named == law { copy actual } else { asked.mixed_outcome(named, today) }
   if result_without == actual { return }
 
-  var last_named = Map<Place, Date>()
-  for event in told {
-    for each in event.named() { last_named[each.difference.place] = each.day }
-  }
-
-  passing = change_through_time(told, law_day, today)
+  last_named = days_last_named(told)
+  passing = change_through_time(told, checkpoint)
   shortfall = Shortfall { named, law, last_named, start, law_day, today, actual, passing }
   remedy = shortfall.remedy(asked, settled)
-  told.push(:delayed(Delayed { day, today, law_day, result_without, remedy }))
+  told.push(:delayed(Delayed { checkpoint, result_without, remedy }))
 }
 
-// The change that has just been told, if time brought it about on `today`, under `law_day`'s law.
-fn change_through_time(told: [Event], law_day: Date, today: Date) -> Change? {
-  some(:change(change)) = told.last() else return none
-  if change.amendments.is_empty() and change.law_day == law_day and change.day == today {
-    change
-  } else {
-    none
+// The day of each paragraph's latest amendment that the events name.
+fn days_last_named(told: [Event]) -> Map<Place, Date> {
+  var days = Map<Place, Date>()
+  for event in told {
+    for each in event.named() { days[each.difference.place] = each.day }
   }
+
+  days
+}
+
+// The change that has just been told, if time brought it about, and the checkpoint is its new
+// result.
+fn change_through_time(told: [Event], checkpoint: Checkpoint) -> Change? {
+  some(:change(change)) = told.last() else return none
+  is_its_result = change.new_law_day == checkpoint.law_day and change.day == checkpoint.today
+  if change.amendments.is_empty() and is_its_result { change } else { none }
 }
 
 // The first day's edition, with only the amendments that the events name.

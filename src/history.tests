@@ -91,7 +91,7 @@ test "a version that's named for a birthday's discount would have begun it on no
 
   asked = question(source([rules]), "")
   for late in delayed(asked, january(1), day("2026-12-31")) {
-    if late.day != day(birthday) { continue }
+    if late.checkpoint.dated != day(birthday) { continue }
     made = late.remedy.amendments.map(step => day_made(asked, step).day - 1)
     expect made.last() is some(last) and versions[last] == (birthday, 50)
     for at in made {
@@ -225,19 +225,19 @@ fn expect_all_explained(seed: u64, may_reverse: Bool, has_last_resorts: Bool) {
   told = events(asked, start, end)
   for at, event in told {
     if event is :delayed(late) {
-      named.today = late.today.day
+      named.today = late.checkpoint.today.day
 
       // A change through time comes before its day's amendments.
-      var law_day = late.day.day
-      if passing is some(change) and change.day == late.day {
+      var law_day = late.checkpoint.dated.day
+      if passing is some(change) and change.day == late.checkpoint.dated {
         law_day -= 1
         expect_none_early(world, asked, late.remedy.amendments, change)
       }
 
       // A list is only about a later day than its date if that's what the next change starts from.
-      if late.today != late.day {
+      if late.checkpoint.today != late.checkpoint.dated {
         some(:change(next)) = told.get(at + 1) else panic("it comes before a change")
-        expect next.since == late.day and next.day == late.today
+        expect next.since == late.checkpoint.dated and next.day == late.checkpoint.today
         expect world.on(law_day).described() != describe(next.before)
       }
 

@@ -152,7 +152,7 @@ fn change_heading(change: Change, later: [Event], kind: Kind) -> Text {
 }
 
 fn delayed_heading(late: Delayed, kind: Kind) -> Text {
-  "\nThese amendments made no difference at first, but do by {late.day}.\n"
+  "\nThese amendments made no difference at first, but do by {late.checkpoint.dated}.\n"
     + "Without them: {outcome_text(late.result_without, kind)}\n"
 }
 
