@@ -96,7 +96,7 @@ fn suspects(
       before = earlier[definition][paragraph]
       if before == after { continue }
       place = Place { definition, paragraph }
-      label = asked.book.definitions[definition].paragraphs[paragraph].label
+      label = asked.book.paragraph_at(place).label
       spec listed += [Difference { place, before, after }]
       likelihood = (Int(suspicions.level(place)), standing.has(place))
       ranked.push((likelihood, label, Difference { place, before, after }))

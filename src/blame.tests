@@ -8,15 +8,13 @@ pub fn blamed(asked: Question, amendments: [Amendment]) -> List<Text> {
 }
 
 pub fn labels_of(asked: Question, differences: [Difference]) -> List<Text> {
-  differences.map(
-    each => copy asked.book.definitions[each.place.definition].paragraphs[each.place.paragraph].label
-  )
+  differences.map(each => copy asked.book.paragraph_at(each.place).label)
 }
 
 // Also expects that this is one amendment, and not several that have been run together.
 pub fn day_made(asked: Question, amendment: Amendment) -> Date {
   Difference { place, before, after } = amendment.difference
-  paragraph = asked.book.definitions[place.definition].paragraphs[place.paragraph]
+  paragraph = asked.book.paragraph_at(place)
   for number in 2..=model.last_day {
     versions = (paragraph.version_on(january(number - 1)), paragraph.version_on(january(number)))
     if versions == (before, after) {

@@ -27,6 +27,8 @@ pub data Provision {
 // The facts and values that the provision mentions.
 pub fn Provision.names(self) -> List<Text> { @formula.names() + (@condition?.names() else []) }
 
+pub fn Provision.ended_before(self, day: Date) -> Bool { @last is some(last) and last.day < day }
+
 pub fn Provision.uses_today(self) -> Bool {
   @formula.steps.has(:today) or (@condition is some(condition) and condition.steps.has(:today))
 }

@@ -218,9 +218,10 @@ pub fn finding(version: Version, definition: Definition, known: Facts, today: Da
   :applies(outcome)
 }
 
-pub fn final_outcome(settlements: [Settlement]) -> Outcome {
-  settlements[settlements.size - 1].ruling.outcome
-}
+// A run settles its target last.
+pub fn target_of(settlements: [Settlement]) -> read Settlement { settlements[settlements.size - 1] }
+
+pub fn final_outcome(settlements: [Settlement]) -> Outcome { target_of(settlements).ruling.outcome }
 
 pub fn provision_at(definition: Definition, settled: Settlement, at: Size) -> read Provision {
   chosen = settled.versions[at] else panic("only a provision in force is cited")

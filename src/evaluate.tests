@@ -87,7 +87,7 @@ test "the answer and its citations match the model's, in any order of the file" 
     paragraphs = asked.book.definitions[asked.target].paragraphs
     for number in 1..=model.last_day {
       settled = on_day(asked.book, asked.case, asked.target, january(number))
-      cited = settled[settled.size - 1].ruling.standing.map(at => copy paragraphs[at].label)
+      cited = target_of(settled).ruling.standing.map(at => copy paragraphs[at].label)
       expect describe(final_outcome(settled)) == world.on(number).described(name)
       expect cited == world.on(number).standing(name).map(rule => copy rule.label)
     }

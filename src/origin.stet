@@ -62,7 +62,7 @@ fn failed_paragraph(book: Rulebook, case: Facts, settlements: [Settlement], day:
     known[name] = if outcome is :known(_) { outcome } else { :unknown(:missing_fact(name)) }
   }
 
-  var wanted = copy book.definitions[settlements[settlements.size - 1].definition].name
+  var wanted = copy book.definitions[evaluate.target_of(settlements).definition].name
   for settled in reverse settlements {
     definition = book.definitions[settled.definition]
     if definition.name != wanted { continue }

@@ -14,7 +14,7 @@ fn traced(provisions: [Str]) -> List<Text> {
         "{paragraphs[one].label} against {paragraphs[other].label}"
       }
       :gap(definition) => "gap in {book.definitions[definition].name}"
-      :failure(place) => copy book.definitions[place.definition].paragraphs[place.paragraph].label
+      :failure(place) => copy book.paragraph_at(place).label
     })
     .sorted()
 }

@@ -99,8 +99,7 @@ fn origin_heading(book: Rulebook, began: Origin) -> Text {
       "Conflict over {definition.name}: {labels}"
     }
     :gap(at) => "Gap in {book.definitions[at].name}"
-    :failure(place) =>
-      "Failure in {book.definitions[place.definition].paragraphs[place.paragraph].label}"
+    :failure(place) => "Failure in {book.paragraph_at(place).label}"
   }
 }
 
@@ -158,7 +157,7 @@ fn delayed_heading(late: Delayed, kind: Kind) -> Text {
 
 fn amendment_text(book: Rulebook, amendment: Amendment) -> Text {
   Difference { place, before, after } = amendment.difference
-  paragraph = book.definitions[place.definition].paragraphs[place.paragraph]
+  paragraph = book.paragraph_at(place)
   var instruments = List<Text>(), event = "", details = ""
   if before is some(at) {
     ended = paragraph.versions[at].provision
@@ -193,7 +192,7 @@ fn outcome_text(outcome: Outcome, kind: Kind) -> Text {
 }
 
 fn headline(book: Rulebook, settlements: [Settlement], day: Date) -> Text {
-  settled = settlements[settlements.size - 1]
+  settled = evaluate.target_of(settlements)
   result_line(book.definitions[settled.definition], day, settled.ruling.outcome)
 }
 

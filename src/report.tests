@@ -327,8 +327,7 @@ test "the timeline quotes each blamed paragraph as the model has it, before and 
     before = expected_outcome(unamended, :fee)
     expect heading == "On {change.day}: {before} -> {expected_outcome(world.on(number), :fee)}"
     quoted = change.amendments.map(each => {
-      place = each.difference.place
-      paragraph = asked.book.definitions[place.definition].paragraphs[place.paragraph]
+      paragraph = asked.book.paragraph_at(each.difference.place)
       expected_amendment(world, paragraph.label, number)
     })
 

@@ -82,9 +82,9 @@ pub fn Paragraph.version_on(self, day: Date) -> Size? {
     every each in @versions { not is_within_dates(each.provision, day) }
   }
 
-  @versions.find_where(each => {
-    each.provision.first.day <= day and not (each.provision.last is some(last) and last.day < day)
-  })
+  @versions.find_where(
+    each => each.provision.first.day <= day and not each.provision.ended_before(day)
+  )
 }
 
 pub spec fn is_within_dates(provision: Provision, day: Date) -> Bool {
@@ -93,6 +93,10 @@ pub spec fn is_within_dates(provision: Provision, day: Date) -> Bool {
   } else {
     provision.first.day <= day
   }
+}
+
+pub fn Rulebook.paragraph_at(self, place: Place) -> read Paragraph {
+  @definitions[place.definition].paragraphs[place.paragraph]
 }
 
 pub fn Rulebook.position_of(self, name: Str) -> Size? {
@@ -167,7 +171,11 @@ pub fn parse(source: Str) -> Rulebook {
   places = place_labels(written.provisions, positions, edit definitions)
   all_uses = add_versions(written.provisions, places, positions, declared, edit definitions)
   refuse_rival_last_resorts(written.provisions)
-  for edit definition in definitions { check_dates(edit definition) }
+  for edit definition in definitions {
+    sort_versions(edit definition)
+    refuse_overlapping_versions(definition.paragraphs)
+    refuse_circular_overrides(definition.paragraphs)
+  }
 
   dependencies = circles.graph_of(definitions.size, all_uses)
   cycles = dependencies.cycles()
@@ -328,8 +336,8 @@ fn resolve(exception: Provision, own_place: Place, places: Map<Text, Place>) -> 
   found
 }
 
-// This has to come before `check_dates`, so that the message is about `otherwise` even if the two
-// share a label.
+// This has to come before `refuse_overlapping_versions`, so that the message is about `otherwise`
+// even if the two share a label.
 fn refuse_rival_last_resorts(provisions: [Provision]) {
   in_order = provisions
     .filter(each => each.is_last_resort)
@@ -337,8 +345,7 @@ fn refuse_rival_last_resorts(provisions: [Provision]) {
   for at in 1..in_order.size {
     earlier = in_order[at - 1]
     later = in_order[at]
-    has_ended = earlier.last is some(last) and last.day < later.first.day
-    if earlier.target != later.target or has_ended { continue }
+    if earlier.target != later.target or earlier.ended_before(later.first.day) { continue }
     fail Mistake {
       line: later.line,
       message: "on {later.first.day}, {later.target} already has an `otherwise`, in {earlier.label} at line {earlier.line}",
@@ -346,39 +353,43 @@ fn refuse_rival_last_resorts(provisions: [Provision]) {
   }
 }
 
-// Puts each label's versions in order, and refuses any that overlap or form a circle.
-fn check_dates(edit definition: Definition) {
+// Puts each label's versions in order of their first days.
+fn sort_versions(edit definition: Definition) {
   proved require has_distinct_labels(definition) and is_resolved(definition)
   claim has_same_headings(old definition, definition)
-  claim if succeeds { has_distinct_labels(definition) and is_resolved(definition) }
-  claim if succeeds {
-    every paragraph in definition.paragraphs { is_in_sequence(paragraph.versions) }
+  claim has_distinct_labels(definition) and is_resolved(definition)
+  claim every paragraph in definition.paragraphs { is_by_first_day(paragraph.versions) }
+  claim every provision: Provision {
+    definition.holds(provision) == (old definition).holds(provision)
   }
 
-  claim if succeeds {
-    every provision: Provision {
-      definition.holds(provision) == (old definition).holds(provision)
-    }
-  }
-
-  for edit paragraph in definition.paragraphs { order_versions(edit paragraph) }
-  refuse_circular_overrides(definition.paragraphs)
+  for edit paragraph in definition.paragraphs { paragraph.sort() }
 }
 
-fn order_versions(edit paragraph: Paragraph) {
-  claim paragraph.label == old paragraph.label
-  claim every version in paragraph.versions { (old paragraph.versions).has(version) }
-  claim every version in old paragraph.versions { paragraph.versions.has(version) }
-  claim if succeeds { is_in_sequence(paragraph.versions) }
+fn Paragraph.sort(edit self) {
+  claim @label == old @label
+  claim every version in @versions { (old @versions).has(version) }
+  claim every version in old @versions { @versions.has(version) }
+  claim is_by_first_day(@versions)
 
-  paragraph.versions.sort_by(each => each.provision.first.day)
-  for at in 1..paragraph.versions.size {
-    earlier = paragraph.versions[at - 1].provision
-    later = paragraph.versions[at].provision
-    if earlier.last is some(last) and last.day < later.first.day { continue }
-    fail Mistake {
-      line: later.line,
-      message: "the version of {paragraph.label} at line {earlier.line} is still in force on {later.first.day}",
+  @versions.sort_by(each => each.provision.first.day)
+}
+
+fn refuse_overlapping_versions(paragraphs: [Paragraph]) {
+  proved require every paragraph in paragraphs { is_by_first_day(paragraph.versions) }
+  claim if succeeds {
+    every paragraph in paragraphs { is_in_sequence(paragraph.versions) }
+  }
+
+  for paragraph in paragraphs {
+    for at in 1..paragraph.versions.size {
+      earlier = paragraph.versions[at - 1].provision
+      later = paragraph.versions[at].provision
+      if earlier.ended_before(later.first.day) { continue }
+      fail Mistake {
+        line: later.line,
+        message: "the version of {paragraph.label} at line {earlier.line} is still in force on {later.first.day}",
+      }
     }
   }
 }

@@ -163,7 +163,7 @@ fn Shortfall.telling_amendments(
 
 // The paragraph's amendments since the last that was named, in order.
 fn Shortfall.untold_amendments(self, asked: Question, place: Place) -> List<Amendment> {
-  paragraph = asked.book.definitions[place.definition].paragraphs[place.paragraph]
+  paragraph = asked.book.paragraph_at(place)
   since = @last_named.get(place) else @start
   until = @revived.get(place) else @law_day
   turning_days(paragraph).filter(day => since < day <= until).map(day => {

@@ -93,7 +93,7 @@ fn steady_until(provision: Provision, day: Date, end: Date) -> Date {
     return provision.first.day.plus_days(-1) else panic("it's after another day")
   }
 
-  if provision.last is some(last) and last.day < day { return end }
+  if provision.ended_before(day) { return end }
   if provision.uses_today() { return day }
   if provision.last is some(last) and last.day < end { last.day } else { end }
 }

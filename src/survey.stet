@@ -143,8 +143,9 @@ fn in_force(book: Rulebook, target: Size, period: Span) -> List<Provision> {
     for paragraph in book.definitions[at].paragraphs {
       for version in paragraph.versions {
         provision = version.provision
-        has_ended = provision.last is some(last) and last.day < period.first
-        if provision.first.day <= period.last and not has_ended { found.push(provision) }
+        if provision.first.day <= period.last and not provision.ended_before(period.first) {
+          found.push(provision)
+        }
       }
     }
   }

@@ -26,7 +26,7 @@ pub fn Suspicions.new(
   settlements: [Settlement],
   day: Date,
 ) -> Suspicions {
-  target = settlements[settlements.size - 1]
+  target = evaluate.target_of(settlements)
   var law = copy later, known = copy case, levels = Map<Place, Level>()
   for each in settlements {
     known[book.definitions[each.definition].name] = each.ruling.outcome
@@ -74,7 +74,7 @@ pub fn Suspicions.new(
 // The names of the target, and of whatever the provisions left standing for it use, and so on.
 fn source_values(book: Rulebook, settlements: [Settlement]) -> Set<Text> {
   var names = Set<Text>()
-  names.add(book.definitions[settlements[settlements.size - 1].definition].name)
+  names.add(book.definitions[evaluate.target_of(settlements).definition].name)
   for settled in reverse settlements {
     definition = book.definitions[settled.definition]
     if not names.has(definition.name) { continue }

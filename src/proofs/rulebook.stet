@@ -41,3 +41,11 @@ spec fn is_outline(definition: Definition) -> Bool {
   has_distinct_labels(definition)
     and every paragraph in definition.paragraphs { paragraph.versions.is_empty() }
 }
+
+spec fn is_by_first_day(versions: [Version]) -> Bool {
+  every later, version in versions {
+    every earlier in 0..later {
+      versions[earlier].provision.first.day <= version.provision.first.day
+    }
+  }
+}
