@@ -95,7 +95,7 @@ fn read_kind(edit input: Tokens) -> Kind {
 
 fn read_quoted(edit input: Tokens) -> Text {
   mistake = input.expected("text in quotation marks")
-  some(:choice(text)) = input.eat_literal() else fail mistake
+  some(:choice(text)) = input.eat_literal()?.value else fail mistake
   text
 }
 
@@ -184,7 +184,7 @@ fn read_wording(clause: Clause) -> Text {
 fn read_boundary(clause: Clause) -> Boundary {
   var input = after_keyword(clause)
   mistake = input.expected("a date")
-  some(:date(day)) = input.eat_literal() else fail mistake
+  some(:date(day)) = input.eat_literal()?.value else fail mistake
   instrument = if input.eat("by") { some(read_quoted(edit input)) } else { none }
   input.need_end()
   Boundary { day, instrument }

@@ -1,7 +1,7 @@
 // Reads an applicant's case, which has a line such as `age = 17` for each fact that's known.
 import ./draft { Declaration }
 import ./layout { Block }
-import ./tokens { Mistake, Tokens }
+import ./tokens { Literal, Mistake, Tokens }
 import ./value { Kind, Outcome, Value, fits }
 
 // Has an outcome for every declared fact, which is unknown if the case left it out.
@@ -56,9 +56,9 @@ fn read_fact(block: Block, kinds: Map<Text, Kind>) -> (Text, Value) {
   clause = block.joined()
   var input = Tokens.new(clause.text, clause.line)
   (name, kind) = read_subject(edit input, kinds)
-  given = need_value(edit input, name, kind)
+  given = need_literal(edit input, name, kind)
   input.need_end()
-  (name, given)
+  (name, given.value)
 }
 
 // Reads the `age =` that a line begins with.
@@ -69,9 +69,9 @@ pub fn read_subject(edit input: Tokens, kinds: Map<Text, Kind>) -> (Text, Kind) 
   (name, kind)
 }
 
-pub fn need_value(edit input: Tokens, name: Str, kind: Kind) -> Value {
-  given = read_value(edit input) else fail wrong_kind(input, name, kind)
-  if not kind.admits(given) { fail wrong_kind(input, name, kind) }
+pub fn need_literal(edit input: Tokens, name: Str, kind: Kind) -> Literal {
+  given = read_literal(edit input) else fail wrong_kind(input, name, kind)
+  if not kind.admits(given.value) { fail wrong_kind(input, name, kind) }
   given
 }
 
@@ -79,8 +79,10 @@ pub fn wrong_kind(input: Tokens, name: Str, kind: Kind) -> Mistake {
   input.mistake("{name} has to be {kind.description()}")
 }
 
-pub fn read_value(edit input: Tokens) -> Value? {
+// A number may have a minus sign.
+pub fn read_literal(edit input: Tokens) -> Literal? {
   if not input.eat("-") { return input.eat_literal() }
-  some(:number(amount)) = input.eat_literal() else return none
-  :number(amount.negated())
+  unsigned = try input.eat_literal()
+  :number(amount) = unsigned.value else return none
+  Literal { ..unsigned, value: :number(amount.negated()) }
 }

@@ -114,9 +114,8 @@ fn read_signed(edit input: Tokens, edit steps: List<Step>) {
 
 fn read_operand(edit input: Tokens, edit steps: List<Step>) {
   if input.eat_literal() is some(literal) {
-    return steps.push(
-      if input.is_after_percentage() { :percentage(literal) } else { :literal(literal) }
-    )
+    given = literal.value
+    return steps.push(if literal.is_percentage { :percentage(given) } else { :literal(given) })
   }
 
   if input.eat("today") { return steps.push(:today) }

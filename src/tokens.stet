@@ -7,8 +7,11 @@ import ./value { Value }
 // Something wrong in a file that a person wrote.
 pub data Mistake { line: Int, message: Text }
 
+// A value that's written out. `25%` has the same value as `0.25`, but isn't allowed everywhere.
+pub data Literal { value: Value, is_percentage: Bool = false }
+
 // `text` is as it was written, so a quoted word is never taken for a keyword.
-type Token { text: Text, literal: Value? = none }
+type Token { text: Text, literal: Literal? = none }
 
 pub type Tokens { pub readonly line: Int, items: List<Token>, at: Size = 0 }
 
@@ -28,12 +31,13 @@ pub fn Tokens.new(text: Str, line: Int) -> Tokens {
   Tokens { line, items }
 }
 
-// Consumes a token, and returns its value if it's a literal.
-fn read_token(edit input: scan.Scanner, first: u8, line: Int) -> Value? {
+// Consumes a token, and returns it if it's a literal.
+fn read_token(edit input: scan.Scanner, first: u8, line: Int) -> Literal? {
   if first.is_digit() { return read_date_or_number(edit input, line) }
   if first.is_letter() {
     word = input.eat_while(word_bytes)
-    return if word == "yes" or word == "no" { :truth(word == "yes") } else { none }
+    if word != "yes" and word != "no" { return none }
+    return Literal { value: :truth(word == "yes") }
   }
 
   if input.eat("\"") {
@@ -42,7 +46,7 @@ fn read_token(edit input: scan.Scanner, first: u8, line: Int) -> Value? {
       fail Mistake { line, message: "a quotation mark is never closed" }
     }
 
-    return :choice(quoted)
+    return Literal { value: :choice(quoted) }
   }
 
   for symbol in symbols {
@@ -53,7 +57,7 @@ fn read_token(edit input: scan.Scanner, first: u8, line: Int) -> Value? {
   fail Mistake { line, message: "`{found}` can only be used inside quotation marks" }
 }
 
-fn read_date_or_number(edit input: scan.Scanner, line: Int) -> Value {
+fn read_date_or_number(edit input: scan.Scanner, line: Int) -> Literal {
   start = input.offset()
   digits = input.eat_while(number_bytes)
 
@@ -64,12 +68,13 @@ fn read_date_or_number(edit input: scan.Scanner, line: Int) -> Value {
     text = input.text_since(start)
     day = Date.parse(text)
       else fail Mistake { line, message: "{text} isn't a real date in the form YYYY-MM-DD" }
-    return :date(day)
+    return Literal { value: :date(day) }
   }
 
   amount = number.parse(digits) else fail Mistake { line, message: "{digits} isn't a number" }
-  if not input.eat("%") { return :number(amount) }
-  :number(amount.divided_by(number.whole(100)) else panic("100 isn't zero"))
+  if not input.eat("%") { return Literal { value: :number(amount) } }
+  share = amount.divided_by(number.whole(100)) else panic("100 isn't zero")
+  Literal { value: :number(share), is_percentage: true }
 }
 
 fn skip_date_part(edit input: scan.Scanner) -> Bool {
@@ -102,15 +107,10 @@ pub fn Tokens.need_end(self) {
   if @at < @items.size { fail @expected("the end of the line") }
 }
 
-pub fn Tokens.eat_literal(edit self) -> Value? {
+pub fn Tokens.eat_literal(edit self) -> Literal? {
   literal = copy (try (try @items.get(@at)).literal)
   @at += 1
   literal
-}
-
-// Whether the token that was consumed last is a percentage.
-pub fn Tokens.is_after_percentage(self) -> Bool {
-  @items.get(@at - 1) is some(token) and token.text.ends_with("%")
 }
 
 pub fn Tokens.eat_name(edit self) -> Text? {

@@ -4,12 +4,26 @@ import ./draft { Declaration }
 import ./facts
 import ./layout
 import ./number { Number }
-import ./tokens { Tokens }
+import ./tokens { Literal, Mistake, Tokens }
 import ./value { Kind, Value }
 
 // A range gives `first`, and then a value after each of its steps. It's only spelled out on demand,
 // since it may be vast.
 type Item = single(Value) | range(first: Value, step: Number, steps: Number)
+
+// A range as it's written, which may not make sense. A part is none if it isn't a literal.
+data WrittenRange { first: Literal, end: Literal?, has_step: Bool, step: Literal? }
+
+// Why a range is refused.
+type Flaw =
+  | unordered_kind
+  | wrong_kind
+  | percentages_without_step
+  | backward
+  | step_not_number
+  | step_not_whole_days
+  | step_not_above_zero
+  | shorter_than_step
 
 pub type Trials { lines: Map<Text, List<Item>> }
 
@@ -53,44 +67,62 @@ fn has_thousands_comma(text: Str) -> Bool {
 }
 
 fn read_item(edit input: Tokens, name: Str, kind: Kind) -> Item {
-  first = facts.need_value(edit input, name, kind)
-  starts_at_percentage = input.is_after_percentage()
-  if not input.eat("to") { return :single(first) }
-  if first is :truth(_) | :choice(_) { fail input.mistake("only numbers and dates have ranges") }
+  first = facts.need_literal(edit input, name, kind)
+  if not input.eat("to") { return :single(first.value) }
 
-  end = facts.read_value(edit input) else fail facts.wrong_kind(input, name, kind)
-  length = distance(first, end) else fail facts.wrong_kind(input, name, kind)
-  if (starts_at_percentage or input.is_after_percentage()) and not input.is_next("by") {
-    fail input.mistake("a range of percentages needs a step, such as `by 1%`")
+  end = facts.read_literal(edit input)
+  has_step = input.eat("by")
+  step = if has_step { facts.read_literal(edit input) } else { none }
+  written = WrittenRange { first, end, has_step, step }
+  written.checked(kind) catch flaw { fail flaw.mistake(input, name, kind) }
+}
+
+// Fails with the first flaw that the range has, for a fact of this kind.
+fn WrittenRange.checked(self, kind: Kind) -> Item {
+  first = @first.value
+  if first is :truth(_) | :choice(_) { fail Flaw.unordered_kind }
+
+  end = @end else fail Flaw.wrong_kind
+  length = distance(first, end.value) else fail Flaw.wrong_kind
+  if (@first.is_percentage or end.is_percentage) and not @has_step {
+    fail Flaw.percentages_without_step
   }
 
-  if length.is_negative() { fail input.mistake("this range of {name} runs backward") }
+  if length.is_negative() { fail Flaw.backward }
 
-  step = if input.eat("by") { read_step(edit input, kind) } else { number.whole(1) }
-  reach = length.rounded(step, :floor) else fail input.mistake("a step has to be above zero")
+  step = @step_size(kind)
+  reach = length.rounded(step, :floor) else fail Flaw.step_not_above_zero
   steps = reach.divided_by(step) else panic("the step is above zero")
-  if steps == number.whole(0) and end != first {
-    fail input.mistake(
-      "this range of {name} is shorter than one step, so give a smaller step with `by`"
-    )
-  }
+  is_one_value = steps == number.whole(0)
+  if is_one_value and end.value != first { fail Flaw.shorter_than_step }
 
   // If the first two values are whole numbers, or whole pennies, then so are the rest.
-  if steps != number.whole(0) and not kind.admits(advanced(first, step)) {
-    fail facts.wrong_kind(input, name, kind)
-  }
+  if not is_one_value and not kind.admits(advanced(first, step)) { fail Flaw.wrong_kind }
 
   :range(first, step, steps)
 }
 
-fn read_step(edit input: Tokens, kind: Kind) -> Number {
-  some(:number(step)) =
-    facts.read_value(edit input) else fail input.mistake("a step has to be a number")
-  if kind is :date and not step.fits_places(0) {
-    fail input.mistake("a step between dates has to be in whole days")
+fn WrittenRange.step_size(self, kind: Kind) -> Number {
+  if not @has_step { return number.whole(1) }
+  some(:number(step)) = @step?.value else fail Flaw.step_not_number
+  if kind is :date and not step.fits_places(0) { fail Flaw.step_not_whole_days }
+  step
+}
+
+fn Flaw.mistake(self, input: Tokens, name: Str, kind: Kind) -> Mistake {
+  message: Text = match self {
+    :unordered_kind => "only numbers and dates have ranges"
+    :wrong_kind => return facts.wrong_kind(input, name, kind)
+    :percentages_without_step => "a range of percentages needs a step, such as `by 1%`"
+    :backward => "this range of {name} runs backward"
+    :step_not_number => "a step has to be a number"
+    :step_not_whole_days => "a step between dates has to be in whole days"
+    :step_not_above_zero => "a step has to be above zero"
+    :shorter_than_step =>
+      "this range of {name} is shorter than one step, so give a smaller step with `by`"
   }
 
-  step
+  input.mistake(message)
 }
 
 // Returns none unless both are numbers, or both are dates.

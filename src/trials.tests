@@ -65,6 +65,15 @@ test "a range has to go forward, by a step that's above zero" {
   expect tried("yes or no", "x = no to yes") == "1: only numbers and dates have ranges"
 }
 
+test "a range with several flaws is refused for the first, from the left" {
+  expect tried("yes or no", "x = no to by") == "1: only numbers and dates have ranges"
+  expect tried("number", "x = 10% to by") == "1: x has to be a number"
+  expect tried("number", each("x = 90% to 10%", "x = 1 to -50%"))
+    == "1: a range of percentages needs a step, such as `by 1%`"
+  expect tried("number", each("x = 2 to 1 by yes", "x = 2% to 1% by"))
+    == "1: this range of x runs backward"
+}
+
 test "the lines are held to a case's rules" {
   expect tried("number", "y = 1") == "1: the rules have no fact called y"
   expect tried("number", "x = 1\nx = 2") == "2: x is given twice"
@@ -135,7 +144,7 @@ test "no range is taken for just its first value, or steps through percentages u
   }
 }
 
-test "nor is a range of dates or of whole numbers" {
+test "a range of dates or of whole numbers is refused just if it's shorter than its step" {
   (length, step) = (each(0..8), each(1..8))
   said = each(
     tried("date", "x = 2026-01-01 to 2026-01-0{1 + length} by {step}"),
