@@ -1,6 +1,6 @@
 // Finds when a case's result changed between two days, and whether time or amendments changed it.
 import time { Date }
-import ./amendment { Amendment, Difference, amended, day_before, differences_of, turning_days }
+import ./amendment { Amendment, Difference, amended, day_before, turning_days }
 import ./blame { are_to_blame }
 import ./evaluate { Edition }
 import ./question { Question }
@@ -31,12 +31,13 @@ pub spec fn joins_up(found: [Change], first: Outcome, last: Outcome) -> Bool {
 pub spec fn is_explained(change: Change, asked: Question, earlier: Date) -> Bool {
   edition = evaluate.edition_on(asked.book, earlier)
   later = evaluate.edition_on(asked.book, change.day)
+  differences = change.amendments.map(each => each.difference)
   change.before == asked.outcome(edition, change.day)
     and change.after == asked.result_on(change.day)
     and change.after == asked.outcome(later, change.day)
     and change.old_law_day == earlier
     and change.new_law_day == change.day
-    and are_to_blame(differences_of(change.amendments), asked, edition, later, change.day)
+    and are_to_blame(differences, asked, edition, later, change.day)
 }
 
 // Whether the change comes about with the law kept as it stood on the `earlier` day.
