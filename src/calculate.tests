@@ -1,4 +1,5 @@
 import ./formula { Step }
+import ./helpers { describe }
 import ./kinds
 import ./value { Kind }
 
@@ -6,10 +7,7 @@ const some_day = Date { year: 2026, month: 2, day: 28 }
 
 fn answer(text: Str) -> Text {
   known = Map<Text, Outcome>.of_pairs([("gap", :unknown(:missing_fact("gap")))])
-  match outcome_of(formula.parse(text, 1), known, some_day) {
-    :known(given) => given.written(:number)
-    :unknown(problem) => problem.description()
-  }
+  describe(outcome_of(formula.parse(text, 1), known, some_day))
 }
 
 test answer {

@@ -5,7 +5,7 @@ import ./model { World }
 
 // How the fee changed over 2026.
 fn story(provisions: [Str]) -> List<Text> {
-  asked = question(source(["value fee: number", "value base: number", source(provisions)]), "")
+  asked = question(["value fee: number", "value base: number", source(provisions)])
   between(asked, day("2026-01-01"), day("2026-12-31")).map(change => {
     outcomes = "{describe(change.before)} to {describe(change.after)}"
     "{change.since}..{change.day}: {outcomes} [{blamed(asked, change.amendments).join(" ")}]"
@@ -52,7 +52,7 @@ test "where one last resort takes over from another, the repeal is blamed too" {
 test "an amendment isn't blamed for what it would have done without the day's others" {
   second_waiver = each("", "provision 1A; from 2026-04-01; overrides 4; then fee = 0")
   asked = question(
-    source([
+    [
       "value fee: number\nvalue age_limit: number\nvalue income_limit: number",
       "fact age: number\nfact income: number",
       "provision 1; from 2020-01-01; through 2026-03-31; then age_limit = 25",
@@ -63,7 +63,7 @@ test "an amendment isn't blamed for what it would have done without the day's ot
       "provision 3; from 2026-04-01; then income_limit = 20",
       "provision 4; from 2020-01-01; then fee = 100",
       "provision 5; from 2020-01-01; overrides 4; when age < age_limit and income < income_limit; then fee = 0",
-    ]),
+    ],
     "age = 20\nincome = 15",
   )
   found = between(asked, day("2026-01-01"), day("2026-12-31"))

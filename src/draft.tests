@@ -1,4 +1,5 @@
 import unicode
+import ./helpers { complaint_of }
 import ./tokens { Mistake }
 
 test "a provision is read with all its clauses, in any order" {
@@ -71,10 +72,7 @@ test declared_kind {
   "one of \"a\",\n  \"b c\"" => :one_of(["a", "b c"])
 }
 
-fn complaint(source: Str) -> Text {
-  _ = parse(source) catch Mistake(mistake) { return "{mistake.line}: {mistake.message}" }
-  "accepted"
-}
+fn complaint(source: Str) -> Text { complaint_of(() => parse(source)) }
 
 test complaint {
   "when x"                                 => "1: expected `fact`, `value` or `provision` at the margin"

@@ -1,20 +1,12 @@
 import random
-import ./helpers { day, describe, january, question_about, source }
+import ./helpers { describe, january, question, question_about, source }
 import ./model
 
 // The fee on 1 January 2026, for a case that only gives `child = yes`.
 fn fee(provisions: [Str]) -> Text {
-  book = rulebook.parse(source([
-    "value fee: money",
-    "value base: number",
-    "fact child: yes or no",
-    "fact income: money",
-    source(provisions),
-  ]))
-  describe(
-    final_outcome(on_day(book, facts.parse("child = yes", book.facts), 0, day("2026-01-01"))),
-    :money,
-  )
+  declarations = "value fee: money\nvalue base: number\nfact child: yes or no\nfact income: money"
+  asked = question([declarations, source(provisions)], "child = yes")
+  describe(final_outcome(asked.on_day(january(1))), :money)
 }
 
 const general: Str = "provision 1; from 2020-01-01; then fee = base"

@@ -1,3 +1,4 @@
+import ./helpers { complaint_of }
 import ./number
 
 fn read_case(text: Str) -> Facts {
@@ -7,10 +8,7 @@ fn read_case(text: Str) -> Facts {
   )
 }
 
-fn complaint(text: Str) -> Text {
-  _ = read_case(text) catch Mistake(mistake) { return "{mistake.line}: {mistake.message}" }
-  "accepted"
-}
+fn complaint(text: Str) -> Text { complaint_of(() => read_case(text)) }
 
 test "a fact that's left out is unknown" {
   facts = read_case("# Ann\nprofit = -3\nroute=\"post\"\n")

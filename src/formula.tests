@@ -1,4 +1,4 @@
-import ./tokens { Mistake }
+import ./helpers { complaint_of }
 
 fn postfix(text: Str) -> Text {
   parse(text, 1).steps
@@ -13,10 +13,7 @@ fn postfix(text: Str) -> Text {
     .join(" ")
 }
 
-fn complaint(text: Str) -> Text {
-  _ = parse(text, 7) catch Mistake(mistake) { return "{mistake.line}: {mistake.message}" }
-  "accepted"
-}
+fn complaint(text: Str) -> Text { complaint_of(() => parse(text, 7)) }
 
 test postfix {
   "1 + 2 * 3 - 4"                          => "1 2 3 * + 4 -"

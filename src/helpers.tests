@@ -3,6 +3,7 @@ import ./facts
 import ./model
 import ./question { Question }
 import ./rulebook
+import ./tokens { Mistake }
 import ./value { Kind, Outcome }
 
 pub fn day(text: Str) -> Date { Date.parse(text) else panic("not a date") }
@@ -24,16 +25,30 @@ pub fn sections(report: Str) -> List<Text> {
 // The date of one of the model's days.
 pub fn january(number: Int) -> Date { day(model.date_text(number)) }
 
-pub fn question(rules: Str, case: Str) -> Question {
-  book = rulebook.parse(rules)
+// What `read` returns, or else its mistake, as in "3: expected a date".
+pub fn or_complaint(read: fn() -> Text fails Mistake) -> Text {
+  read() catch mistake { "{mistake.line}: {mistake.message}" }
+}
+
+// The mistake that `read` finds, or else "accepted".
+pub fn complaint_of<T: Owned>(read: fn() -> T fails Mistake) -> Text {
+  or_complaint(() => {
+    _ = read()
+    "accepted"
+  })
+}
+
+// Has the program read some rules, written as for `source`, and a case. It asks for the first
+// value.
+pub fn question(rules: [Str], case: Str = "") -> Question {
+  book = rulebook.parse(source(rules))
   given = facts.parse(case, book.facts)
   Question { book, case: given, target: 0 }
 }
 
 // Has the program read the model's rules and case.
 pub fn question_about(world: model.World, name: model.Name = :fee) -> Question {
-  book = rulebook.parse(world.rules_text())
-  case = facts.parse(world.case_text(), book.facts)
-  target = book.position_of(name.name) else panic("the model declares each of its values")
-  Question { book, case, target }
+  asked = question([world.rules_text()], world.case_text())
+  target = asked.book.position_of(name.name) else panic("the model declares each of its values")
+  Question { ..asked, target }
 }

@@ -13,7 +13,7 @@ fn delayed(asked: Question, start: Date, end: Date) -> List<Delayed> {
 
 // What the fee would have been in 2026 without the amendments that only told later.
 fn late_story(provisions: [Str]) -> Text? {
-  asked = question(source(["value fee: number", "value base: number", source(provisions)]), "")
+  asked = question(["value fee: number", "value base: number", source(provisions)])
   (start, end) = (day("2026-01-01"), day("2026-12-31"))
   found = delayed(asked, start, end)
   expect found.size <= 1
@@ -36,19 +36,16 @@ test "an amendment that only tells later is still named" {
 
 test "a later amendment isn't left out on the strength of another that's left out too" {
   late = "overrides G; when today > 2026-09-01"
-  asked = question(
-    source([
-      "value fee: number",
-      "value base: number",
-      "provision G; from 2020-01-01; then fee = 100",
-      "provision B; from 2020-01-01; through 2026-01-31; then base = 0",
-      "provision B; from 2026-02-01; through 2026-02-28; then base = 1",
-      "provision B; from 2026-03-01; then base = 2",
-      "provision E; from 2026-04-01; through 2026-04-30; {late}; then fee = min(base + 1, 3)",
-      "provision E; from 2026-05-01; {late}; then fee = min(base + 2, 3)",
-    ]),
-    "",
-  )
+  asked = question([
+    "value fee: number",
+    "value base: number",
+    "provision G; from 2020-01-01; then fee = 100",
+    "provision B; from 2020-01-01; through 2026-01-31; then base = 0",
+    "provision B; from 2026-02-01; through 2026-02-28; then base = 1",
+    "provision B; from 2026-03-01; then base = 2",
+    "provision E; from 2026-04-01; through 2026-04-30; {late}; then fee = min(base + 1, 3)",
+    "provision E; from 2026-05-01; {late}; then fee = min(base + 2, 3)",
+  ])
   (start, end) = (day("2026-01-01"), day("2026-12-31"))
   [found] = delayed(asked, start, end) else panic("the fee falls to 3")
   expect blamed(asked, found.remedy.amendments) == ["B", "E", "E"]
@@ -66,7 +63,7 @@ test "of a paragraph's amendments that tell later, none that are named cancel ou
     rules.add("; when today > {january(fees.size)}; then fee = {fee}")
   }
 
-  asked = question(source([rules]), "")
+  asked = question([rules])
   (start, end) = (january(1), january(model.last_day))
   var reached: List<Int> = [fees[0]]
   for late in delayed(asked, start, end) {
@@ -89,7 +86,7 @@ test "a version that's named for a birthday's discount would have begun it on no
     if at < versions.size - 1 { rules.add("; through {january(at + 1)}") }
   }
 
-  asked = question(source([rules]), "")
+  asked = question([rules])
   for late in delayed(asked, january(1), day("2026-12-31")) {
     if late.checkpoint.dated != day(birthday) { continue }
     made = late.remedy.amendments.map(step => day_made(asked, step).day - 1)
@@ -134,7 +131,7 @@ test "of several amendments that would each do, the one that took effect first i
     rules.add(amended_paragraph(labels[at], before, after, days[at], 1 + rng.below(7)))
   }
 
-  asked = question(source([rules]), "")
+  asked = question([rules])
   [late] = delayed(asked, january(1), january(8)) else panic("the waiver ends once")
   first = days[..4].find_min_by(made => made) else panic("there are four")
   expect blamed(asked, late.remedy.amendments) == [labels[first]]

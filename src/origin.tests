@@ -1,13 +1,12 @@
 import random
-import ./helpers { day, source }
+import ./helpers { january, question }
 
 // Where the fee's problem began. Each provision is in force, and is given without its `from` line.
 fn traced(provisions: [Str]) -> List<Text> {
-  var text = "value fee: money\nvalue share: number\nvalue levy: money\n"
-  for each in provisions { text.add(source(["provision {each}; from 2020-01-01\n"])) }
-  (book, on) = (rulebook.parse(text), day("2026-01-01"))
-  case = facts.none_given(book.facts)
-  origins(book, case, evaluate.on_day(book, case, 0, on), on)
+  values = "value fee: money\nvalue share: number\nvalue levy: money"
+  asked = question([values, provisions.map(each => "provision {each}; from 2020-01-01").join("\n")])
+  book = asked.book
+  origins(book, asked.case, asked.on_day(january(1)), january(1))
     .map(origin => match origin {
       :conflict(definition, one, other) => {
         paragraphs = book.definitions[definition].paragraphs

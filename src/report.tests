@@ -1,11 +1,10 @@
 import random
-import ./helpers { day, january, question_about, sections, source }
+import ./helpers { january, question, question_about, sections }
 import ./model { Name, Rule, World }
 
 fn report_for(lines: [Str]) -> Text {
-  book = rulebook.parse(source(lines))
-  on = day("2026-01-01")
-  citations(book, evaluate.on_day(book, facts.parse("", book.facts), 0, on), on)
+  asked = question(lines)
+  citations(asked.book, asked.on_day(january(1)), january(1))
 }
 
 test "rank that passes through an exception is spelled out" {
@@ -61,7 +60,7 @@ test "a value is cited if it ruled out an exception, but not if only a loser use
 }
 
 test "an explanation accounts for every fact, paragraph and version" {
-  book = rulebook.parse(source([
+  rules: [Str] = [
     "value fee: money",
     "fact child: yes or no",
     "fact income: money",
@@ -71,10 +70,9 @@ test "an explanation accounts for every fact, paragraph and version" {
     "provision C; from 2020-01-01; overrides A, B; when income < 10; then fee = income / 2",
     "provision D; from 2020-01-01; when income < 1; then fee = 0",
     "provision E; from 2030-01-01; then fee = 0",
-  ]))
-  case = facts.parse("income = 4", book.facts)
-  on = day("2026-01-01")
-  expect explanation(book, case, evaluate.on_day(book, case, 0, on), on) == """
+  ]
+  asked = question(rules, "income = 4")
+  expect explanation(asked.book, asked.case, asked.on_day(january(1)), january(1)) == """
     fee on 2026-01-01: 2.00
 
     The case

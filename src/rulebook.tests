@@ -1,17 +1,11 @@
 import random
-import ./helpers { day, source }
+import ./helpers { complaint_of, day, source }
 
 fn with_values(lines: [Str]) -> Text {
   source(["value fee: money", "value base: money", "fact age: number", source(lines)])
 }
 
-fn complaint(lines: [Str]) -> Text {
-  _ = parse(with_values(lines)) catch Mistake(mistake) {
-    return "{mistake.line}: {mistake.message}"
-  }
-
-  "accepted"
-}
+fn complaint(lines: [Str]) -> Text { complaint_of(() => parse(with_values(lines))) }
 
 test "versions share a paragraph, and an exception can come before what it names" {
   book = parse(with_values([

@@ -1,16 +1,14 @@
-import ./helpers { source }
-import ./tokens { Mistake }
+import ./helpers { or_complaint }
 
 // The values of the fact `x`, if there are at most eight, or else what's wrong.
 fn tried(kind: Str, text: Str) -> Text {
-  declared = draft.parse(source(["fact x: {kind}"])).facts
-  parsed = parse(text, declared) catch Mistake(mistake) {
-    return "{mistake.line}: {mistake.message}"
-  }
-
-  if not parsed.covers(declared[0]) { return "left out" }
-  values = parsed.values(declared[0], 8) else return "too many"
-  values.map(each => each.written(declared[0].kind)).join(" ")
+  declared = draft.parse("fact x: {kind}").facts
+  or_complaint(() => {
+    parsed = parse(text, declared)
+    if not parsed.covers(declared[0]) { return "left out" }
+    values = parsed.values(declared[0], 8) else return "too many"
+    values.map(each => each.written(declared[0].kind)).join(" ")
+  })
 }
 
 test tried {
