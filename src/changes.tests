@@ -33,7 +33,7 @@ test "amendments that are both needed are both blamed" {
   expect story([general, old_base, new_base, waiver]) == ["2026-03-31..2026-04-01: 0 to 120 [W B]"]
 }
 
-test "of two that would each do, the one that prevails is blamed" {
+test "of two amendments that would each do, the one that prevails is blamed" {
   (upper, lower) = each(("X", "Y"), ("Y", "X"))
   expect story([
     "provision G; from 2020-01-01; then fee = 100",

@@ -138,7 +138,7 @@ test "of several amendments that would each do, the one that took effect first i
   expect day_made(asked, late.remedy.amendments[0]) == january(days[first])
 }
 
-test "the first is listed even if it was repealed as the second took effect" {
+test "of two amendments that would each do, the first is listed though the second repealed it" {
   waiver = "provision W; from 2020-01-01; through 2026-06-30; overrides G; then fee = 0"
   expect late_story([
     waiver,
@@ -164,7 +164,7 @@ test "a discount that's renumbered is listed under its first label to begin it o
   expect late_story([rules]) == "100 without {labels[first]}"
 }
 
-test "but one that only gives the result by chance isn't listed for one that the result needs" {
+test "an earlier amendment that only gives the result by chance isn't listed for one that's needed" {
   expect late_story([
     "provision W; from 2020-01-01; through 2026-06-30; overrides G, F; then fee = 0",
     "{general}; through 2026-05-31",
@@ -278,7 +278,7 @@ test "all the amendments that are named turn the first day's result into the las
 }
 
 // Few worlds have a paragraph that's amended twice and only tells later. Number 48 is one.
-test "that holds in each of the first 2,000 worlds" {
+test "the named amendments give the last day's result in each of the first 2,000 worlds" {
   set_time_limit(120s)
   may_reverse = each(false, true)
   has_last_resorts = each(false, true)
@@ -287,10 +287,10 @@ test "that holds in each of the first 2,000 worlds" {
   }
 }
 
-test "that holds where a sooner amendment would do, but not along with the others of its time" {
+test "a list is right where a sooner amendment would do, but not with the others of its time" {
   expect_all_explained(21250, false, true)
 }
 
-test "that holds where two repealed paragraphs would only bring the change on its day together" {
+test "a list is right where two repealed paragraphs only bring the change on its day together" {
   expect_all_explained(14449, true, true)
 }

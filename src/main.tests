@@ -13,6 +13,18 @@ fn with_tool(scene: fn()) {
   scenarios.run(main, autostart: false, files: files, scene)
 }
 
+// Saves the rules, and a case or trials, as the two files that the command names, and runs it.
+fn run_on(rules: [Str], given: Str, command: Str) -> CommandResult {
+  [_, rules_file, given_file, ..] = command.words().list() else panic("it names two files")
+  write_file(rules_file, helpers.source(rules))
+  write_file(given_file, given)
+  run_command(command)
+}
+
+fn expect_run(rules: [Str], given: Str, command: Str, expected: CommandResult) {
+  with_tool(() => { expect run_on(rules, given, command) == expected })
+}
+
 // The exit code, and the first line of output.
 fn summary(arguments: Str) -> Text {
   ran = run_command(arguments)
@@ -67,53 +79,46 @@ test "a conflict cites both sides, and gives no answer" with scenarios {
 }
 
 test "a citation keeps wording that wraps just before a #, and leaves out comments" with scenarios {
-  with_tool(() => {
-    write_file(
-      "berths",
-      """
-        value fee: money
-        provision reg 1
-          says "The fee for berths other than
-            #3 and #4
-            is £100."
-          from 2024-01-01
-          then fee = 100
-        """,
-    )
-    write_file(
-      "comments",
-      """
-        value fee: money
-        provision reg 1
-          says "The fee is £100
-        # Check the 6" sign.
-          # Check the berth.
-            for berth
-            #7."
-            # Agreed in May.
-          from 2024-01-01
-          then fee = 60
-            # The levy.
-            + 40
-        """,
-    )
-    for (rules, wording) in [
-      ("berths", "The fee for berths other than #3 and #4 is £100."),
-      ("comments", "The fee is £100 for berth #7."),
-    ] {
-      expect run_command("eval {rules} empty --on 2024-06-01") == CommandResult {
-        stdout: """
-          fee on 2024-06-01: 100.00
+  berths = """
+    value fee: money
+    provision reg 1
+      says "The fee for berths other than
+        #3 and #4
+        is £100."
+      from 2024-01-01
+      then fee = 100
+    """
+  comments = """
+    value fee: money
+    provision reg 1
+      says "The fee is £100
+    # Check the 6" sign.
+      # Check the berth.
+        for berth
+        #7."
+        # Agreed in May.
+      from 2024-01-01
+      then fee = 60
+        # The levy.
+        + 40
+    """
+  (rules, wording) = each(
+    (berths, "The fee for berths other than #3 and #4 is £100."),
+    (comments, "The fee is £100 for berth #7."),
+  )
+  expected = CommandResult {
+    stdout: """
+      fee on 2024-06-01: 100.00
 
-          fee: 100.00
-            reg 1 prevails
-              "{wording}"
-              in force from 2024-01-01
+      fee: 100.00
+        reg 1 prevails
+          "{wording}"
+          in force from 2024-01-01
 
-          """,
-      }
-    }
-  })
+      """,
+  }
+
+  expect_run([rules], "", "eval rules case --on 2024-06-01", expected)
 }
 
 test "input that can't be used is refused" with scenarios {
@@ -197,39 +202,38 @@ test "compare takes any two days in order" with scenarios {
 }
 
 test "compare names an amendment that kept the fee from rising" with scenarios {
-  with_tool(() => {
-    write_file("extended", helpers.source([
-      "value fee: money",
-      "provision 1; from 2020-01-01; then fee = 100",
-      "provision 2; from 2026-04-01; overrides 1; then fee = 50",
-      "provision 3; from 2020-01-01; overrides 1; when today < 2026-06-01; then fee = 50",
-    ]))
-    expect run_command("compare extended empty --from 2026-01-01 --to 2026-12-31")
-      == CommandResult {
-        stdout: """
-          fee on 2026-01-01: 50.00
-            citing 3
-          fee on 2026-12-31: 50.00
-            citing 2
+  rules: [Str] = [
+    "value fee: money",
+    "provision 1; from 2020-01-01; then fee = 100",
+    "provision 2; from 2026-04-01; overrides 1; then fee = 50",
+    "provision 3; from 2020-01-01; overrides 1; when today < 2026-06-01; then fee = 50",
+  ]
+  expected = CommandResult {
+    stdout: """
+      fee on 2026-01-01: 50.00
+        citing 3
+      fee on 2026-12-31: 50.00
+        citing 2
 
-          These amendments made no difference at first, but do by 2026-12-31.
-          Without them: 100.00
-            2 came into force on 2026-04-01
-              now:
-                overrides 1
-                then fee = 50
+      These amendments made no difference at first, but do by 2026-12-31.
+      Without them: 100.00
+        2 came into force on 2026-04-01
+          now:
+            overrides 1
+            then fee = 50
 
-          """,
-      }
-  })
+      """,
+  }
+
+  expect_run(rules, "", "compare rules case --from 2026-01-01 --to 2026-12-31", expected)
 }
 
 // The amendments that compare names over 2026, given the versions of an exception to a fee of 100.
 fn amendments_named(versions: [Str]) -> List<Text> {
   general = "value fee: money\nprovision G; from 2020-01-01; then fee = 100"
   exception = versions.map(each => "provision E; overrides G; when today > 2026-09-01; {each}")
-  write_file("twice", helpers.source([general, exception.join("\n")]))
-  printed = run_command("compare twice empty --from 2026-01-01 --to 2026-12-31").stdout
+  command = "compare rules case --from 2026-01-01 --to 2026-12-31"
+  printed = run_on([general, exception.join("\n")], "", command).stdout
   printed.lines().filter(line => line.starts_with("  E ")).map(line => "{line.trim()}")
 }
 
@@ -285,84 +289,92 @@ test "an amendment that told later is named even if its paragraph is then amende
 }
 
 test "an Act that tells on a birthday is named, though it's amended that very day" with scenarios {
-  with_tool(() => {
-    pensioner = "overrides reg 1; when years_between(born, today) >= 65"
-    write_file("born", "born = 1960-09-01")
-    write_file("pensions", helpers.source([
-      "fact born: date\nvalue fee: money",
-      "provision reg 1; from 2024-01-01; then fee = 100",
-      `provision reg 2; from 2025-03-01 by "Pensioners Act"; through 2025-08-31`,
-      "  {pensioner}; then fee = 50",
-      `provision reg 2; from 2025-09-01 by "Uprating Order"`,
-      "  {pensioner}; then fee = 51",
-    ]))
-    expect run_command("compare pensions born --from 2025-01-01 --to 2025-12-31") == CommandResult {
-      stdout: """
-        fee on 2025-01-01: 100.00
-          citing reg 1
-        fee on 2025-12-31: 51.00
-          citing reg 2
+  pensioner = "overrides reg 1; when years_between(born, today) >= 65"
+  rules: [Str] = [
+    "fact born: date\nvalue fee: money",
+    "provision reg 1; from 2024-01-01; then fee = 100",
+    `provision reg 2; from 2025-03-01 by "Pensioners Act"; through 2025-08-31`,
+    "  {pensioner}; then fee = 50",
+    `provision reg 2; from 2025-09-01 by "Uprating Order"`,
+    "  {pensioner}; then fee = 51",
+  ]
+  expected = CommandResult {
+    stdout: """
+      fee on 2025-01-01: 100.00
+        citing reg 1
+      fee on 2025-12-31: 51.00
+        citing reg 2
 
-        On 2025-09-01: 100.00 -> 50.00
-          through the passing of time, before the amendments of 2025-09-01
+      On 2025-09-01: 100.00 -> 50.00
+        through the passing of time, before the amendments of 2025-09-01
 
-        These amendments made no difference at first, but do by 2025-09-01.
-        Without them: 100.00
-          reg 2 came into force on 2025-03-01 (Pensioners Act)
-            now:
-              overrides reg 1
-              when years_between(born, today) >= 65
-              then fee = 50
+      These amendments made no difference at first, but do by 2025-09-01.
+      Without them: 100.00
+        reg 2 came into force on 2025-03-01 (Pensioners Act)
+          now:
+            overrides reg 1
+            when years_between(born, today) >= 65
+            then fee = 50
 
-        On 2025-09-01: 50.00 -> 51.00
-          reg 2 was replaced on 2025-09-01 (Uprating Order)
-            was:
-              overrides reg 1
-              when years_between(born, today) >= 65
-              then fee = 50
-            now:
-              overrides reg 1
-              when years_between(born, today) >= 65
-              then fee = 51
+      On 2025-09-01: 50.00 -> 51.00
+        reg 2 was replaced on 2025-09-01 (Uprating Order)
+          was:
+            overrides reg 1
+            when years_between(born, today) >= 65
+            then fee = 50
+          now:
+            overrides reg 1
+            when years_between(born, today) >= 65
+            then fee = 51
 
-        """,
-    }
-  })
+      """,
+  }
+
+  expect_run(
+    rules,
+    "born = 1960-09-01",
+    "compare rules case --from 2025-01-01 --to 2025-12-31",
+    expected,
+  )
 }
 
 test "a span of time says so if amendments change the result on its last day" with scenarios {
-  with_tool(() => {
-    write_file("due", "due = 2025-03-01")
-    write_file("penalties", helpers.source([
-      "fact due: date\nvalue penalty: money",
-      "provision reg 1; from 2024-01-01; through 2025-03-31",
-      "  then penalty = days_between(due, today)",
-      `provision reg 1; from 2025-04-01 by "Penalties Order"`,
-      "  then penalty = days_between(due, today) * 2",
-    ]))
-    expect run_command("compare penalties due --from 2025-03-11 --to 2025-04-11") == CommandResult {
-      stdout: """
-        penalty on 2025-03-11: 10.00
-          citing reg 1
-        penalty on 2025-04-11: 82.00
-          citing reg 1
+  rules: [Str] = [
+    "fact due: date\nvalue penalty: money",
+    "provision reg 1; from 2024-01-01; through 2025-03-31",
+    "  then penalty = days_between(due, today)",
+    `provision reg 1; from 2025-04-01 by "Penalties Order"`,
+    "  then penalty = days_between(due, today) * 2",
+  ]
+  expected = CommandResult {
+    stdout: """
+      penalty on 2025-03-11: 10.00
+        citing reg 1
+      penalty on 2025-04-11: 82.00
+        citing reg 1
 
-        Between 2025-03-11 and 2025-04-01: 10.00 -> 31.00
-          through the passing of time, before the amendments of 2025-04-01
+      Between 2025-03-11 and 2025-04-01: 10.00 -> 31.00
+        through the passing of time, before the amendments of 2025-04-01
 
-        On 2025-04-01: 31.00 -> 62.00
-          reg 1 was replaced on 2025-04-01 (Penalties Order)
-            was:
-              then penalty = days_between(due, today)
-            now:
-              then penalty = days_between(due, today) * 2
+      On 2025-04-01: 31.00 -> 62.00
+        reg 1 was replaced on 2025-04-01 (Penalties Order)
+          was:
+            then penalty = days_between(due, today)
+          now:
+            then penalty = days_between(due, today) * 2
 
-        Between 2025-04-01 and 2025-04-11: 62.00 -> 82.00
-          through the passing of time
+      Between 2025-04-01 and 2025-04-11: 62.00 -> 82.00
+        through the passing of time
 
-        """,
-    }
-  })
+      """,
+  }
+
+  expect_run(
+    rules,
+    "due = 2025-03-01",
+    "compare rules case --from 2025-03-11 --to 2025-04-11",
+    expected,
+  )
 }
 
 // In 2024 gross is worked out from net, and from 2025 net is worked out from gross.
@@ -380,63 +392,61 @@ const taxes: Text = helpers.source([
 ])
 
 test "next year's amendment may reverse which value is worked out from which" with scenarios {
-  with_tool(() => {
-    write_file("taxes", taxes)
-    expect run_command("eval taxes empty --on 2024-06-01") == CommandResult {
-      stdout: """
-        tax on 2024-06-01: 20.00
+  expected = CommandResult {
+    stdout: """
+      tax on 2024-06-01: 20.00
 
-        tax: 20.00
-          reg 1 prevails
-            in force from 2024-01-01
+      tax: 20.00
+        reg 1 prevails
+          in force from 2024-01-01
 
-        gross: 120.00
-          reg 3 prevails
-            in force from 2024-01-01 through 2024-12-31
+      gross: 120.00
+        reg 3 prevails
+          in force from 2024-01-01 through 2024-12-31
 
-        net: 100.00
-          reg 2 prevails
-            in force from 2024-01-01 through 2024-12-31
+      net: 100.00
+        reg 2 prevails
+          in force from 2024-01-01 through 2024-12-31
 
-        """,
-    }
-  })
+      """,
+  }
+
+  expect_run([taxes], "", "eval rules case --on 2024-06-01", expected)
 }
 
 test "amendments that only work together are blamed together" with scenarios {
-  with_tool(() => {
-    write_file("taxes", taxes)
-    expect run_command("compare taxes empty --from 2024-06-01 --to 2025-06-01") == CommandResult {
-      stdout: """
-        tax on 2024-06-01: 20.00
-          citing reg 1, reg 3, reg 2
-        tax on 2025-06-01: 25.00
-          citing reg 1, reg 2, reg 3
+  expected = CommandResult {
+    stdout: """
+      tax on 2024-06-01: 20.00
+        citing reg 1, reg 3, reg 2
+      tax on 2025-06-01: 25.00
+        citing reg 1, reg 2, reg 3
 
-        On 2025-01-01: 20.00 -> 25.00
-          reg 2 was replaced on 2025-01-01 (Pricing Order)
-            was:
-              then net = 100
-            now:
-              then net = gross / 120%
-          reg 3 was replaced on 2025-01-01 (Pricing Order)
-            was:
-              then gross = net * 120%
-            now:
-              then gross = 150
+      On 2025-01-01: 20.00 -> 25.00
+        reg 2 was replaced on 2025-01-01 (Pricing Order)
+          was:
+            then net = 100
+          now:
+            then net = gross / 120%
+        reg 3 was replaced on 2025-01-01 (Pricing Order)
+          was:
+            then gross = net * 120%
+          now:
+            then gross = 150
 
-        """,
-    }
-  })
+      """,
+  }
+
+  expect_run([taxes], "", "compare rules case --from 2024-06-01 --to 2025-06-01", expected)
 }
 
 test "a reversal that changed nothing is named once a later amendment needs it" with scenarios {
   with_tool(() => {
-    write_file("neutral", helpers.source([
+    rules: [Str] = [
       taxes.replace("= 150", "= 120").replace("/ 120%", "/ 120%; through 2025-05-31"),
       "provision reg 2; from 2025-06-01; then net = gross / 125%",
-    ]))
-    printed = run_command("compare neutral empty --from 2024-06-01 --to 2025-12-31").stdout
+    ]
+    printed = run_on(rules, "", "compare rules case --from 2024-06-01 --to 2025-12-31").stdout
     expect printed.lines().filter(line => not line.starts_with("    "))[5..] == [
       "On 2025-06-01: 20.00 -> 24.00",
       "  reg 2 was replaced on 2025-06-01",
@@ -449,16 +459,15 @@ test "a reversal that changed nothing is named once a later amendment needs it" 
 }
 
 test "a circle that lasts one day is refused, whichever day is asked about" with scenarios {
-  with_tool(() => {
-    write_file(
-      "late",
-      taxes
-        .replace("2024-12-31\n  then gross", "2025-01-01\n  then gross")
-        .replace("reg 3\n  from 2025-01-01", "reg 3\n  from 2025-01-02"),
-    )
-    expect run_command("eval late empty --on 2024-06-01")
-      == refused("late:6: on 2025-01-01, a value depends on itself: gross uses net uses gross")
-  })
+  overlapping = taxes
+    .replace("2024-12-31\n  then gross", "2025-01-01\n  then gross")
+    .replace("reg 3\n  from 2025-01-01", "reg 3\n  from 2025-01-02")
+  expect_run(
+    [overlapping],
+    "",
+    "eval rules case --on 2024-06-01",
+    refused("rules:6: on 2025-01-01, a value depends on itself: gross uses net uses gross"),
+  )
 }
 
 test "if every value is used in some version, one has to be chosen" with scenarios {
@@ -580,20 +589,12 @@ test "a reader can follow the comparison in each of the first 1,000 worlds" {
   }
 }
 
-test "a reader can follow one with delayed amendments after its last change, and at its end" {
+test "a reader can follow a comparison with delayed lists after its last change, and at its end" {
   expect_reader_can_follow(18048319356877062534, false, false)
 }
 
-test "a reader can follow one whose result came and went on the eve of an amendment" {
+test "a reader can follow a comparison whose result came and went on the eve of an amendment" {
   expect_reader_can_follow(3210, false, false)
-}
-
-fn expect_check(rules: [Str], tried: Str, options: Str, expected: CommandResult) {
-  with_tool(() => {
-    write_file("rules", helpers.source(rules))
-    write_file("trials", tried)
-    expect run_command("check rules trials {options}") == expected
-  })
 }
 
 test "check finds the young veterans, until the last of them turns 25" with scenarios {
@@ -624,10 +625,10 @@ test "check finds the young veterans, until the last of them turns 25" with scen
       """,
   }
 
-  expect_check(
+  expect_run(
     rules,
     "born = 1970-05-05, 2001-11-15, 2001-10-10\n",
-    "--from 2026-01-01 --to 2026-12-31",
+    "check rules trials --from 2026-01-01 --to 2026-12-31",
     expected,
   )
 }
@@ -665,10 +666,10 @@ test "check finds a gap between two bands, and a day between two versions" with 
       """,
   }
 
-  expect_check(
+  expect_run(
     rules,
     "length = 9.5 to 11.2 by 0.5, 10.0, 30\n",
-    "--from 2025-01-01 --to 2025-12-31",
+    "check rules trials --from 2025-01-01 --to 2025-12-31",
     expected,
   )
 }
@@ -708,10 +709,10 @@ test "check puts each failure under the provision where it began" with scenarios
       """,
   }
 
-  expect_check(
+  expect_run(
     rules,
     "deposit = 7.5\nowners = 0 to 6\n",
-    "--from 2025-06-01 --to 2025-06-01",
+    "check rules trials --from 2025-06-01 --to 2025-06-01",
     expected,
   )
 }
@@ -756,10 +757,10 @@ test "check has a heading for each pair that disagrees, and only varies the fact
       """,
   }
 
-  expect_check(
+  expect_run(
     rules,
     "resident = yes, no\nstudent = yes, no\ncarer = yes, no\n",
-    "--from 2025-01-01 --to 2025-01-31 --value fee",
+    "check rules trials --from 2025-01-01 --to 2025-01-31 --value fee",
     expected,
   )
 }
@@ -791,10 +792,10 @@ test "check tries 15,003 cases over a century" with scenarios {
       """,
   }
 
-  expect_check(
+  expect_run(
     means_test,
     "income = 0 to 50000 by 10\napplied = 2024-02-28 to 2024-03-01\n",
-    "--from 2024-01-01 --to 2123-12-31",
+    "check rules trials --from 2024-01-01 --to 2123-12-31",
     expected,
   )
 }
@@ -812,7 +813,12 @@ test "check refuses trials that it can't use" with scenarios {
     ),
     ("income = 1\napplied = 5", "trials:2: applied has to be a date"),
   )
-  expect_check(means_test, tried, "--from 2025-01-01 --to 2025-12-31", refused(message))
+  expect_run(
+    means_test,
+    tried,
+    "check rules trials --from 2025-01-01 --to 2025-12-31",
+    refused(message),
+  )
 }
 
 test "check refuses a range that would only try its first value" with scenarios {
@@ -827,7 +833,12 @@ test "check refuses a range that would only try its first value" with scenarios 
     "fact share: number\nvalue fee: money",
     "provision reg 1; from 2024-01-01; when share < 50%; then fee = 10",
   ]
-  expect_check(rules, tried, "--from 2024-01-01 --to 2024-12-31", refused("trials:1: {message}"))
+  expect_run(
+    rules,
+    tried,
+    "check rules trials --from 2024-01-01 --to 2024-12-31",
+    refused("trials:1: {message}"),
+  )
 }
 
 test "check takes its days and its result as compare does" with scenarios {
@@ -872,10 +883,10 @@ test "check lists the provisions that never prevailed, and still exits with 0" w
       """,
   }
 
-  expect_check(
+  expect_run(
     rules,
     "# An ordinary case will do.\nborn = 1970-05-05\nlifeboat = no\n",
-    "--from 2026-01-01 --to 2026-12-31",
+    "check rules trials --from 2026-01-01 --to 2026-12-31",
     expected,
   )
 }
@@ -918,7 +929,12 @@ test "a version has only prevailed if eval cites it for an answer" with scenario
       """,
   }
 
-  expect_check(rules, "", "--from 2026-01-01 --to 2026-01-31 --value fee", expected)
+  expect_run(
+    rules,
+    "",
+    "check rules trials --from 2026-01-01 --to 2026-01-31 --value fee",
+    expected,
+  )
 }
 
 const permit_trials: [u8] = embed "../examples/permits.trials"
@@ -1021,15 +1037,6 @@ const short_band: Str = `provision reg 1(a); says "A vessel under 10 metres pays
 const long_band: Str = `provision reg 1(b); says "A vessel over 20 metres pays £90."; from 2024-01-01; when length > 20; then fee = 90`
 const any_other: Str = `provision reg 1(c); says "In any other case, the fee is £50."; from 2024-01-01; otherwise; then fee = 50`
 
-// The command line calls the files `rules` and `case`.
-fn expect_run(rules: [Str], case: Str, command: Str, expected: CommandResult) {
-  with_tool(() => {
-    write_file("rules", helpers.source(rules))
-    write_file("case", case)
-    expect run_command(command) == expected
-  })
-}
-
 test "a last resort is cited as usual when it applies" with scenarios {
   expected = CommandResult {
     stdout: """
@@ -1099,11 +1106,10 @@ test "explain says that a last resort doesn't apply, even if an exception names 
 
 test "while a fact is missing, a last resort may apply, but isn't cited" with scenarios {
   with_tool(() => {
-    write_file("with", helpers.source([vessels, any_other, short_band, long_band]))
-    write_file("without", helpers.source([vessels, short_band, long_band]))
-    expect run_command("eval with empty --on 2024-06-01")
-      == run_command("eval without empty --on 2024-06-01")
-    expect run_command("explain with empty --on 2024-06-01").stdout
+    rules: [Str] = [vessels, any_other, short_band, long_band]
+    expect run_on(rules, "", "eval rules case --on 2024-06-01")
+      == run_on([vessels, short_band, long_band], "", "eval rules case --on 2024-06-01")
+    expect run_on(rules, "", "explain rules case --on 2024-06-01").stdout
       .contains("\n  reg 1(c) may apply, but the case doesn't give length\n")
   })
 }
@@ -1169,7 +1175,12 @@ test "check only reports a gap on the days before a last resort fills it" with s
   }
 
   rules: [Str] = [vessels, short_band, long_band, any_other.replace("2024-01-01", "2024-03-01")]
-  expect_check(rules, "length = 5,10,15, 20\n", "--from 2024-01-01 --to 2024-12-31", expected)
+  expect_run(
+    rules,
+    "length = 5,10,15, 20\n",
+    "check rules trials --from 2024-01-01 --to 2024-12-31",
+    expected,
+  )
 }
 
 test "check lists a last resort that was never needed" with scenarios {
@@ -1186,7 +1197,12 @@ test "check lists a last resort that was never needed" with scenarios {
   }
 
   rules: [Str] = [vessels, short_band, long_band, any_other]
-  expect_check(rules, "length = 5, 25\n", "--from 2024-01-01 --to 2024-12-31", expected)
+  expect_run(
+    rules,
+    "length = 5, 25\n",
+    "check rules trials --from 2024-01-01 --to 2024-12-31",
+    expected,
+  )
 }
 
 test "a last resort with a condition is refused" with scenarios {
@@ -1298,7 +1314,8 @@ test "a birthday's discount isn't credited to an Order that would have begun it 
   )
 }
 
-test "nor to a later Order that altered neither its day nor its amount" with scenarios {
+test "a birthday's discount isn't credited to a later Order that altered neither day nor amount"
+    with scenarios {
   expected = CommandResult {
     stdout: """
       fee on 2019-01-01: 100.00
@@ -1381,9 +1398,8 @@ test "compare names an Act that put a discount off, just before the discount beg
 // The timeline over 2025 and 2026 for someone who turns 65 in the first, without the quoted
 // versions.
 fn pensioner_timeline(rules: [Str]) -> List<Text> {
-  write_file("rules", helpers.source(rules))
-  write_file("case", "born = 1960-09-01")
-  printed = run_command("compare rules case --from 2025-01-01 --to 2026-12-31").stdout
+  command = "compare rules case --from 2025-01-01 --to 2026-12-31"
+  printed = run_on(rules, "born = 1960-09-01", command).stdout
   printed.lines()[4..]
     .filter(line => not line.is_empty() and not line.starts_with("    "))
     .map(line => "{line}")

@@ -86,7 +86,7 @@ test "a comma that seems to mark thousands is refused, ahead of the mistakes tha
   expect tried(`one of "a"`, `x = "a", 1,000`).starts_with("1: a comma")
 }
 
-test "any other comma parts two values, or is just text" {
+test "a comma that doesn't seem to mark thousands parts two values, or is just text" {
   expect tried("number", each("x = 100, 200", "x = 100 ,200", "x = 100,\n  200")) == "100 200"
   expect tried("number", "x = 5,10,15,2000,1.250,-100") == "5 10 15 2000 1.25 -100"
   expect tried("number", "x = 50%,100") == "0.5 100"
