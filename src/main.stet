@@ -43,7 +43,7 @@ OneDay is cli.Cli { on as "--on DATE", value as "--value NAME" }
 // An input that can't be used.
 data Refusal { message: Text }
 
-data Output { text: Text, has_answer: Bool }
+pub data Output { text: Text, has_answer: Bool }
 
 fn read_file<T: Owned>(file: cli.File, parse: fn(Str) -> T fails Mistake) -> T {
   source = io.read_text(file.path()) catch e {
@@ -90,7 +90,12 @@ fn has_answer(settled: [Settlement]) -> Bool { evaluate.final_outcome(settled) i
 
 // Whether the output opens with the value that was asked for, and only counts as an answer if that
 // value has one.
-spec fn reports_target(output: Output, asked: Question, settled: [Settlement], day: Date) -> Bool {
+pub spec fn reports_target(
+  output: Output,
+  asked: Question,
+  settled: [Settlement],
+  day: Date,
+) -> Bool {
   settled.last() is some(last)
     and last.definition == asked.target
     and asked.book.definitions.get(asked.target) is some(definition)
@@ -98,14 +103,14 @@ spec fn reports_target(output: Output, asked: Question, settled: [Settlement], d
     and output.has_answer == (last.ruling.outcome is :known(_))
 }
 
-fn eval(asked: Question, day: Date) -> Output {
+pub fn eval(asked: Question, day: Date) -> Output {
   claim reports_target(result, asked, asked.on_day(day), day)
 
   settled = asked.on_day(day)
   Output { text: report.citations(asked.book, settled, day), has_answer: has_answer(settled) }
 }
 
-fn explain(asked: Question, day: Date) -> Output {
+pub fn explain(asked: Question, day: Date) -> Output {
   claim reports_target(result, asked, asked.on_day(day), day)
 
   settled = asked.on_day(day)
@@ -113,7 +118,7 @@ fn explain(asked: Question, day: Date) -> Output {
   Output { text, has_answer: has_answer(settled) }
 }
 
-fn compare(asked: Question, start: Date, end: Date) -> Output {
+pub fn compare(asked: Question, start: Date, end: Date) -> Output {
   claim result.has_answer
     == (asked.result_on(start) is :known(_) and asked.result_on(end) is :known(_))
 
@@ -136,7 +141,7 @@ fn check(rules: cli.File, trials_file: cli.File, days: TwoDays) -> Output {
   try_cases(book, target, tried, Span { first: days.from, last: days.to })
 }
 
-fn try_cases(book: Rulebook, target: Size, tried: Cases, period: Span) -> Output {
+pub fn try_cases(book: Rulebook, target: Size, tried: Cases, period: Span) -> Output {
   claim if result.has_answer {
     every number in 0..tried.count {
       survey.answers_throughout(book, tried.at(number), target, period)
