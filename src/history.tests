@@ -5,6 +5,7 @@ import ./blame {
 import ./changes { general, new_base, old_base }
 import ./helpers { day, describe, january, question, question_about, source }
 import ./model { World }
+import ./rare_worlds
 
 fn delayed(asked: Question, start: Date, end: Date) -> List<Delayed> {
   events(asked, start, end)
@@ -213,9 +214,7 @@ fn expect_none_early(world: World, asked: Question, steps: [Amendment], change: 
   }
 }
 
-fn expect_all_explained(seed: u64, may_reverse: Bool, has_last_resorts: Bool) {
-  var rng = random.new(seed)
-  world = model.random_world(edit rng, may_reverse, has_last_resorts)
+fn expect_all_explained(world: World) {
   asked = question_about(world)
   (start, end) = (january(2), january(model.last_day))
   var named = world.on(2), passing: Change? = none
@@ -274,23 +273,26 @@ test "all the amendments that are named turn the first day's result into the las
   may_reverse: Bool,
   has_last_resorts: Bool,
 ) {
-  expect_all_explained(seed, may_reverse, has_last_resorts)
+  expect_all_explained(model.world_from(seed, may_reverse, has_last_resorts))
 }
 
-// Few worlds have a paragraph that's amended twice and only tells later. Number 48 is one.
 test "the named amendments give the last day's result in each of the first 2,000 worlds" {
   set_time_limit(120s)
   may_reverse = each(false, true)
   has_last_resorts = each(false, true)
   for seed in 0..2000 {
-    expect_all_explained(u64(seed), may_reverse, has_last_resorts)
+    expect_all_explained(model.world_from(u64(seed), may_reverse, has_last_resorts))
   }
 }
 
+test "a list is right where paragraphs are amended twice, and only tell later" {
+  expect_all_explained(rare_worlds.amended_twice)
+}
+
 test "a list is right where a sooner amendment would do, but not with the others of its time" {
-  expect_all_explained(21250, false, true)
+  expect_all_explained(rare_worlds.sooner_rival)
 }
 
 test "a list is right where two repealed paragraphs only bring the change on its day together" {
-  expect_all_explained(14449, true, true)
+  expect_all_explained(rare_worlds.repealed_pair)
 }

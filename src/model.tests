@@ -66,6 +66,11 @@ pub fn random_world(
   World { file, case: Case { member, boats } }
 }
 
+pub fn world_from(seed: u64, may_reverse: Bool, has_last_resorts: Bool) -> World {
+  var rng = random.new(seed)
+  random_world(edit rng, may_reverse, has_last_resorts)
+}
+
 // Turns some rules into last resorts, mostly those that would have left no gap. Others may still
 // name them, and one label may take over from another. The rules beside them often turn on
 // `member`, which may be missing.

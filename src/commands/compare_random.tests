@@ -1,9 +1,9 @@
 // Reads comparisons of random regulations as a person would, with the model to work out the law.
-import random
 import time { Date }
 import ../helpers { january, question_about, sections }
 import ../main { compare }
 import ../model { World }
+import ../rare_worlds
 
 // The last of the model's days that the text mentions.
 fn day_in(text: Str) -> Int {
@@ -45,9 +45,7 @@ fn expect_old_result(world: World, followed: World, heading: Str, is_second_of_d
 }
 
 // Reads a comparison from the top, and makes each amendment that it names to the first day's law.
-fn expect_reader_can_follow(seed: u64, may_reverse: Bool, has_last_resorts: Bool) {
-  var rng = random.new(seed)
-  world = model.random_world(edit rng, may_reverse, has_last_resorts)
+fn expect_reader_can_follow(world: World) {
   entries = sections(compare(question_about(world), january(2), january(model.last_day)).text)[1..]
   var followed = world.on(2), shown = ""
   for at, entry in entries {
@@ -102,7 +100,7 @@ test "each result that compare shows follows from the amendments that it has nam
   may_reverse: Bool,
   has_last_resorts: Bool,
 ) {
-  expect_reader_can_follow(seed, may_reverse, has_last_resorts)
+  expect_reader_can_follow(model.world_from(seed, may_reverse, has_last_resorts))
 }
 
 test "a reader can follow the comparison in each of the first 1,000 worlds" {
@@ -110,14 +108,14 @@ test "a reader can follow the comparison in each of the first 1,000 worlds" {
   may_reverse = each(false, true)
   has_last_resorts = each(false, true)
   for seed in 0..1000 {
-    expect_reader_can_follow(u64(seed), may_reverse, has_last_resorts)
+    expect_reader_can_follow(model.world_from(u64(seed), may_reverse, has_last_resorts))
   }
 }
 
 test "a reader can follow a comparison with delayed lists after its last change, and at its end" {
-  expect_reader_can_follow(18048319356877062534, false, false)
+  expect_reader_can_follow(rare_worlds.two_closing_lists)
 }
 
 test "a reader can follow a comparison whose result came and went on the eve of an amendment" {
-  expect_reader_can_follow(3210, false, false)
+  expect_reader_can_follow(rare_worlds.unseen_eve)
 }
