@@ -334,6 +334,50 @@ test "a version has only prevailed if eval cites it for an answer" with scenario
   )
 }
 
+const shares: [Str] = [
+  "fact share: number\nvalue fee: money",
+  "provision reg 1; from 2024-01-01; when share < 50%; then fee = 10",
+  "provision reg 2; from 2024-01-01; when share > 50%; then fee = 20",
+  "provision reg 3; from 2024-01-01; through 2024-12-31; overrides reg 2; when share > 95%; then fee = 30",
+  "provision reg 4; from 2024-01-01; through 2025-01-01; overrides reg 1; when share < 5%; then fee = 0",
+]
+
+test "a version is only listed as never prevailing if it has a day in the period" with scenarios {
+  expected = CommandResult {
+    exit_code: 1,
+    stdout: """
+      fee from 2025-01-01 through 2025-12-31
+        cases tried: 5
+        with no answer on some day: 1
+
+      Gap in fee
+        cases: 1, first on 2025-01-01, last on 2025-12-31
+        fee on 2025-01-01: no answer, because no provision for fee applies
+          share = 0.5
+
+      Never prevailed
+        reg 4 from 2024-01-01
+
+      """,
+  }
+
+  expect_run(
+    shares,
+    "share = 10% to 90% by 20%\n",
+    "check rules trials --from 2025-01-01 --to 2025-12-31",
+    expected,
+  )
+}
+
+test "check refuses a range with no step, even if only its end is a percentage" with scenarios {
+  expect_run(
+    shares,
+    "share = 0 to 100%\n",
+    "check rules trials --from 2025-01-01 --to 2025-12-31",
+    refused("trials:1: a range of percentages needs a step, such as `by 1%`"),
+  )
+}
+
 test "check refuses trials that it can't use" with scenarios {
   (tried, message) = each(
     ("", "trials: the trials have to give income, applied"),

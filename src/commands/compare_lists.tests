@@ -139,6 +139,79 @@ test "compare names the Act that ended a charge, and not the Order that tidied i
   expect_run(rules, "", "compare rules case --from 2023-06-01 --to 2026-06-01", expected)
 }
 
+test "compare names the Act that gave a discount, and not the Order that renumbered it"
+    with scenarios {
+  rules: [Str] = [
+    "fact born: date\nvalue fee: money",
+    "provision reg 1; from 2018-01-01; then fee = 100",
+    `provision reg 2; from 2020-01-01 by "Concessions Act"; through 2022-12-31 by "Consolidation Order"; overrides reg 1; when years_between(born, today) >= 65; then fee = 50`,
+    `provision reg 7; from 2023-01-01 by "Consolidation Order"; overrides reg 1; when years_between(born, today) >= 65; then fee = 50`,
+  ]
+  expected = CommandResult {
+    stdout: """
+      fee on 2019-01-01: 100.00
+        citing reg 1
+      fee on 2026-12-31: 50.00
+        citing reg 7
+
+      On 2025-09-01: 100.00 -> 50.00
+        through the passing of time
+
+      These amendments made no difference at first, but do by 2025-09-01.
+      Without them: 100.00
+        reg 2 came into force on 2020-01-01 (Concessions Act)
+          now:
+            overrides reg 1
+            when years_between(born, today) >= 65
+            then fee = 50
+
+      """,
+  }
+
+  expect_run(
+    rules,
+    "born = 1960-09-01\n",
+    "compare rules case --from 2019-01-01 --to 2026-12-31",
+    expected,
+  )
+}
+
+test "compare names the later of two Acts if the fee only needs that one" with scenarios {
+  rules: [Str] = [
+    "value fee: money\nvalue rate: money",
+    "provision reg 1; from 2020-01-01; through 2026-05-31; then fee = rate",
+    `provision reg 1; from 2026-06-01 by "Doubling Order"; then fee = rate * 2`,
+    "provision reg 2; from 2020-01-01; through 2026-03-31; then rate = 100",
+    `provision reg 2; from 2026-04-01 by "Uprating Order"; then rate = 120`,
+    `provision reg 3; from 2026-05-01 by "Flat Fee Act"; overrides reg 1; then fee = 120`,
+    "provision reg 4; from 2020-01-01; through 2026-06-30; overrides reg 1, reg 3; then fee = 0",
+  ]
+  expected = CommandResult {
+    stdout: """
+      fee on 2026-01-01: 0.00
+        citing reg 4
+      fee on 2026-12-31: 120.00
+        citing reg 3
+
+      On 2026-07-01: 0.00 -> 120.00
+        reg 4 ceased to have effect after 2026-06-30
+          was:
+            overrides reg 1, reg 3
+            then fee = 0
+
+      These amendments made no difference at first, but do by 2026-07-01.
+      Without them: 100.00
+        reg 3 came into force on 2026-05-01 (Flat Fee Act)
+          now:
+            overrides reg 1
+            then fee = 120
+
+      """,
+  }
+
+  expect_run(rules, "", "compare rules case --from 2026-01-01 --to 2026-12-31", expected)
+}
+
 // The amendments that compare names over 2026, given the versions of an exception to a fee of 100.
 fn amendments_named(versions: [Str]) -> List<Text> {
   general = "value fee: money\nprovision G; from 2020-01-01; then fee = 100"
@@ -279,6 +352,47 @@ test "a birthday's discount isn't credited to a later Order that altered neither
       concession(`from 2021-01-01 by "Disability Order"`, "65 or disabled"),
     ],
     "born = 1961-09-01\ndisabled = no\n",
+    "compare rules case --from 2019-01-01 --to 2026-12-31",
+    expected,
+  )
+}
+
+test "an Order that had gone is passed over, even if its amount was different" with scenarios {
+  rules: [Str] = [
+    "fact born: date\nvalue fee: money",
+    "provision reg 1; from 2018-01-01; then fee = 100",
+    "provision reg 2; from 2018-01-01; through 2019-12-31; overrides reg 1; when years_between(born, today) >= 70; then fee = 50",
+    `provision reg 2; from 2020-01-01 by "Emergency Order"; through 2020-12-31; overrides reg 1; when years_between(born, today) >= 60; then fee = 40`,
+    `provision reg 2; from 2021-01-01 by "Concessions Act"; overrides reg 1; when years_between(born, today) >= 65; then fee = 50`,
+  ]
+  expected = CommandResult {
+    stdout: """
+      fee on 2019-01-01: 100.00
+        citing reg 1
+      fee on 2026-12-31: 50.00
+        citing reg 2
+
+      On 2026-09-01: 100.00 -> 50.00
+        through the passing of time
+
+      These amendments made no difference at first, but do by 2026-09-01.
+      Without them: 100.00
+        reg 2 was replaced on 2021-01-01 (Concessions Act)
+          was:
+            overrides reg 1
+            when years_between(born, today) >= 60
+            then fee = 40
+          now:
+            overrides reg 1
+            when years_between(born, today) >= 65
+            then fee = 50
+
+      """,
+  }
+
+  expect_run(
+    rules,
+    "born = 1961-09-01\n",
     "compare rules case --from 2019-01-01 --to 2026-12-31",
     expected,
   )

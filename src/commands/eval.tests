@@ -46,6 +46,72 @@ test "a conflict cites both sides, and gives no answer" with scenarios {
   })
 }
 
+const concessions: [Str] = [
+  "fact student: yes or no\nfact carer: yes or no\nvalue fee: money",
+  "provision reg 1; from 2024-01-01; then fee = 100",
+  "provision reg 2; from 2024-01-01; through 2025-03-31; overrides reg 1; when student; then fee = 50",
+  "provision reg 3; from 2024-01-01; overrides reg 2; when carer; then fee = 0",
+]
+
+test "rank passes through an exception that the case doesn't meet, up to its last day"
+    with scenarios {
+  expected = CommandResult {
+    stdout: """
+      fee on 2025-03-31: 0.00
+
+      fee: 0.00
+        reg 3 prevails
+          in force from 2024-01-01
+        reg 1 applies, but is outranked by an exception to reg 2
+
+      """,
+  }
+
+  expect_run(
+    concessions,
+    "student = no\ncarer = yes\n",
+    "eval rules case --on 2025-03-31",
+    expected,
+  )
+}
+
+test "once an exception has ended, those above and below it conflict" with scenarios {
+  expected = CommandResult {
+    exit_code: 1,
+    stdout: """
+      fee on 2025-04-01: no answer, because provisions conflict over fee
+
+      fee: no answer, because provisions conflict over fee
+        reg 1 applies, and gives 100.00
+          in force from 2024-01-01
+        reg 3 applies, and gives 0.00
+          in force from 2024-01-01
+
+      """,
+  }
+
+  expect_run(
+    concessions,
+    "student = no\ncarer = yes\n",
+    "eval rules case --on 2025-04-01",
+    expected,
+  )
+}
+
+test "overrides that form a circle on just one day are refused" with scenarios {
+  rules: [Str] = [
+    "value fee: money",
+    "provision reg 1; from 2024-01-01; through 2025-01-01; overrides reg 2; then fee = 100",
+    "provision reg 2; from 2025-01-01; overrides reg 1; then fee = 50",
+  ]
+  expect_run(
+    rules,
+    "",
+    "eval rules case --on 2024-06-01",
+    refused("rules:2: on 2025-01-01, reg 1 overrides reg 2 overrides reg 1, which is a circle"),
+  )
+}
+
 test "a citation keeps wording that wraps just before a #, and leaves out comments" with scenarios {
   berths = """
     value fee: money
