@@ -47,8 +47,8 @@
   apply too. `eval` and `compare` don't cite it then, as it isn't what blocks the answer.
 - Either side can settle an `and` or an `or`, so `no and x` is no even if x is missing.
 - A conflict over a value only blocks the answers that need that value. It's reported ahead of the
-  value's missing facts and failed formulas. Of several of those, the headline gives the one whose
-  label comes first in the file, in any of its versions.
+  value's missing facts and failed formulas, as far as rule 2 allows. Of several of those, the headline
+  gives the one whose label comes first in the file, in any of its versions.
 - `round` takes a half away from zero. `round_up` and `round_down` go toward plus and minus infinity.
 - A number with no exact decimal is printed as a fraction, such as 100/3.
 - Someone born on 29 February turns a year older on 1 March, in years without that day.

@@ -59,7 +59,8 @@ provision reg 4(3)
   when lifeboat
   then permit_charge = 0
 
-# The drafter forgot young veterans: nothing ranks this against reg 4(1).
+# The drafter forgot young veterans: nothing ranks this against reg 4(1) or reg 4(2), so it can
+# conflict with either.
 provision reg 4A
   says "A veteran pays £40."
   from 2026-10-01 by "Amendment Regulations 2026, reg 3"

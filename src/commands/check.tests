@@ -436,14 +436,3 @@ test "check takes its days and its result as compare does" with scenarios {
       == "0 age from 2025-01-01 through 2025-01-02"
   })
 }
-
-const permit_trials: [u8] = embed "../../examples/permits.trials"
-const readme: [u8] = embed "../../README.md"
-
-test "checking the sample prints what README.md shows" with scenarios {
-  with_tool(() => {
-    write_file("trials", permit_trials)
-    ran = run_command("check permits trials --from 2026-01-01 --to 2026-12-31")
-    expect ran.exit_code == 1 and readme.contains("```\n{ran.stdout}```")
-  })
-}

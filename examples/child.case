@@ -1,0 +1,1 @@
+age = 17
