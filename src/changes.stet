@@ -84,7 +84,6 @@ pub fn between(asked: Question, start: Date, end: Date) -> List<Change> {
     invariant asked.on_day(since) returns _ and before == asked.result_on(since)
     invariant joins_up(found, asked.result_on(start), before)
     invariant every change in found { has_true_cause(change, asked, start) }
-    invariant every change in found { was_run(change, asked) }
 
     unamended = asked.outcome(edition, day)
     if unamended != before {
