@@ -12,7 +12,7 @@ pub data Change {
   since: Date,
   day: Date,
   old_law_day: Date,  // The day whose law gives `before`.
-  new_law_day: Date,  // Likewise for `after`. For a change through time, it's the same day.
+  new_law_day: Date,  // Likewise for `after`. For a change through time, it's `old_law_day`.
   before: Outcome,
   after: Outcome,
   amendments: List<Amendment> = [],

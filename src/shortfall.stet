@@ -1,5 +1,5 @@
 // Chooses what a "no difference at first" list names, when the amendments that a timeline has named
-// so far fall short of a result. The stages are in order below:
+// so far fall short of a result. `Shortfall.remedy` runs these stages, which are in order below:
 //
 // 1. Blame some of the differences between the named law and the real law, as for any change.
 // 2. Break each of those into the amendments that tell in the result.
